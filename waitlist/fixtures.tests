@@ -1,0 +1,41 @@
+// Short ways to write records in a test.
+import time
+import ./records { Credits, Day, Meeting, Request, Section, Student }
+
+pub fn names(words: Str) -> List<Text> { words.words().map(word => copy word) }
+
+// A meeting from one whole hour to another.
+pub fn meeting(day: Day, start: Int, end: Int) -> Meeting {
+  Meeting { days: [day], start: hour(start), end: hour(end) }
+}
+
+fn hour(n: Int) -> time.TimeOfDay { time.TimeOfDay.of(n, 0, 0) else panic("that's no hour") }
+
+// A section that meets for an hour on Monday, if `at` is given.
+pub fn section(
+  id: Str,
+  capacity: Size,
+  at: Int? = none,
+  labs: Str = "",
+  credits: Credits = 3,
+  course: Text? = none,
+  reserved: [(Str, Size)] = [],
+) -> Section {
+  Section {
+    id,
+    course,
+    credits,
+    capacity,
+    meetings: if at is some(start) { [meeting(:mon, start, start + 1)] } else { [] },
+    reserved: Map.of(reserved, ((major, places)) => (copy major, places)),
+    labs: names(labs),
+  }
+}
+
+pub fn student(id: Str, enrolled: Str = "", major: Text? = none, limit: Credits = 18) -> Student {
+  Student { id, major, credit_limit: limit, enrolled: names(enrolled) }
+}
+
+pub fn request(who: Str, add: Str, drop: Str = "", rank: Int = 1, labs: Str = "") -> Request {
+  Request { student: who, add, rank, drop: names(drop), labs: names(labs) }
+}
