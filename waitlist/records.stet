@@ -5,8 +5,11 @@ pub module
 import json { Json }
 import time
 
-// Exact, so that half credits add up. The upper bound only keeps a total from overflowing.
-pub type Credits = Decimal(2) where 0 <= it <= 1_000_000
+// Exact, so that half credits add up.
+pub type CreditTotal = Decimal(2)
+
+// The upper bound only keeps a total from overflowing.
+pub type Credits = CreditTotal where 0 <= it <= 1_000_000
 
 pub type Day = mon | tue | wed | thu | fri | sat | sun
 
