@@ -1,0 +1,107 @@
+// What granting a request would do to the schedule of the student who made it.
+import ./term { Request, RequestId, Section, SectionId, Term }
+import ./timetable { Conflict, credits_of, gains_no_clash, splits_no_pair }
+
+// One way to grant a request. There's one for each lab that the student would accept.
+pub data Choice { request: RequestId, lab: SectionId? }
+
+pub data Move {
+  choice: Choice,
+  adds: List<SectionId>,
+  drops: List<SectionId>,
+  schedule: List<SectionId>,  // The whole schedule, afterward.
+}
+
+// The ways to grant a request, starting with the student's favorite.
+pub fn choices(term: Term, request: RequestId) -> List<Choice> {
+  labs = term.requests[request].labs
+  if labs.is_empty() { return [Choice { request, lab: none }] }
+  labs.map(lab => Choice { request, lab })
+}
+
+// The request offers to drop this section, or a lecture that it's a lab of.
+pub spec fn is_offered(sections: [Section], request: Request, id: SectionId) -> Bool {
+  request.drops.has(id)
+    or (sections.get(id) is some(lab)
+      and any lecture in lab.lectures { request.drops.has(lecture) })
+}
+
+// Works out the move from this schedule, or fails with the reason that it doesn't suit the student.
+pub fn Move.plan(term: Term, schedule: [SectionId], choice: Choice) -> Move fails Conflict {
+  // The student gets what was asked for, and nothing else.
+  claim if succeeds and term.requests.get(choice.request) is some(asked) {
+    result.schedule.has(asked.section) and every id in result.schedule {
+      schedule.has(id) or id == asked.section or choice.lab == id
+    }
+  }
+
+  // All that was named as a drop goes, unless it's the lab that was chosen. Nothing goes that
+  // wasn't offered.
+  claim if succeeds and term.requests.get(choice.request) is some(asked) {
+    every id in asked.drops {
+      not result.schedule.has(id) or id == asked.section or choice.lab == id
+    }
+  }
+
+  claim if succeeds and term.requests.get(choice.request) is some(asked) {
+    every id in schedule {
+      result.schedule.has(id) or is_offered(term.sections, asked, id)
+    }
+  }
+
+  claim if succeeds { gains_no_clash(term.sections, schedule, result.schedule) }
+  claim if succeeds { splits_no_pair(term.sections, schedule, result.schedule) }
+  claim if succeeds {
+    term.requests.get(choice.request) is some(asked)
+      and term.students.get(asked.student) is some(who)
+      and credits_of(term.sections, result.schedule) <= who.credit_limit.units
+  }
+
+  // The adds and the drops are the whole difference.
+  claim if succeeds {
+    every id: SectionId {
+      result.schedule.count_of(id)
+        == schedule.count_of(id) + result.adds.count_of(id) - result.drops.count_of(id)
+    }
+  }
+
+  request = term.requests[choice.request]
+  if schedule.has(request.section) { fail :already_enrolled(request.section) }
+  if request.drops.first_where(id => not schedule.has(id)) is some(gone) {
+    fail :drop_not_held(gone)
+  }
+
+  var adds: List<SectionId> = [request.section]
+  if choice.lab is some(lab) and not schedule.has(lab) { adds.push(lab) }
+
+  var kept = List<SectionId>(), drops = List<SectionId>()
+  for id in schedule {
+    if choice.lab != id and is_given_up(term.sections, schedule, request, id) {
+      drops.push(id)
+    } else {
+      kept.push(id)
+    }
+  }
+
+  after = kept + adds
+  timetable.check_change(
+    term.sections,
+    term.students[request.student].credit_limit,
+    schedule,
+    after,
+  )
+  Move { choice, adds, drops, schedule: after }
+}
+
+// A lab goes with its lecture, unless it also serves one that the student is keeping.
+fn is_given_up(
+  sections: [Section],
+  schedule: [SectionId],
+  request: Request,
+  id: SectionId,
+) -> Bool {
+  lectures = sections[id].lectures
+  request.drops.has(id)
+    or (lectures.any(lecture => request.drops.has(lecture))
+      and lectures.all(lecture => request.drops.has(lecture) or not schedule.has(lecture)))
+}
