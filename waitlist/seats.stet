@@ -1,0 +1,58 @@
+// Counts the places that are taken in one section, and says whether there's one for a student.
+import ./term { Major, Section }
+
+// `taken` counts all of the major's students, so it may be more than `places`. They fill the
+// reserved places first.
+pub data Quota { major: Major, places: Size, taken: Int }
+
+pub data Seats { capacity: Size, taken: Int, quotas: List<Quota> }
+
+pub type Shortage =
+  | full
+  | reserved  // The places that are left are kept for other majors.
+
+pub fn Seats.empty(section: Section) -> Seats {
+  quotas = section.reserved.map(kept => Quota { major: kept.major, places: kept.places, taken: 0 })
+  Seats { capacity: section.capacity, taken: 0, quotas }
+}
+
+// Counts students of one major in, or out if `students` is negative.
+pub fn Seats.count(edit self, major: Major, students: Int) {
+  @taken += students
+  for edit quota in @quotas {
+    if quota.major == major { quota.taken += students }
+  }
+}
+
+// Why there's no place for one more student of this major, if there isn't.
+pub fn Seats.shortage_for_another(self, major: Major) -> Shortage? { @shortage_with(major, 1) }
+
+// The same for a student who has already been counted in.
+pub fn Seats.shortage(self, major: Major) -> Shortage? { @shortage_with(major, 0) }
+
+fn Seats.shortage_with(self, major: Major, uncounted: Size) -> Shortage? {
+  // A student is refused only for lack of a place, and is never given another major's.
+  spec taken = @taken + uncounted
+  spec is_in_quota = any own in @quotas {
+    own.major == major and own.taken + uncounted <= own.places
+  }
+
+  spec kept_for_others =
+    @quotas.sum(other => if other.major == major { 0 } else { max(other.places - other.taken, 0) })
+
+  claim (result == :full) == (taken > @capacity)
+  claim (result is none)
+    == (taken <= @capacity and (is_in_quota or taken + kept_for_others <= @capacity))
+
+  var spare = @capacity - @taken - uncounted
+  if spare < 0 { return :full }
+  for quota in @quotas {
+    if quota.major != major {
+      spare -= max(quota.places - quota.taken, 0)
+    } else if quota.taken + uncounted <= quota.places {
+      return none
+    }
+  }
+
+  if spare < 0 { :reserved } else { none }
+}
