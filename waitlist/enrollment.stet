@@ -1,0 +1,126 @@
+// Every student's schedule, and the places that they take up. A move may overfill a section here,
+// as the first one in a circle has to. The Roll makes sure that none is left that way.
+import ./moves { Choice, Move, is_offered }
+import ./seats { Seats }
+import ./term { RequestId, SectionId, StudentId, Term }
+import ./timetable { credits_of, gains_no_clash, splits_no_pair }
+
+pub spec fn head_count(schedules: [List<SectionId>], section: SectionId) -> Int {
+  schedules.sum(schedule => schedule.count_of(section))
+}
+
+// One of the requests that this student was granted offered to drop the section.
+spec fn was_traded(term: Term, granted: Set<RequestId>, student: Int, id: SectionId) -> Bool {
+  any number in granted {
+    term.requests.get(number) is some(request)
+      and request.student == student
+      and is_offered(term.sections, request, id)
+  }
+}
+
+pub type Enrollment {
+  pub readonly term: Term,
+  pub readonly schedules: List<List<SectionId>>,
+  pub readonly seats: List<Seats>,
+  pub readonly granted: Set<RequestId>,
+}
+  claim @schedules.size == @term.students.size and @seats.size == @term.sections.size
+  // Since the records were read, no student has gained a clash.
+  claim every at, student in @term.students {
+    gains_no_clash(@term.sections, student.enrolled, @schedules[at])
+  }
+  // Nobody has been left with a lecture and no lab, or a lab and no lecture.
+  claim every at, student in @term.students {
+    splits_no_pair(@term.sections, student.enrolled, @schedules[at])
+  }
+  // Everyone whose schedule has changed is within their credit limit.
+  claim every at, student in @term.students {
+    @schedules[at] == student.enrolled
+      or credits_of(@term.sections, @schedules[at]) <= student.credit_limit.units
+  }
+  // Nobody has lost a class, except for a request of theirs that was granted.
+  claim every at, student in @term.students {
+    every id in student.enrolled {
+      @schedules[at].has(id) or was_traded(@term, @granted, at, id)
+    }
+  }
+  // The counts are true.
+  claim every id, section in @term.sections {
+    @seats[id].capacity == section.capacity and @seats[id].taken == head_count(@schedules, id)
+  }
+
+pub fn Enrollment.of(take term: Term) -> Enrollment {
+  claim identical(result.term, old term) and result.granted.is_empty()
+  claim every at, student in result.term.students { result.schedules[at] == student.enrolled }
+
+  var seats = term.sections.map(Seats.empty), schedules = List<List<SectionId>>()
+  for student in term.students {
+    count_in(edit seats, student.enrolled, student.major, 1)
+    schedules.push(student.enrolled)
+  }
+
+  Enrollment { term, schedules, seats, granted: Set() }
+}
+
+fn count_in(edit seats: List<Seats>, ids: [SectionId], major: term.Major, students: Int) {
+  claim seats.size == old seats.size
+  claim every section in 0..seats.size {
+    seats[section].capacity == (old seats)[section].capacity
+      and seats[section].taken == (old seats)[section].taken + students * ids.count_of(section)
+  }
+
+  for id in ids { seats[id].count(major, students) }
+}
+
+pub fn Enrollment.student_of(self, request: RequestId) -> StudentId {
+  @term.requests[request].student
+}
+
+pub fn Enrollment.major_of(self, request: RequestId) -> term.Major {
+  @term.students[@student_of(request)].major
+}
+
+pub fn Enrollment.plan(self, choice: Choice) -> Move fails timetable.Conflict {
+  Move.plan(@term, @schedules[@student_of(choice.request)], choice)
+}
+
+// Grants a request, whether or not there's room. It has to suit the student.
+pub fn Enrollment.apply(edit self, choice: Choice) -> Move {
+  require not @granted.has(choice.request)
+
+  claim identical(@term, old @term)
+
+  // A request counts as granted only if its student gets the section, and only they are affected.
+  claim every number: RequestId {
+    @granted.has(number) == (number == choice.request or (old @granted).has(number))
+  }
+
+  claim @term.requests.get(choice.request) is some(asked)
+    and @schedules.get(asked.student) is some(now)
+    and now.has(asked.section)
+    and @schedules == (old @schedules).with_item_at(asked.student, now)
+
+  // The result's `adds` has every section that gained a student.
+  claim every id in 0..@seats.size {
+    result.adds.has(id) or @seats[id].taken <= (old @seats)[id].taken
+  }
+
+  claim every at, schedule in @schedules {
+    every id in schedule { result.adds.has(id) or (old @schedules)[at].has(id) }
+  }
+
+  move = @plan(choice) catch _ { panic("a request was chosen that doesn't suit its student") }
+  student = @student_of(choice.request)
+  major = @major_of(choice.request)
+  count_in(edit @seats, move.adds, major, 1)
+  count_in(edit @seats, move.drops, major, -1)
+  spec before = @schedules
+  @schedules[student] = move.schedule
+  prove every id in 0..@seats.size {
+    head_count(@schedules, id)
+      == head_count(before, id) + move.schedule.count_of(id) - before[student].count_of(id)
+  }
+
+  @granted.add(choice.request)
+  move
+}

@@ -1,0 +1,68 @@
+// The one place where requests are granted. The code that chooses them only proposes.
+import ./enrollment { Enrollment, head_count }
+import ./moves { Choice, Move }
+import ./term { Term }
+
+pub type Roll { pub readonly now: Enrollment }
+  // A section that anyone has been let into is within its capacity.
+  claim every at, student in @now.term.students {
+    every id, section in @now.term.sections {
+      if @now.schedules[at].has(id) and not student.enrolled.has(id) {
+        head_count(@now.schedules, id) <= section.capacity
+      }
+    }
+  }
+
+pub fn Roll.of(take term: Term) -> Roll {
+  claim identical(result.now.term, old term)
+
+  Roll { now: Enrollment.of(term) }
+}
+
+// Grants these requests at once, so each may take a place that another gives up. It panics if
+// that leaves anyone without a place.
+pub fn Roll.grant(edit self, choices: [Choice]) -> List<Move> {
+  claim identical(@now.term, old @now.term)
+
+  var made = List<Move>()
+  for choice in choices {
+    invariant identical(@now.term, old @now.term)
+    invariant every id in 0..@now.seats.size {
+      is_added(made, id) or @now.seats[id].taken <= (old @now.seats)[id].taken
+    }
+
+    invariant every at, schedule in @now.schedules {
+      every id in schedule { is_added(made, id) or (old @now.schedules)[at].has(id) }
+    }
+
+    made.push(@now.apply(choice))
+  }
+
+  if not all_have_places(@now, made) { panic("a request was chosen that has no place") }
+  made
+}
+
+spec fn is_added(made: [Move], id: Int) -> Bool {
+  any move in made {
+    any added in move.adds { added == id }
+  }
+}
+
+fn all_have_places(now: Enrollment, made: [Move]) -> Bool {
+  claim if result {
+    every move in made {
+      every id in move.adds {
+        now.seats.get(id) is some(seats) and seats.taken <= seats.capacity
+      }
+    }
+  }
+
+  for move in made {
+    major = now.major_of(move.choice.request)
+    for id in move.adds {
+      if now.seats[id].shortage(major) is not none { return false }
+    }
+  }
+
+  true
+}
