@@ -1,5 +1,6 @@
 // Short ways to write records in a test.
 import time
+import ./board { Board }
 import ./records { Credits, Day, Meeting, Request, Section, Student }
 
 pub fn names(words: Str) -> List<Text> { words.words().map(word => copy word) }
@@ -38,4 +39,19 @@ pub fn student(id: Str, enrolled: Str = "", major: Text? = none, limit: Credits 
 
 pub fn request(who: Str, add: Str, drop: Str = "", rank: Int = 1, labs: Str = "") -> Request {
   Request { student: who, add, rank, drop: names(drop), labs: names(labs) }
+}
+
+// Each step in a line, such as "ann +x -y, bo +y -x".
+pub fn story(board: Board) -> List<Text> {
+  term = board.roll.now.term
+  board.steps.map(
+    step => step
+      .map(move => {
+        var line = copy term.students[board.roll.now.student_of(move.choice.request)].name
+        for id in move.adds { line.add(" +{term.sections[id].name}") }
+        for id in move.drops { line.add(" -{term.sections[id].name}") }
+        line
+      })
+      .join(", ")
+  )
 }
