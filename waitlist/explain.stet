@@ -1,0 +1,92 @@
+// Turns a cleared board into a report.
+import ./board { Board }
+import ./enrollment { Enrollment }
+import ./moves { Choice, Move }
+import ./reports { Grant, Load, Pair, Reason, Report, Schedule, Step, Subject, Waiting }
+import ./term { RequestId, SectionId, Term }
+import ./timetable { Conflict }
+import ./records
+
+pub fn report(board: Board) -> Report {
+  now = board.roll.now
+  var schedules = List<Schedule>(), waiting = List<Waiting>(), overfull = List<Text>()
+  for id, student in now.term.students {
+    schedules.push(Schedule {
+      student: student.name,
+      sections: names(now.term, now.schedules[id]),
+      credits: timetable.total_credits(now.term.sections, now.schedules[id]),
+    })
+  }
+
+  for id in 0..now.term.requests.size {
+    if not now.granted.has(id) { waiting.push(explain_wait(now, id)) }
+  }
+
+  for id, section in now.term.sections {
+    if now.seats[id].taken > section.capacity { overfull.push(section.name) }
+  }
+
+  steps = board.steps.map(step => Step { grants: step.map(move => describe_move(now.term, move)) })
+  Report { steps, schedules, waiting, overfull }
+}
+
+fn names(term: Term, ids: [SectionId]) -> List<Text> { ids.map(id => copy term.sections[id].name) }
+
+fn describe_move(term: Term, move: Move) -> Grant {
+  request = term.requests[move.choice.request]
+  Grant {
+    request: request.number,
+    student: term.students[request.student].name,
+    added: names(term, move.adds),
+    dropped: names(term, move.drops),
+  }
+}
+
+fn explain_wait(now: Enrollment, id: RequestId) -> Waiting {
+  request = now.term.requests[id]
+  var reasons = List<Reason>()
+  for choice in moves.choices(now.term, id) { reasons.push_unique(obstacle(now, choice)) }
+
+  Waiting {
+    request: request.number,
+    student: now.term.students[request.student].name,
+    section: now.term.sections[request.section].name,
+    reasons,
+  }
+}
+
+// The student's own conflict comes first, since a free place wouldn't cure it.
+fn obstacle(now: Enrollment, choice: Choice) -> Reason {
+  move = now.plan(choice) catch conflict {
+    limit = now.term.students[now.student_of(choice.request)].credit_limit
+    return describe_conflict(now.term, conflict, limit)
+  }
+
+  for id in move.adds {
+    match now.seats[id].shortage_for_another(now.major_of(choice.request)) {
+      some(:full) => return :full(subject(now.term, id))
+      some(:reserved) => return :reserved(subject(now.term, id))
+      none => {}
+    }
+  }
+
+  panic("a request was left waiting for an open place")
+}
+
+fn describe_conflict(term: Term, conflict: Conflict, limit: records.Credits) -> Reason {
+  match conflict {
+    :already_enrolled(id) => :already_enrolled(subject(term, id))
+    :drop_not_held(id) => :drop_not_held(subject(term, id))
+    :same_course(added, other) => :same_course(pair(term, added, other))
+    :clash(added, other) => :clash(pair(term, added, other))
+    :unpaired(id) if term.sections[id].is_lab() => :needs_lecture(subject(term, id))
+    :unpaired(id) => :needs_lab(subject(term, id))
+    :over_credit_limit(credits) => :over_credit_limit(Load { credits, limit })
+  }
+}
+
+fn subject(term: Term, id: SectionId) -> Subject { Subject { section: term.sections[id].name } }
+
+fn pair(term: Term, id: SectionId, other: SectionId) -> Pair {
+  Pair { section: term.sections[id].name, other: term.sections[other].name }
+}
