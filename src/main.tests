@@ -1,0 +1,80 @@
+// These tests run the real main on a simulated machine.
+import server/scenarios { CommandResult, run_command }
+
+const records = `
+  {"sections": [
+    {"id": "ART", "credits": 1, "capacity": 1, "reserved": {"art": 1},
+     "meetings": [{"days": ["mon"], "start": "09:00", "end": "10:00"}]},
+    {"id": "BIO", "credits": 3, "capacity": 0}],
+   "students": [
+    {"id": "ann", "major": "art", "credit_limit": 9, "enrolled": ["BIO"]},
+    {"id": "bo", "credit_limit": 9}],
+   "requests": [
+    {"student": "bo", "add": "ART", "rank": 1},
+    {"student": "ann", "add": "ART", "drop": ["BIO"], "rank": 2}]}
+  `
+
+const listed = """
+  Granted
+    #2 ann gets ART, drops BIO
+
+  Schedules
+    ann: ART (1 credit)
+    bo: no classes
+
+  Still waiting
+    #1 bo for ART: ART is full
+
+  """
+
+fn with_tool(scene: fn()) {
+  scenarios.run(main, autostart: false, files: [("in", records)], scene)
+}
+
+test "the report is printed for a file or for standard input" with scenarios {
+  with_tool(() => {
+    expect run_command("in") == CommandResult { stdout: listed }
+    expect run_command("", input: records) == CommandResult { stdout: listed }
+  })
+}
+
+test "the report can be JSON" with scenarios {
+  expected =
+    `{"steps":[{"grants":[{"request":2,"student":"ann","added":["ART"],"dropped":["BIO"]}]}],`
+      + `"schedules":[{"student":"ann","sections":["ART"],"credits":1.00},`
+      + `{"student":"bo","sections":[],"credits":0.00}],`
+      + `"waiting":[{"request":1,"student":"bo","section":"ART",`
+      + `"reasons":[{"reason":"full","section":"ART"}]}],"overfull":[]}`
+
+  with_tool(() => {
+    expect run_command("in --json") == CommandResult { stdout: "{expected}\n" }
+  })
+}
+
+test "a section that stays overfull is pointed out" with scenarios {
+  input = records.replace(`"drop": ["BIO"], `, "")
+  with_tool(() => {
+    expect run_command("", input: input).stdout.ends_with("and still so\n  BIO\n")
+  })
+}
+
+test "an id can't forge a line of the report" with scenarios {
+  input = records.replace(`"bo"`, `"bo\nGranted"`)
+  with_tool(() => {
+    expect run_command("", input: input).stdout.lines().size == listed.lines().size
+  })
+}
+
+test "bad records exit with 1, and a file that can't be read with 2" with scenarios {
+  with_tool(() => {
+    expect run_command("", input: records.replace(`"drop": ["BIO"]`, `"drop": ["BOI"]`))
+      == CommandResult { exit_code: 1, stderr: "waitlist: request 2: there's no section BOI\n" }
+    expect run_command("", input: records.replace("10:00", "08:00")) == CommandResult {
+      exit_code: 1,
+      stderr: "waitlist: \"sections[0].meetings[0]\": a meeting has to end after it starts\n",
+    }
+
+    expect run_command("x")
+      == CommandResult { exit_code: 2, stderr: "waitlist: \"x\": no such file or folder\n" }
+  })
+}
