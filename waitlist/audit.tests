@@ -1,0 +1,104 @@
+// Replays the report for each made-up college on the model, and checks every rule along the way.
+import json
+import ./colleges { college }
+import ./model { Campus, Offer }
+import ./reports { Grant, Reason, Report, Waiting }
+import ./waitlist { Records, clear }
+
+fn audit(office: Records) -> Report {
+  report = clear(office)
+  var campus = Campus.of(office)
+  var waiting = List.filled_by(office.requests.size, at => at + 1)
+  waiting.sort_with((a, b) => campus.is_ahead(a, b))
+  for step in report.steps {
+    offers = step.grants.map(grant => offer_for(campus, grant))
+    expect offers.map(offer => offer.number) == first_with_a_place(campus, waiting)
+    campus = campus.after(offers) else panic("a step breaks a rule")
+    waiting.retain(number => not offers.any(offer => offer.number == number))
+  }
+
+  expect first_with_a_place(campus, waiting).is_empty()
+  expect report.waiting.map(each => Int(each.request)) == waiting
+  for each in report.waiting { check_reasons(campus, each) }
+  check_schedules(campus, report)
+  report
+}
+
+// The best-ranked request that could be granted by itself, if there is one.
+fn first_with_a_place(campus: Campus, waiting: [Int]) -> List<Int> {
+  copy waiting
+    .filter(number => campus.offers(number).any(offer => campus.after([offer]) is not none))
+    .first_items(1)
+}
+
+// The offer that does exactly what the report says was done.
+fn offer_for(campus: Campus, grant: Grant) -> Offer {
+  expect grant.student == campus.request(grant.request).student
+  before = campus.schedules[grant.student]
+  campus.offers(grant.request).first_where(offer => {
+    after = campus.proposed(offer)
+    Set.of(grant.added) == Set.of(after.filter(id => not before.has(id)))
+      and Set.of(grant.dropped) == Set.of(before.filter(id => not after.has(id)))
+  }) else panic("a grant isn't what was asked for")
+}
+
+fn check_schedules(campus: Campus, report: Report) {
+  expect report.schedules.map(each => each.student) == campus.schedules.keys()
+  for each in report.schedules {
+    expect each.sections.sorted() == campus.schedules[each.student].sorted()
+    expect each.credits == campus.credits(each.sections)
+  }
+
+  overfull = campus.office.sections.filter(each => campus.majors_in(each.id).size > each.capacity)
+  expect report.overfull == overfull.map(each => each.id)
+}
+
+// Every reason is true, and together they account for every lab.
+fn check_reasons(campus: Campus, waiting: Waiting) {
+  request = campus.request(waiting.request)
+  expect waiting.student == request.student and waiting.section == request.add
+  offers = campus.offers(waiting.request)
+  expect waiting.reasons.all(reason => offers.any(offer => is_true(campus, offer, reason)))
+  expect offers.all(offer => waiting.reasons.any(reason => is_true(campus, offer, reason)))
+}
+
+fn is_true(campus: Campus, offer: Offer, reason: Reason) -> Bool {
+  request = campus.request(offer.number)
+  before = campus.schedules[request.student]
+  after = campus.proposed(offer)
+  added = after.filter(id => not before.has(id))
+  match reason {
+    :full(it) => added.has(it.section)
+      and campus.majors_in(it.section).size >= campus.section(it.section).capacity
+    :reserved(it) => added.has(it.section)
+      and campus.majors_in(it.section).size < campus.section(it.section).capacity
+      and not campus.can_seat(request.student, it.section)
+    :clash(it) =>
+      added.has(it.section) and after.has(it.other) and campus.clash(it.section, it.other)
+    :same_course(it) =>
+      added.has(it.section) and after.has(it.other) and campus.is_repeat(it.section, it.other)
+    :over_credit_limit(it) =>
+      campus.credits(after) == it.credits > it.limit == campus.student(request.student).credit_limit
+    :needs_lab(it) =>
+      campus.is_alone(it.section, after) and campus.lectures_of(it.section).is_empty()
+    :needs_lecture(it) =>
+      campus.is_alone(it.section, after) and campus.section(it.section).labs.is_empty()
+    :already_enrolled(it) => it.section == request.add and before.has(it.section)
+    :drop_not_held(it) => request.drop.has(it.section) and not before.has(it.section)
+  }
+}
+
+test "any college is cleared by the rules" (seed: u64) { _ = audit(college(seed)) }
+
+test "the made-up colleges meet every reason for waiting" {
+  var kinds = Set<Text>()
+  for seed in 0..500 {
+    for waiting in audit(college(u64(seed))).waiting {
+      for reason in waiting.reasons {
+        kinds.add(json.parse(json.encode(reason)).at("reason").text())
+      }
+    }
+  }
+
+  expect kinds.size == 9
+}

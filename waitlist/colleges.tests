@@ -1,0 +1,85 @@
+// Makes up small, crowded colleges.
+import random { Rng }
+import ./fixtures { meeting, names }
+import ./records { Day, Records, Request, Section, Student }
+
+const majors: List<Text?> = [none, "cs", "art"]
+
+// Two of the lectures share a lab, and the records may break any rule from the start.
+pub fn college(seed: u64) -> Records {
+  var rng = random.new(seed)
+  var sections = names("w x y z chem bio a b c").map(id => any_section(edit rng, id))
+  sections[4].labs = names("a b")
+  sections[5].labs = names("b c")
+
+  // Fewer subjects make for more competition.
+  subjects = copy sections[rng.below(4)..4 + rng.below(3)]
+  students = names("ann bo cy di ed flo").map(id => any_student(edit rng, id, subjects))
+  for edit section in sections {
+    enrolled = students.count(student => student.enrolled.has(section.id))
+    section.capacity = max(enrolled + [0, 0, 0, 0, 0, 0, 1, 1, -1][rng.below(9)], 0)
+    if rng.below(4) == 0 { reserve_some(edit rng, edit section) }
+  }
+
+  requests = List.filled_by(
+    4 + rng.below(9),
+    _ => any_request(edit rng, students[rng.below(students.size)], subjects),
+  )
+  Records { sections, students, requests }
+}
+
+fn any_of(edit rng: Rng, ids: [Text]) -> Text { ids[rng.below(ids.size)] }
+
+fn any_section(edit rng: Rng, id: Text) -> Section {
+  start = 8 + rng.below(6)
+  Section {
+    id,
+    course: if rng.below(5) == 0 { "shared" } else { none },
+    credits: if rng.below(3) == 0 { 1.5 } else { 3 },
+    capacity: 0,
+    meetings: [meeting(Day.all[rng.below(3)], start, start + 1 + rng.below(2))],
+  }
+}
+
+fn reserve_some(edit rng: Rng, edit section: Section) {
+  for_cs = rng.below(section.capacity + 1)
+  section.reserved["cs"] = for_cs
+  section.reserved["art"] = rng.below(section.capacity - for_cs + 1)
+}
+
+fn any_student(edit rng: Rng, id: Text, subjects: [Section]) -> Student {
+  var enrolled = List<Text>()
+  for _ in 0..1 + rng.below(2) {
+    subject = subjects[rng.below(subjects.size)]
+    if enrolled.has(subject.id) { continue }
+    enrolled.push(subject.id)
+    if not subject.labs.is_empty() and rng.below(12) > 0 {
+      enrolled.push_unique(any_of(edit rng, subject.labs))
+    }
+  }
+
+  Student {
+    id,
+    major: majors[rng.below(3)],
+    credit_limit: if rng.below(4) == 0 { 6 } else { 15 },
+    enrolled,
+  }
+}
+
+fn any_request(edit rng: Rng, student: Student, subjects: [Section]) -> Request {
+  unheld = subjects.filter(each => not student.enrolled.has(each.id))
+  wanted = if unheld.is_empty() or rng.below(8) == 0 { subjects } else { unheld }
+  subject = wanted[rng.below(wanted.size)]
+  var request = Request { student: student.id, add: subject.id, rank: rng.below(5) }
+  if not subject.labs.is_empty() and rng.below(2) == 0 {
+    lab = any_of(edit rng, subject.labs)
+    if student.enrolled.has(subject.id) { request.add = lab } else { request.labs = [lab] }
+  }
+
+  for _ in 0..[0, 1, 1, 1, 1, 2][rng.below(6)] {
+    drop = if rng.below(12) == 0 { subjects[0].id } else { any_of(edit rng, student.enrolled) }
+    if drop != request.add { request.drop.push_unique(drop) }
+  }
+
+  request
+}

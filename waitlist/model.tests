@@ -1,0 +1,131 @@
+// The rules, written slowly and plainly on the office's own records. It calls none of the library.
+import ./records { CreditTotal, Records, Request, Section, Student }
+
+pub data Campus { office: Records, schedules: Map<Text, List<Text>> }
+
+// A request, by its number, and the lab that it would be granted with.
+pub data Offer { number: Int, lab: Text? }
+
+pub fn Campus.of(office: Records) -> Campus {
+  Campus { office, schedules: Map.of(office.students, each => (each.id, each.enrolled)) }
+}
+
+pub fn Campus.section(self, id: Str) -> read Section {
+  @office.sections.first_where(each => each.id == id) else panic("no such section")
+}
+
+pub fn Campus.student(self, id: Str) -> read Student {
+  @office.students.first_where(each => each.id == id) else panic("no such student")
+}
+
+pub fn Campus.request(self, number: Int) -> read Request { @office.requests[number - 1] }
+
+pub fn Campus.is_ahead(self, a: Int, b: Int) -> Bool {
+  (@request(a).rank, a) < (@request(b).rank, b)
+}
+
+pub fn Campus.offers(self, number: Int) -> List<Offer> {
+  request = @request(number)
+  labs = if request.labs.is_empty() { @section(request.add).labs } else { request.labs }
+  if labs.is_empty() {
+    [Offer { number, lab: none }]
+  } else {
+    labs.map(lab => Offer { number, lab })
+  }
+}
+
+pub fn Campus.lectures_of(self, lab: Text) -> List<Text> {
+  @office.sections.filter(each => each.labs.has(lab)).map(each => each.id)
+}
+
+pub fn Campus.credits(self, schedule: [Text]) -> CreditTotal {
+  var total: CreditTotal = 0
+  for id in schedule { total += @section(id).credits }
+  total
+}
+
+pub fn Campus.clash(self, a: Text, b: Text) -> Bool {
+  a != b
+    and @section(a).meetings.any(
+      x => @section(b).meetings
+        .any(y => x.days.any(day => y.days.has(day)) and not (x.end <= y.start or y.end <= x.start))
+    )
+}
+
+pub fn Campus.is_repeat(self, a: Text, b: Text) -> Bool {
+  are_lectures = @lectures_of(a).is_empty() and @lectures_of(b).is_empty()
+  is_one_course = @section(a).course is some(course) and @section(b).course == course
+  a != b
+    and ((are_lectures and is_one_course)
+      or @office.sections.any(each => each.labs.has(a) and each.labs.has(b)))
+}
+
+pub fn Campus.is_alone(self, id: Text, schedule: [Text]) -> Bool {
+  partners = @section(id).labs + @lectures_of(id)
+  schedule.has(id) and not partners.is_empty() and not partners.any(each => schedule.has(each))
+}
+
+// The schedule that an offer would give, whether or not it's allowed.
+pub fn Campus.proposed(self, offer: Offer) -> List<Text> {
+  request = @request(offer.number)
+  before = @schedules[request.student]
+  rest = before.filter(id => not request.drop.has(id))
+  var after = rest.filter(
+    id => not (@lectures_of(id).any(each => request.drop.has(each)) and @is_alone(id, rest))
+  )
+  after.push_unique(request.add)
+  if offer.lab is some(lab) { after.push_unique(lab) }
+  after
+}
+
+pub fn Campus.suits(self, offer: Offer) -> Bool {
+  request = @request(offer.number)
+  before = @schedules[request.student]
+  after = @proposed(offer)
+  added = after.filter(id => not before.has(id))
+  added.has(request.add)
+    and request.drop.all(id => before.has(id))
+    and not added.any(a => after.any(b => @clash(a, b) or @is_repeat(a, b)))
+    and not after.any(id => @is_alone(id, after) and not @is_alone(id, before))
+    and @credits(after) <= @student(request.student).credit_limit
+}
+
+// The majors of the students in a section.
+pub fn Campus.majors_in(self, id: Text) -> List<Text?> {
+  @office.students.filter(each => @schedules[each.id].has(id)).map(each => each.major)
+}
+
+// Seats the section's students one by one, with this one last.
+pub fn Campus.can_seat(self, who: Text, id: Text) -> Bool {
+  var kept = copy @section(id).reserved
+  var general = @section(id).capacity - kept.values().sum(), is_seated = false
+  others = @office.students.filter(each => each.id != who and @schedules[each.id].has(id))
+  for each in others + [@student(who)] {
+    if each.major is some(major) and kept.get(major) is some(places) and places > 0 {
+      kept[major] = places - 1
+      is_seated = true
+    } else {
+      general -= 1
+      is_seated = general >= 0
+    }
+  }
+
+  is_seated and others.size < @section(id).capacity
+}
+
+// The campus after granting these offers at once, or none if that breaks a rule.
+pub fn Campus.after(self, offers: [Offer]) -> Campus? {
+  var next = copy self
+  for offer in offers {
+    if not @suits(offer) or not next.suits(offer) { return none }
+    next.schedules[@request(offer.number).student] = next.proposed(offer)
+  }
+
+  for who, schedule in next.schedules {
+    if schedule.any(id => not @schedules[who].has(id) and not next.can_seat(who, id)) {
+      return none
+    }
+  }
+
+  next
+}
