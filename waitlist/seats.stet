@@ -24,6 +24,12 @@ pub fn Seats.count(edit self, major: Major, students: Int) {
   }
 }
 
+// Whether all of this major's students sit in its reserved places. If so, one who leaves frees a
+// place that no other major can have.
+pub fn Seats.is_within_quota(self, major: Major) -> Bool {
+  @quotas.any(quota => quota.major == major and quota.taken <= quota.places)
+}
+
 // Why there's no place for one more student of this major, if there isn't.
 pub fn Seats.shortage_for_another(self, major: Major) -> Shortage? { @shortage_with(major, 1) }
 

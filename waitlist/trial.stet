@@ -1,0 +1,101 @@
+// A set of moves that's being tried out, without changing the board.
+import ./board { Board }
+import ./moves { Move }
+import ./seats { Seats }
+import ./term { Major, RequestId, SectionId, StudentId }
+
+// One of a request's options on the board. It only means that until the next grant.
+pub data Pick { request: RequestId, option: Size }
+
+// A place that a student in the trial has to have.
+pub data Need { section: SectionId, major: Major }
+
+pub type Trial {
+  pub readonly picks: List<Pick> = [],
+  picks_of_student: Map<StudentId, List<Pick>> = Map(),
+  changed_seats: Map<SectionId, Seats> = Map(),
+}
+
+pub fn move_of(board: Board, pick: Pick) -> read Move { board.options[pick.request][pick.option] }
+
+pub fn picks_for(board: Board, request: RequestId) -> List<Pick> {
+  List.filled_by(board.options[request].size, option => Pick { request, option })
+}
+
+pub fn needs_of(board: Board, pick: Pick) -> List<Need> {
+  major = board.roll.now.major_of(pick.request)
+  move_of(board, pick).adds.map(section => Need { section, major })
+}
+
+// Adds a move, whether or not there's a place for it. It returns false, and does nothing, if the
+// move doesn't go with the same student's others.
+pub fn Trial.add(edit self, board: Board, pick: Pick) -> Bool {
+  edit own = @picks_of_student.get_or_insert(board.roll.now.student_of(pick.request), [])
+  if not can_follow(board, own, pick) { return false }
+  own.push(pick)
+  @picks.push(pick)
+  @count(board, pick, 1)
+  true
+}
+
+pub fn Trial.remove_last(edit self, board: Board) {
+  pick = @picks.pop() else panic("the trial is empty")
+  _ = @picks_of_student[board.roll.now.student_of(pick.request)].pop()
+  @count(board, pick, -1)
+}
+
+pub fn Trial.is_met(self, board: Board, need: Need) -> Bool {
+  @seats(board, need.section).shortage(need.major) is none
+}
+
+// Whether this move would bring an unmet need any closer to being met.
+pub fn Trial.is_helped_by(self, board: Board, need: Need, pick: Pick) -> Bool {
+  if not move_of(board, pick).drops.has(need.section) { return false }
+  seats = @seats(board, need.section)
+  seats.is_within_quota(need.major)
+    or not seats.is_within_quota(board.roll.now.major_of(pick.request))
+}
+
+// Whether these moves can all be made at once.
+pub fn works(board: Board, picks: [Pick]) -> Bool {
+  var trial = Trial {}
+  for pick in picks {
+    if not trial.add(board, pick) { return false }
+  }
+
+  picks.all(pick => needs_of(board, pick).all(need => trial.is_met(board, need)))
+}
+
+fn Trial.seats(self, board: Board, section: SectionId) -> read Seats {
+  @changed_seats.get(section) else board.roll.now.seats[section]
+}
+
+fn Trial.count(edit self, board: Board, pick: Pick, direction: Int) {
+  major = board.roll.now.major_of(pick.request)
+  move = move_of(board, pick)
+  for section in move.adds { @count_in(board, section, major, direction) }
+  for section in move.drops { @count_in(board, section, major, -direction) }
+}
+
+fn Trial.count_in(edit self, board: Board, section: SectionId, major: Major, students: Int) {
+  @changed_seats
+    .get_or_insert_by(section, () => copy board.roll.now.seats[section])
+    .count(major, students)
+}
+
+// Whether a move still suits its student after their earlier ones, and still does the same thing.
+fn can_follow(board: Board, earlier: [Pick], pick: Pick) -> Bool {
+  if earlier.is_empty() { return true }
+  if earlier.any(each => each.request == pick.request) { return false }
+
+  now = board.roll.now
+  var schedule = copy now.schedules[now.student_of(pick.request)]
+  for each in earlier + [pick] {
+    alone = move_of(board, each)
+    in_turn = Move.plan(now.term, schedule, alone.choice) catch _ { return false }
+    if in_turn.adds != alone.adds or in_turn.drops != alone.drops { return false }
+    schedule = in_turn.schedule
+  }
+
+  true
+}
