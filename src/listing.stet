@@ -26,7 +26,11 @@ fn block(title: Str, lines: [Text]) -> Text {
   text
 }
 
-fn step_lines(step: Step) -> List<Text> { step.grants.map(grant_line) }
+fn step_lines(step: Step) -> List<Text> {
+  lines = step.grants.map(grant_line)
+  if lines.size == 1 { return lines }
+  ["A circle of {lines.size}, all at once:"] + lines.map(line => "  {line}")
+}
 
 fn grant_line(grant: Grant) -> Text {
   line = "#{grant.request} {grant.student} gets {grant.added.join(" and ")}"
@@ -42,5 +46,6 @@ fn schedule_line(schedule: Schedule) -> Text {
 
 fn waiting_line(waiting: Waiting) -> Text {
   reasons = waiting.reasons.map(reason => reason.text())
-  "#{waiting.request} {waiting.student} for {waiting.section}: {reasons.join("; ")}"
+  note = if waiting.is_undecided { " (a higher --search-limit may find a circle)" } else { "" }
+  "#{waiting.request} {waiting.student} for {waiting.section}: {reasons.join("; ")}{note}"
 }

@@ -9,7 +9,8 @@ import ./listing
 // Clears a term's course waitlists. It reads standard input if there's no FILE.
 data Options {
   file: cli.File?,
-  json: Bool,  // print the report as JSON
+  json: Bool,                                          // print the report as JSON
+  search_limit: Size = waitlist.default_search_limit,  // dead ends to try for each request's circle
 }
 
 Options is cli.Cli { file as "FILE" }
@@ -23,7 +24,7 @@ fn main() -> u8 {
   source = io.reader_or_stdin(options.file?.path()).read_all() catch e { return complain(2, "{e}") }
 
   office = Records.from_json(source) catch e { return complain(1, "{e}") }
-  report = waitlist.clear(office) catch e { return complain(1, e.text()) }
+  report = waitlist.clear(office, options.search_limit) catch e { return complain(1, e.text()) }
   output = if options.json { json.encode(report) + "\n" } else { listing.of(report) }
   io.write_stdout(output) catch e { return complain(3, "the report is incomplete: {e}") }
   0

@@ -44,7 +44,7 @@ test "the report can be JSON" with scenarios {
       + `"schedules":[{"student":"ann","sections":["ART"],"credits":1.00},`
       + `{"student":"bo","sections":[],"credits":0.00}],`
       + `"waiting":[{"request":1,"student":"bo","section":"ART",`
-      + `"reasons":[{"reason":"full","section":"ART"}]}],"overfull":[]}`
+      + `"reasons":[{"reason":"full","section":"ART"}],"is_undecided":false}],"overfull":[]}`
 
   with_tool(() => {
     expect run_command("in --json") == CommandResult { stdout: "{expected}\n" }
@@ -76,5 +76,41 @@ test "bad records exit with 1, and a file that can't be read with 2" with scenar
 
     expect run_command("x")
       == CommandResult { exit_code: 2, stderr: "waitlist: \"x\": no such file or folder\n" }
+  })
+}
+
+// ann and bo could swap, but that would leave ART over its capacity.
+const near_circle = `
+  {"sections": [
+    {"id": "ART", "credits": 3, "capacity": 1}, {"id": "BIO", "credits": 3, "capacity": 1}],
+   "students": [
+    {"id": "ann", "credit_limit": 9, "enrolled": ["ART"]},
+    {"id": "bo", "credit_limit": 9, "enrolled": ["BIO"]},
+    {"id": "cy", "credit_limit": 9, "enrolled": ["ART"]}],
+   "requests": [
+    {"student": "ann", "add": "BIO", "drop": ["ART"], "rank": 1},
+    {"student": "bo", "add": "ART", "drop": ["BIO"], "rank": 1}]}
+  `
+
+test "a circle is printed as one step" with scenarios {
+  input = near_circle.replace(`"capacity": 1},`, `"capacity": 2},`)
+  expected = """
+    Granted
+      A circle of 2, all at once:
+        #1 ann gets BIO, drops ART
+        #2 bo gets ART, drops BIO
+
+    """
+
+  with_tool(() => {
+    expect run_command("", input: input).stdout.starts_with(expected)
+  })
+}
+
+test "a request is marked if the search for its circle gave up" with scenarios {
+  with_tool(() => {
+    expect run_command("", input: near_circle).stdout.contains("#1 ann for BIO: BIO is full\n")
+    expect run_command("--search-limit 0", input: near_circle).stdout
+      .contains("#1 ann for BIO: BIO is full (a higher --search-limit may find a circle)\n")
   })
 }

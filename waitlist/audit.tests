@@ -12,12 +12,16 @@ fn audit(office: Records) -> Report {
   waiting.sort_with((a, b) => campus.is_ahead(a, b))
   for step in report.steps {
     offers = step.grants.map(grant => offer_for(campus, grant))
-    expect offers.map(offer => offer.number) == first_with_a_place(campus, waiting)
+
+    // A circle is only sought once no open place can be filled.
+    alone = if offers.size == 1 { offers.map(offer => offer.number) } else { [] }
+    expect alone == first_with_a_place(campus, waiting)
     campus = campus.after(offers) else panic("a step breaks a rule")
     waiting.retain(number => not offers.any(offer => offer.number == number))
   }
 
-  expect first_with_a_place(campus, waiting).is_empty()
+  expect not can_grant_any(campus, waiting, [])
+  expect not report.waiting.any(each => each.is_undecided)
   expect report.waiting.map(each => Int(each.request)) == waiting
   for each in report.waiting { check_reasons(campus, each) }
   check_schedules(campus, report)
@@ -31,15 +35,20 @@ fn first_with_a_place(campus: Campus, waiting: [Int]) -> List<Int> {
     .first_items(1)
 }
 
+// Tries every set of these requests, with every lab, on top of those that are already chosen.
+fn can_grant_any(campus: Campus, numbers: [Int], chosen: [Offer]) -> Bool {
+  if not campus.go_together(chosen) { return false }
+  [number, ..] = numbers else return not chosen.is_empty() and campus.after(chosen) is not none
+  can_grant_any(campus, numbers[1..], chosen)
+    or campus.offers(number).any(offer => can_grant_any(campus, numbers[1..], chosen + [offer]))
+}
+
 // The offer that does exactly what the report says was done.
 fn offer_for(campus: Campus, grant: Grant) -> Offer {
   expect grant.student == campus.request(grant.request).student
-  before = campus.schedules[grant.student]
-  campus.offers(grant.request).first_where(offer => {
-    after = campus.proposed(offer)
-    Set.of(grant.added) == Set.of(after.filter(id => not before.has(id)))
-      and Set.of(grant.dropped) == Set.of(before.filter(id => not after.has(id)))
-  }) else panic("a grant isn't what was asked for")
+  change = (Set.of(grant.added), Set.of(grant.dropped))
+  campus.offers(grant.request).first_where(offer => campus.change(offer) == change)
+    else panic("a grant isn't what was asked for")
 }
 
 fn check_schedules(campus: Campus, report: Report) {

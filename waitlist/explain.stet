@@ -7,7 +7,7 @@ import ./term { RequestId, SectionId, Term }
 import ./timetable { Conflict }
 import ./records
 
-pub fn report(board: Board) -> Report {
+pub fn report(board: Board, undecided: Set<RequestId>) -> Report {
   now = board.roll.now
   var schedules = List<Schedule>(), waiting = List<Waiting>(), overfull = List<Text>()
   for id, student in now.term.students {
@@ -19,7 +19,7 @@ pub fn report(board: Board) -> Report {
   }
 
   for id in 0..now.term.requests.size {
-    if not now.granted.has(id) { waiting.push(explain_wait(now, id)) }
+    if not now.granted.has(id) { waiting.push(explain_wait(now, id, undecided.has(id))) }
   }
 
   for id, section in now.term.sections {
@@ -42,7 +42,7 @@ fn describe_move(term: Term, move: Move) -> Grant {
   }
 }
 
-fn explain_wait(now: Enrollment, id: RequestId) -> Waiting {
+fn explain_wait(now: Enrollment, id: RequestId, is_undecided: Bool) -> Waiting {
   request = now.term.requests[id]
   var reasons = List<Reason>()
   for choice in moves.choices(now.term, id) { reasons.push_unique(obstacle(now, choice)) }
@@ -52,6 +52,7 @@ fn explain_wait(now: Enrollment, id: RequestId) -> Waiting {
     student: now.term.students[request.student].name,
     section: now.term.sections[request.section].name,
     reasons,
+    is_undecided,
   }
 }
 

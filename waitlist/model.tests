@@ -129,3 +129,23 @@ pub fn Campus.after(self, offers: [Offer]) -> Campus? {
 
   next
 }
+
+// Each offer would suit its student, and do the same thing, whichever of the others came first.
+pub fn Campus.go_together(self, offers: [Offer]) -> Bool {
+  offers.all(offer => {
+    who = @request(offer.number).student
+    others = offers.filter(each => each != offer and @request(each.number).student == who)
+    if not @suits(offer) { return false }
+    if others.is_empty() { return true }
+    var next = copy self
+    next.schedules[who] = @proposed(offer)
+    others.all(each => next.change(each) == @change(each)) and next.go_together(others)
+  })
+}
+
+// What an offer adds and what it drops.
+pub fn Campus.change(self, offer: Offer) -> (Set<Text>, Set<Text>) {
+  before = Set.of(@schedules[@request(offer.number).student])
+  after = Set.of(@proposed(offer))
+  (after.difference(before), before.difference(after))
+}

@@ -26,6 +26,7 @@ pub data Waiting {
   section: Text,
   // What's in the way once all the steps are made. Each lab that would do may have its own reason.
   reasons: List<Reason>,
+  is_undecided: Bool,  // The search for a circle reached its limit, so there may be one.
 }
 
 pub type Reason =

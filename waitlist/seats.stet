@@ -24,10 +24,16 @@ pub fn Seats.count(edit self, major: Major, students: Int) {
   }
 }
 
-// Whether all of this major's students sit in its reserved places. If so, one who leaves frees a
-// place that no other major can have.
+// Whether all of this major's students sit in its reserved places.
 pub fn Seats.is_within_quota(self, major: Major) -> Bool {
   @quotas.any(quota => quota.major == major and quota.taken <= quota.places)
+}
+
+// Whether a student of this major who leaves would free a place that no other major can have. That
+// isn't so if others already sit in reserved places, since any departure then eases the crowding.
+pub fn Seats.frees_only_for(self, major: Major) -> Bool {
+  @is_within_quota(major)
+    and @taken + @quotas.sum(quota => max(quota.places - quota.taken, 0)) <= @capacity
 }
 
 // Why there's no place for one more student of this major, if there isn't.

@@ -27,6 +27,8 @@ pub fn needs_of(board: Board, pick: Pick) -> List<Need> {
   move_of(board, pick).adds.map(section => Need { section, major })
 }
 
+pub fn Trial.new() -> Trial { Trial {} }
+
 // Adds a move, whether or not there's a place for it. It returns false, and does nothing, if the
 // move doesn't go with the same student's others.
 pub fn Trial.add(edit self, board: Board, pick: Pick) -> Bool {
@@ -58,7 +60,7 @@ pub fn Trial.is_helped_by(self, board: Board, need: Need, pick: Pick) -> Bool {
 
 // Whether these moves can all be made at once.
 pub fn works(board: Board, picks: [Pick]) -> Bool {
-  var trial = Trial {}
+  var trial = Trial()
   for pick in picks {
     if not trial.add(board, pick) { return false }
   }

@@ -31,7 +31,7 @@ test "a swap works only if the place that's given up can be taken" {
 
 test "only someone who leaves an unreserved place helps a student of no major" {
   board = sample()
-  var trial = Trial {}
+  var trial = Trial()
   expect trial.add(board, only(0))
   need = needs_of(board, only(0))[0]
   expect [1, 2, 3].filter(each => trial.is_helped_by(board, need, only(each))) == [2]
@@ -43,7 +43,7 @@ test "only someone who leaves an unreserved place helps a student of no major" {
 
 test "one student's moves go together unless they clash or share a drop" {
   board = sample()
-  var trial = Trial {}
+  var trial = Trial()
   expect trial.add(board, only(2))
   expect not trial.add(board, only(2))
     and not trial.add(board, only(3))

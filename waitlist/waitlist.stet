@@ -8,6 +8,7 @@
 pub module
 
 import ./board { Board }
+import ./circles
 import ./explain
 import ./records
 import ./reports
@@ -28,10 +29,17 @@ pub type Reason = reports.Reason
 
 pub type InvalidRecords = term.InvalidRecords
 
+pub const default_search_limit = 10_000
+
 // Grants all the requests that it can, and says why each of the others is still waiting. The same
 // records always give the same report.
-pub fn clear(office: Records) -> Report fails InvalidRecords {
+//
+// The search for one request's circle gives up after `search_limit` dead ends, and the report marks
+// that request as undecided.
+pub fn clear(office: Records, search_limit: Size = default_search_limit) -> Report
+    fails InvalidRecords {
   var board = Board.of(Term.of(office))
   board.fill_open_places()
-  explain.report(board)
+  undecided = circles.grant_all(edit board, search_limit)
+  explain.report(board, undecided)
 }

@@ -1,0 +1,83 @@
+import ./fixtures { request, section, story, student }
+import ./records { Records, Request, Section, Student }
+import ./term { Term }
+
+fn swap_all(
+  sections: List<Section>,
+  students: List<Student>,
+  requests: List<Request>,
+) -> List<Text> {
+  var board = Board.of(Term.of(Records { sections, students, requests }))
+  board.fill_open_places()
+  expect grant_all(edit board, 100).is_empty()
+  story(board)
+}
+
+fn single_seats(ids: Str) -> List<Section> { ids.words().map(id => section(id, 1)) }
+
+test "three students swap at once, though none could go first" {
+  expect swap_all(
+    single_seats("x y z"),
+    [student("ann", "x"), student("bo", "y"), student("cy", "z")],
+    [request("ann", "y", "x"), request("bo", "z", "y"), request("cy", "x", "z")],
+  ) == ["ann +y -x, bo +z -y, cy +x -z"]
+}
+
+test "nobody in a circle moves if one of them would gain a clash" {
+  expect swap_all(
+    [section("x", 1, at: 9), section("y", 1), section("z", 1, at: 9)],
+    [student("ann", "x"), student("bo", "y z")],
+    [request("ann", "y", "x"), request("bo", "x", "y")],
+  ).is_empty()
+}
+
+test "a reserved place is swapped only within its major" {
+  expect swap_all(
+    [section("x", 1, reserved: [("cs", 1)]), section("y", 2)],
+    [student("ann", "x", major: "cs"), student("bo", "y"), student("cy", "y", major: "cs")],
+    [request("ann", "y", "x"), request("bo", "x", "y"), request("cy", "x", "y")],
+  ) == ["ann +y -x, cy +x -y"]
+}
+
+test "a lecture and its lab can come from different students" {
+  expect swap_all(
+    [section("chem", 2, labs: "a b")] + single_seats("a b x"),
+    [student("ann", "x"), student("bo", "chem b"), student("cy", "chem a")],
+    [request("ann", "chem", "x", labs: "a"), request("bo", "x", "chem"), request("cy", "b", "a")],
+  ) == ["ann +chem +a -x, bo +x -chem -b, cy +b -a"]
+}
+
+test "a student can be in a circle twice" {
+  expect swap_all(
+    single_seats("w x y z"),
+    [student("ann", "w y"), student("bo", "x z")],
+    [
+      request("ann", "x", "w"),
+      request("ann", "z", "y"),
+      request("bo", "y", "x"),
+      request("bo", "w", "z"),
+    ],
+  ) == ["ann +x -w, bo +y -x, ann +z -y, bo +w -z"]
+}
+
+test "a place that a circle leaves over is filled, and can lead to another circle" {
+  expect swap_all(
+    single_seats("v w x y") + [section("z", 1, at: 9), section("nine", 1, at: 9)],
+    [student("ann", "w x"), student("bo", "y"), student("cy", "nine v"), student("di", "z")],
+    [
+      request("cy", "z", "v"),
+      request("di", "v", "z"),
+      request("ann", "y", "w x"),
+      request("bo", "x", "y"),
+      request("cy", "w", "nine"),
+    ],
+  ) == ["ann +y -w -x, bo +x -y", "cy +w -nine", "cy +z -v, di +v -z"]
+}
+
+test "a swap doesn't let anyone into a section that stays overfull" {
+  expect swap_all(
+    single_seats("x y"),
+    [student("ann", "x"), student("bo", "x"), student("cy", "y")],
+    [request("ann", "y", "x"), request("cy", "x", "y")],
+  ).is_empty()
+}

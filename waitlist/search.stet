@@ -1,0 +1,88 @@
+// Searches for a circle: a set of moves in which everyone has a place once all are made.
+//
+// It starts from one request, and keeps adding a move that gives up a place that's still needed.
+// With labs, a move can need two places and give up two, so a circle may branch and the search may
+// have to back out of dead ends. No known method rules that out quickly for all inputs.
+import ./board { Board }
+import ./reach { Givers, Reach }
+import ./term { RequestId }
+import ./trial { Need, Pick, Trial, needs_of, picks_for }
+
+pub type Finding = circle(List<Pick>) | no_circle | gave_up
+
+// Looks for a circle that includes this request, trying small ones first. It gives up after
+// `max_dead_ends`.
+pub fn find_circle(board: Board, request: RequestId, max_dead_ends: Size) -> Finding {
+  var reach = Reach.from(request), search = Search { dead_ends_left: max_dead_ends }
+  var max_size = 1
+  loop {
+    reach.extend(board)
+    max_size += 1
+    finding = search.run(board, request, reach.givers, max_size)
+    could_be_larger = search.was_cramped or not reach.is_complete()
+    if finding is not :no_circle or not could_be_larger { return finding }
+  }
+}
+
+pub type Search {
+  dead_ends_left: Int,
+  was_cramped: Bool = false,  // The last run left out a move only because of `max_size`.
+}
+
+// A choice between moves, and the needs that were unmet before it.
+type Fork { unmet: List<Need>, untried: List<Pick> }
+
+// Looks for a circle of up to `max_size` moves, made of this request and some of the givers.
+pub fn Search.run(
+  edit self,
+  board: Board,
+  request: RequestId,
+  givers: Givers,
+  max_size: Int,
+) -> Finding {
+  @was_cramped = false
+  var trial = Trial()
+  var forks: List<Fork> = [Fork { unmet: [], untried: picks_for(board, request).reversed() }]
+  while edit forks.last() is some(fork) {
+    pick = fork.untried.pop() else {
+      _ = forks.pop()
+      if trial.picks.size > 1 { @dead_ends_left -= 1 }
+      if @dead_ends_left < 0 { return :gave_up }
+      if not trial.picks.is_empty() { trial.remove_last(board) }
+      continue
+    }
+
+    if not trial.add(board, pick) { continue }
+
+    // A need that was met stays out of the list. A later move can only take its place away by
+    // having an unmet need in the same section, and meeting that one restores it.
+    unmet = (fork.unmet + needs_of(board, pick)).filter(need => not trial.is_met(board, need))
+    if unmet.is_empty() { return :circle(trial.picks) }
+
+    // All of the needs have to be met, so the one with the fewest helpers fails soonest.
+    helpers = unmet.map(need => helpers_for(board, trial, need, givers, max_size))
+    fewest =
+      helpers.min_by(each => (each.picks.size, each.was_cramped)) else panic("there's a need")
+    if fewest.was_cramped { @was_cramped = true }
+    forks.push(Fork { unmet, untried: fewest.picks.reversed() })
+  }
+
+  :no_circle
+}
+
+type Helpers { picks: List<Pick> = [], was_cramped: Bool = false }
+
+fn helpers_for(board: Board, trial: Trial, need: Need, givers: Givers, max_size: Int) -> Helpers {
+  var helpers = Helpers {}
+  for giver in givers.get(need.section) else return helpers {
+    if not trial.is_helped_by(board, need, giver.pick) { continue }
+    if trial.picks.size + giver.distance > max_size {
+      helpers.was_cramped = true
+      break
+    }
+
+    helpers.picks.push(giver.pick)
+  }
+
+  helpers
+}
