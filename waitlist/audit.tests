@@ -1,6 +1,6 @@
 // Replays the report for each made-up college on the model, and checks every rule along the way.
 import json
-import ./colleges { college }
+import ./colleges { college, college_with_ring }
 import ./model { Campus, Offer }
 import ./reports { Grant, Reason, Report, Waiting }
 import ./waitlist { Records, clear }
@@ -16,6 +16,7 @@ fn audit(office: Records) -> Report {
     // A circle is only sought once no open place can be filled.
     alone = if offers.size == 1 { offers.map(offer => offer.number) } else { [] }
     expect alone == first_with_a_place(campus, waiting)
+    if offers.size > 1 { check_circle(campus, waiting, offers) }
     campus = campus.after(offers) else panic("a step breaks a rule")
     waiting.retain(number => not offers.any(offer => offer.number == number))
   }
@@ -41,6 +42,23 @@ fn can_grant_any(campus: Campus, numbers: [Int], chosen: [Offer]) -> Bool {
   [number, ..] = numbers else return not chosen.is_empty() and campus.after(chosen) is not none
   can_grant_any(campus, numbers[1..], chosen)
     or campus.offers(number).any(offer => can_grant_any(campus, numbers[1..], chosen + [offer]))
+}
+
+// No part of a circle works without the rest, and nobody in it took the turn of someone ahead.
+fn check_circle(campus: Campus, waiting: [Int], offers: [Offer]) {
+  numbers = offers.map(offer => offer.number)
+  for at, member in numbers {
+    expect not can_grant_any(campus, numbers.filter(each => each != member), [])
+    for rival in waiting {
+      if numbers.has(rival) or campus.is_ahead(member, rival) { continue }
+      if campus.request(rival).add != campus.request(member).add { continue }
+      for offer in campus.offers(rival) {
+        var changed = copy offers
+        changed[at] = offer
+        expect not campus.go_together(changed) or campus.after(changed) is none
+      }
+    }
+  }
 }
 
 // The offer that does exactly what the report says was done.
@@ -110,4 +128,21 @@ test "the made-up colleges meet every reason for waiting" {
   }
 
   expect kinds.size == 9
+}
+
+test "any ring of swaps is cleared by the rules" (seed: u64) { _ = audit(college_with_ring(seed)) }
+
+test "the made-up colleges have circles of every kind" {
+  set_time_limit(120s)
+  var circles = List<List<Grant>>()
+  for seed in 0..1_000 {
+    for step in audit(college_with_ring(u64(seed))).steps {
+      if step.grants.size > 1 { circles.push(step.grants) }
+    }
+  }
+
+  expect circles.count(grants => grants.size > 3) >= 10
+  expect circles.count(grants => grants.any(grant => grant.added.size > 1)) >= 10
+  expect circles.count(grants => Set.of(grants.map(grant => grant.student)).size < grants.size)
+    >= 10
 }

@@ -1,5 +1,6 @@
 // Decides which circles are granted.
 import ./board { Board }
+import ./fairness { make_fair }
 import ./search { find_circle }
 import ./term { RequestId }
 import ./trial { move_of }
@@ -12,14 +13,21 @@ pub fn grant_all(edit board: Board, max_dead_ends: Size) -> Set<RequestId> {
     steps_before = board.steps.size
     var undecided = Set<RequestId>()
     for request in 0..board.options.size {
-      if not offers_a_place(board, request) { continue }
-      match find_circle(board, request, max_dead_ends) {
-        :circle(picks) => {
-          board.grant(picks.map(pick => move_of(board, pick).choice))
-          board.fill_open_places()
+      // Making a circle fair may leave this request out of it, and then it gets another try.
+      while offers_a_place(board, request) {
+        match find_circle(board, request, max_dead_ends) {
+          :circle(picks) => {
+            board.grant(
+              make_fair(board, picks, max_dead_ends).map(pick => move_of(board, pick).choice)
+            )
+            board.fill_open_places()
+          }
+          :no_circle => break
+          :gave_up => {
+            undecided.add(request)
+            break
+          }
         }
-        :no_circle => {}
-        :gave_up => undecided.add(request)
       }
     }
 

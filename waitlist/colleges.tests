@@ -28,6 +28,41 @@ pub fn college(seed: u64) -> Records {
   Records { sections, students, requests }
 }
 
+// A college whose requests are mostly a ring of swaps, which any one rule may break.
+pub fn college_with_ring(seed: u64) -> Records {
+  var office = college(seed), rng = random.new(~seed)
+  office.requests.truncate(rng.below(6))
+
+  var ring = names("p q r s chem bio")
+  rng.shuffle(edit ring)
+  ring.truncate(3 + rng.below(4))
+  for id in names("p q r s") {
+    var section = Section { ..any_section(edit rng, id), credits: 1, course: none }
+    if rng.below(4) > 0 { section.meetings.clear() }
+    office.sections.push(section)
+  }
+
+  for at, id in ring {
+    edit student = office.students[rng.below(office.students.size)]
+    enroll(edit rng, edit office.sections, edit student, id)
+    add = ring[(at + 1) % ring.size]
+    office.requests.push(Request { student: student.id, add, rank: rng.below(5), drop: [id] })
+  }
+
+  office
+}
+
+// Puts a student in a section and one of its labs, adding a place to each.
+fn enroll(edit rng: Rng, edit sections: List<Section>, edit student: Student, id: Text) {
+  if student.enrolled.has(id) { return }
+  edit section = sections.first_where(each => each.id == id) else panic("no such section")
+  section.capacity += 1
+  student.enrolled.push(id)
+  if section.labs.is_empty() { return }
+  lab = any_of(edit rng, section.labs)
+  enroll(edit rng, edit sections, edit student, lab)
+}
+
 fn any_of(edit rng: Rng, ids: [Text]) -> Text { ids[rng.below(ids.size)] }
 
 fn any_section(edit rng: Rng, id: Text) -> Section {

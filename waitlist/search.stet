@@ -13,7 +13,7 @@ pub type Finding = circle(List<Pick>) | no_circle | gave_up
 // Looks for a circle that includes this request, trying small ones first. It gives up after
 // `max_dead_ends`.
 pub fn find_circle(board: Board, request: RequestId, max_dead_ends: Size) -> Finding {
-  var reach = Reach.from(request), search = Search { dead_ends_left: max_dead_ends }
+  var reach = Reach.from(request), search = Search(max_dead_ends)
   var max_size = 1
   loop {
     reach.extend(board)
@@ -28,6 +28,8 @@ pub type Search {
   dead_ends_left: Int,
   was_cramped: Bool = false,  // The last run left out a move only because of `max_size`.
 }
+
+pub fn Search.new(max_dead_ends: Size) -> Search { Search { dead_ends_left: max_dead_ends } }
 
 // A choice between moves, and the needs that were unmet before it.
 type Fork { unmet: List<Need>, untried: List<Pick> }

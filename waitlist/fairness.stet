@@ -1,0 +1,54 @@
+// Keeps a circle from being a way around a waitlist.
+import ./board { Board }
+import ./reach { Givers, add_givers }
+import ./search { Search }
+import ./trial { Pick, move_of, picks_for, works }
+
+// Returns a circle in which everyone is needed, and nobody could be replaced by a request that's
+// ahead of theirs for the same section.
+pub fn make_fair(board: Board, take picks: List<Pick>, max_dead_ends: Size) -> List<Pick> {
+  loop {
+    better = smaller_circle(board, picks, max_dead_ends) else with_better_member(board, picks)
+    picks = better else return picks
+  }
+}
+
+// Part of a circle that works without the rest. The rest would only be using up places that this
+// part leaves over, and those belong to the top of their waitlists.
+fn smaller_circle(board: Board, picks: [Pick], max_dead_ends: Size) -> List<Pick>? {
+  // Each member is tried with only the ones before it, which finds any part from its last member.
+  // A member mostly depends on the next, so most tries end at once, even in a long circle.
+  var givers: Givers = Map()
+  for pick in picks {
+    var search = Search(max_dead_ends)
+    if search.run(board, pick.request, givers, picks.size - 1) is :circle(part) { return part }
+    add_givers(edit givers, board, pick.request, 1)
+  }
+
+  none
+}
+
+// The circle with one member replaced by a better-ranked request, or given a lab that they prefer.
+fn with_better_member(board: Board, picks: [Pick]) -> List<Pick>? {
+  requests = board.roll.now.term.requests
+  for at, member in picks {
+    section = requests[member.request].section
+    for rival in board.waitlists[section] {
+      if rival > member.request { break }
+      if requests[rival].section != section { continue }
+      for pick in picks_for(board, rival) {
+        if pick == member { break }
+
+        // The others depend on some place that the member gives up, so a rival has to offer it too.
+        drops = move_of(board, pick).drops
+        if not move_of(board, member).drops.any(id => drops.has(id)) { continue }
+
+        var changed = copy picks
+        changed[at] = pick
+        if works(board, changed) { return changed }
+      }
+    }
+  }
+
+  none
+}
