@@ -79,21 +79,18 @@ test "bad records exit with 1, and a file that can't be read with 2" with scenar
   })
 }
 
-// ann and bo could swap, but that would leave ART over its capacity.
-const near_circle = `
+const swap = `
   {"sections": [
     {"id": "ART", "credits": 3, "capacity": 1}, {"id": "BIO", "credits": 3, "capacity": 1}],
    "students": [
     {"id": "ann", "credit_limit": 9, "enrolled": ["ART"]},
-    {"id": "bo", "credit_limit": 9, "enrolled": ["BIO"]},
-    {"id": "cy", "credit_limit": 9, "enrolled": ["ART"]}],
+    {"id": "bo", "credit_limit": 9, "enrolled": ["BIO"]}],
    "requests": [
     {"student": "ann", "add": "BIO", "drop": ["ART"], "rank": 1},
     {"student": "bo", "add": "ART", "drop": ["BIO"], "rank": 1}]}
   `
 
 test "a circle is printed as one step" with scenarios {
-  input = near_circle.replace(`"capacity": 1},`, `"capacity": 2},`)
   expected = """
     Granted
       A circle of 2, all at once:
@@ -103,14 +100,29 @@ test "a circle is printed as one step" with scenarios {
     """
 
   with_tool(() => {
-    expect run_command("", input: input).stdout.starts_with(expected)
+    expect run_command("", input: swap).stdout.starts_with(expected)
   })
 }
 
+// The only circle needs both of ann's requests, which would put her over her credit limit.
+const near_circle = `
+  {"sections": [
+    {"id": "W", "credits": 1, "capacity": 1}, {"id": "X", "credits": 2, "capacity": 1},
+    {"id": "Y", "credits": 1, "capacity": 1}, {"id": "Z", "credits": 2, "capacity": 1}],
+   "students": [
+    {"id": "ann", "credit_limit": 3, "enrolled": ["W", "Y"]},
+    {"id": "bo", "credit_limit": 9, "enrolled": ["X", "Z"]}],
+   "requests": [
+    {"student": "ann", "add": "X", "drop": ["W"], "rank": 1},
+    {"student": "ann", "add": "Z", "drop": ["Y"], "rank": 1},
+    {"student": "bo", "add": "Y", "drop": ["X"], "rank": 1},
+    {"student": "bo", "add": "W", "drop": ["Z"], "rank": 1}]}
+  `
+
 test "a request is marked if the search for its circle gave up" with scenarios {
   with_tool(() => {
-    expect run_command("", input: near_circle).stdout.contains("#1 ann for BIO: BIO is full\n")
+    expect run_command("", input: near_circle).stdout.contains("#1 ann for X: X is full\n")
     expect run_command("--search-limit 0", input: near_circle).stdout
-      .contains("#1 ann for BIO: BIO is full (a higher --search-limit may find a circle)\n")
+      .contains("#1 ann for X: X is full (a higher --search-limit may find a circle)\n")
   })
 }

@@ -21,7 +21,9 @@ fn audit(office: Records) -> Report {
     waiting.retain(number => not offers.any(offer => offer.number == number))
   }
 
-  expect not can_grant_any(campus, waiting, [])
+  expect first_with_a_place(campus, waiting).is_empty()
+  left = waiting.flat_map(number => campus.offers(number))
+  expect not can_grant_any(campus, left.filter(offer => campus.may_join_a_circle(offer)), [])
   expect not report.waiting.any(each => each.is_undecided)
   expect report.waiting.map(each => Int(each.request)) == waiting
   for each in report.waiting { check_reasons(campus, each) }
@@ -36,19 +38,20 @@ fn first_with_a_place(campus: Campus, waiting: [Int]) -> List<Int> {
     .first_items(1)
 }
 
-// Tries every set of these requests, with every lab, on top of those that are already chosen.
-fn can_grant_any(campus: Campus, numbers: [Int], chosen: [Offer]) -> Bool {
+// Tries every set of these offers, with one at most for a request, on top of those already chosen.
+fn can_grant_any(campus: Campus, offers: [Offer], chosen: [Offer]) -> Bool {
   if not campus.go_together(chosen) { return false }
-  [number, ..] = numbers else return not chosen.is_empty() and campus.after(chosen) is not none
-  can_grant_any(campus, numbers[1..], chosen)
-    or campus.offers(number).any(offer => can_grant_any(campus, numbers[1..], chosen + [offer]))
+  [offer, ..] = offers else return not chosen.is_empty() and campus.after(chosen) is not none
+  can_grant_any(campus, offers[1..], chosen)
+    or can_grant_any(campus, offers.filter(each => each.number != offer.number), chosen + [offer])
 }
 
 // No part of a circle works without the rest, and nobody in it took the turn of someone ahead.
 fn check_circle(campus: Campus, waiting: [Int], offers: [Offer]) {
   numbers = offers.map(offer => offer.number)
   for at, member in numbers {
-    expect not can_grant_any(campus, numbers.filter(each => each != member), [])
+    rest = numbers.filter(each => each != member).flat_map(number => campus.offers(number))
+    expect not can_grant_any(campus, rest, [])
     for rival in waiting {
       if numbers.has(rival) or campus.is_ahead(member, rival) { continue }
       if campus.request(rival).add != campus.request(member).add { continue }

@@ -1,6 +1,7 @@
 // Decides which circles are granted.
 import ./board { Board }
 import ./fairness { make_fair }
+import ./prospects { Prospects }
 import ./search { find_circle }
 import ./term { RequestId }
 import ./trial { move_of }
@@ -11,30 +12,32 @@ import ./trial { move_of }
 pub fn grant_all(edit board: Board, max_dead_ends: Size) -> Set<RequestId> {
   loop {
     steps_before = board.steps.size
-    var undecided = Set<RequestId>()
-    for request in 0..board.options.size {
-      // Making a circle fair may leave this request out of it, and then it gets another try.
-      while offers_a_place(board, request) {
-        match find_circle(board, request, max_dead_ends) {
-          :circle(picks) => {
-            board.grant(
-              make_fair(board, picks, max_dead_ends).map(pick => move_of(board, pick).choice)
-            )
-            board.fill_open_places()
-          }
-          :no_circle => break
-          :gave_up => {
-            undecided.add(request)
-            break
-          }
-        }
-      }
-    }
-
+    undecided = run_round(edit board, max_dead_ends)
     if board.steps.size == steps_before { return undecided }
   }
 }
 
-fn offers_a_place(board: Board, request: RequestId) -> Bool {
-  board.options[request].any(move => not move.drops.is_empty())
+fn run_round(edit board: Board, max_dead_ends: Size) -> Set<RequestId> {
+  var prospects = Prospects.of(board), undecided = Set<RequestId>()
+  for request in 0..board.options.size {
+    // Making a circle fair may leave this request out of it, and then it gets another try.
+    while not board.options[request].is_empty() {
+      match find_circle(board, prospects, request, max_dead_ends) {
+        :circle(picks) => {
+          fair = make_fair(board, picks, max_dead_ends)
+          board.grant(fair.map(pick => move_of(board, pick).choice))
+          board.fill_open_places()
+        }
+        :no_circle => break
+        // A new snapshot is too slow to take after every grant, but it clears away most dead ends.
+        :gave_up if prospects.is_stale(board) => prospects = Prospects.of(board)
+        :gave_up => {
+          undecided.add(request)
+          break
+        }
+      }
+    }
+  }
+
+  undecided
 }

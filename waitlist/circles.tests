@@ -81,3 +81,21 @@ test "a swap doesn't let anyone into a section that stays overfull" {
     [request("ann", "y", "x"), request("cy", "x", "y")],
   ).is_empty()
 }
+
+test "where outsiders sit in reserved places, a major can still swap within its quota" {
+  expect swap_all(
+    [section("x", 2, reserved: [("cs", 1), ("art", 1)]), section("y", 2)],
+    [
+      student("ann", "x"),
+      student("bo", "x", major: "cs"),
+      student("cy", "y"),
+      student("di", "y", major: "cs"),
+    ],
+    [
+      request("ann", "y", "x"),
+      request("bo", "y", "x"),
+      request("cy", "x", "y"),
+      request("di", "x", "y"),
+    ],
+  ) == ["bo +y -x, di +x -y"]
+}

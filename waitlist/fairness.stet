@@ -1,7 +1,8 @@
 // Keeps a circle from being a way around a waitlist.
 import ./board { Board }
-import ./reach { Givers, add_givers }
+import ./reach { Giver }
 import ./search { Search }
+import ./term { SectionId }
 import ./trial { Pick, move_of, picks_for, works }
 
 // Returns a circle in which everyone is needed, and nobody could be replaced by a request that's
@@ -18,11 +19,18 @@ pub fn make_fair(board: Board, take picks: List<Pick>, max_dead_ends: Size) -> L
 fn smaller_circle(board: Board, picks: [Pick], max_dead_ends: Size) -> List<Pick>? {
   // Each member is tried with only the ones before it, which finds any part from its last member.
   // A member mostly depends on the next, so most tries end at once, even in a long circle.
-  var givers: Givers = Map()
-  for pick in picks {
+  var givers = Map<SectionId, List<Giver>>()
+  for member in picks {
+    own = picks_for(board, member.request)
     var search = Search(max_dead_ends)
-    if search.run(board, pick.request, givers, picks.size - 1) is :circle(part) { return part }
-    add_givers(edit givers, board, pick.request, 1)
+    finding = search.run(board, own, picks.size - 1, section => copy givers.get(section) else [])
+    if finding is :circle(part) { return part }
+
+    for pick in own {
+      for section in move_of(board, pick).drops {
+        givers.get_or_insert(section, []).push(Giver { pick, distance: 1 })
+      }
+    }
   }
 
   none

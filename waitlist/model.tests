@@ -149,3 +149,13 @@ pub fn Campus.change(self, offer: Offer) -> (Set<Text>, Set<Text>) {
   after = Set.of(@proposed(offer))
   (after.difference(before), before.difference(after))
 }
+
+// Each section that the offer adds has room, or would have if one student left it.
+pub fn Campus.may_join_a_circle(self, offer: Offer) -> Bool {
+  who = @request(offer.number).student
+  @change(offer).0.all(id => @office.students.any(leaver => {
+    var next = copy self
+    next.schedules[leaver.id].retain(each => each != id)
+    next.can_seat(who, id)
+  }))
+}

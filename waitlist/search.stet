@@ -4,21 +4,31 @@
 // With labs, a move can need two places and give up two, so a circle may branch and the search may
 // have to back out of dead ends. No known method rules that out quickly for all inputs.
 import ./board { Board }
-import ./reach { Givers, Reach }
-import ./term { RequestId }
-import ./trial { Need, Pick, Trial, needs_of, picks_for }
+import ./prospects { Prospects }
+import ./reach { Giver, Reach }
+import ./term { RequestId, SectionId }
+import ./trial { Need, Pick, Trial, needs_of }
 
 pub type Finding = circle(List<Pick>) | no_circle | gave_up
 
 // Looks for a circle that includes this request, trying small ones first. It gives up after
 // `max_dead_ends`.
-pub fn find_circle(board: Board, request: RequestId, max_dead_ends: Size) -> Finding {
-  var reach = Reach.from(request), search = Search(max_dead_ends)
+pub fn find_circle(
+  board: Board,
+  prospects: Prospects,
+  request: RequestId,
+  max_dead_ends: Size,
+) -> Finding {
+  starts = prospects.nodes_of(request).filter_map(node => prospects.pick_at(board, node))
+  if starts.is_empty() { return :no_circle }
+
+  var reach = Reach.from(prospects, request), search = Search(max_dead_ends)
   var max_size = 1
   loop {
-    reach.extend(board)
+    reach.extend(board, prospects)
     max_size += 1
-    finding = search.run(board, request, reach.givers, max_size)
+    finding =
+      search.run(board, starts, max_size, section => reach.givers(board, prospects, section))
     could_be_larger = search.was_cramped or not reach.is_complete()
     if finding is not :no_circle or not could_be_larger { return finding }
   }
@@ -34,17 +44,18 @@ pub fn Search.new(max_dead_ends: Size) -> Search { Search { dead_ends_left: max_
 // A choice between moves, and the needs that were unmet before it.
 type Fork { unmet: List<Need>, untried: List<Pick> }
 
-// Looks for a circle of up to `max_size` moves, made of this request and some of the givers.
+// Looks for a circle of up to `max_size` moves, made of one of `starts` and some givers.
+// `givers_of` lists those for a section, nearest first.
 pub fn Search.run(
   edit self,
   board: Board,
-  request: RequestId,
-  givers: Givers,
+  starts: [Pick],
   max_size: Int,
+  givers_of: fn(SectionId) -> List<Giver>,
 ) -> Finding {
   @was_cramped = false
   var trial = Trial()
-  var forks: List<Fork> = [Fork { unmet: [], untried: picks_for(board, request).reversed() }]
+  var forks: List<Fork> = [Fork { unmet: [], untried: starts.reversed() }]
   while edit forks.last() is some(fork) {
     pick = fork.untried.pop() else {
       _ = forks.pop()
@@ -62,7 +73,7 @@ pub fn Search.run(
     if unmet.is_empty() { return :circle(trial.picks) }
 
     // All of the needs have to be met, so the one with the fewest helpers fails soonest.
-    helpers = unmet.map(need => helpers_for(board, trial, need, givers, max_size))
+    helpers = unmet.map(need => helpers_for(board, trial, need, givers_of(need.section), max_size))
     fewest =
       helpers.min_by(each => (each.picks.size, each.was_cramped)) else panic("there's a need")
     if fewest.was_cramped { @was_cramped = true }
@@ -74,9 +85,9 @@ pub fn Search.run(
 
 type Helpers { picks: List<Pick> = [], was_cramped: Bool = false }
 
-fn helpers_for(board: Board, trial: Trial, need: Need, givers: Givers, max_size: Int) -> Helpers {
+fn helpers_for(board: Board, trial: Trial, need: Need, givers: [Giver], max_size: Int) -> Helpers {
   var helpers = Helpers {}
-  for giver in givers.get(need.section) else return helpers {
+  for giver in givers {
     if not trial.is_helped_by(board, need, giver.pick) { continue }
     if trial.picks.size + giver.distance > max_size {
       helpers.was_cramped = true

@@ -29,11 +29,19 @@ pub fn Seats.is_within_quota(self, major: Major) -> Bool {
   @quotas.any(quota => quota.major == major and quota.taken <= quota.places)
 }
 
-// Whether a student of this major who leaves would free a place that no other major can have. That
-// isn't so if others already sit in reserved places, since any departure then eases the crowding.
-pub fn Seats.frees_only_for(self, major: Major) -> Bool {
-  @is_within_quota(major)
-    and @taken + @quotas.sum(quota => max(quota.places - quota.taken, 0)) <= @capacity
+pub fn Seats.has_quota_left(self, major: Major) -> Bool {
+  @quotas.any(quota => quota.major == major and quota.taken < quota.places)
+}
+
+// Whether some students sit in places that are reserved for another major, or that don't exist.
+// Only the records can have put them there.
+pub fn Seats.is_overcommitted(self) -> Bool {
+  @taken + @quotas.sum(quota => max(quota.places - quota.taken, 0)) > @capacity
+}
+
+// Whether it would take more than one departure to make room for a student of this major.
+pub fn Seats.is_closed_to(self, major: Major) -> Bool {
+  @taken > @capacity or (@is_overcommitted() and not @is_within_quota(major))
 }
 
 // Why there's no place for one more student of this major, if there isn't.
