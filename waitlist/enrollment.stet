@@ -2,11 +2,21 @@
 // as the first one in a circle has to. The Roll makes sure that none is left that way.
 import ./moves { Choice, Move, is_offered }
 import ./seats { Seats }
-import ./term { RequestId, SectionId, StudentId, Term }
+import ./term { Major, RequestId, SectionId, Student, StudentId, Term }
 import ./timetable { credits_of, gains_no_clash, splits_no_pair }
 
 pub spec fn head_count(schedules: [List<SectionId>], section: SectionId) -> Int {
   schedules.sum(schedule => schedule.count_of(section))
+}
+
+spec fn major_count(
+  students: [Student],
+  schedules: [List<SectionId>],
+  section: SectionId,
+  major: Major,
+) -> Int {
+  range_list(0, min(students.size, schedules.size))
+    .sum(at => if students[at].major == major { schedules[at].count_of(section) } else { 0 })
 }
 
 // One of the requests that this student was granted offered to drop the section.
@@ -16,6 +26,12 @@ spec fn was_traded(term: Term, granted: Set<RequestId>, student: Int, id: Sectio
       and request.student == student
       and is_offered(term.sections, request, id)
   }
+}
+
+pub spec fn lets_in(term: Term, move: Move, student: Int, id: SectionId) -> Bool {
+  move.adds.has(id)
+    and term.requests.get(move.choice.request) is some(request)
+    and request.student == student
 }
 
 pub type Enrollment {
@@ -44,9 +60,16 @@ pub type Enrollment {
       @schedules[at].has(id) or was_traded(@term, @granted, at, id)
     }
   }
-  // The counts are true.
+  // The counts are true, in all and for each major that has places reserved.
   claim every id, section in @term.sections {
     @seats[id].capacity == section.capacity and @seats[id].taken == head_count(@schedules, id)
+  }
+  claim every id, section in @term.sections {
+    @seats[id].quotas.size == section.reserved.size and every at, kept in section.reserved {
+      @seats[id].quotas[at].major == kept.major
+        and @seats[id].quotas[at].places == kept.places
+        and @seats[id].quotas[at].taken == major_count(@term.students, @schedules, id, kept.major)
+    }
   }
 
 pub fn Enrollment.of(take term: Term) -> Enrollment {
@@ -62,11 +85,21 @@ pub fn Enrollment.of(take term: Term) -> Enrollment {
   Enrollment { term, schedules, seats, granted: Set() }
 }
 
-fn count_in(edit seats: List<Seats>, ids: [SectionId], major: term.Major, students: Int) {
+fn count_in(edit seats: List<Seats>, ids: [SectionId], major: Major, students: Int) {
   claim seats.size == old seats.size
   claim every section in 0..seats.size {
     seats[section].capacity == (old seats)[section].capacity
       and seats[section].taken == (old seats)[section].taken + students * ids.count_of(section)
+  }
+
+  claim every section in 0..seats.size {
+    seats[section].quotas.size == (old seats)[section].quotas.size
+      and every at, was in (old seats)[section].quotas {
+        seats[section].quotas[at].major == was.major
+          and seats[section].quotas[at].places == was.places
+          and seats[section].quotas[at].taken
+            == was.taken + if was.major == major { students * ids.count_of(section) } else { 0 }
+      }
   }
 
   for id in ids { seats[id].count(major, students) }
@@ -76,7 +109,7 @@ pub fn Enrollment.student_of(self, request: RequestId) -> StudentId {
   @term.requests[request].student
 }
 
-pub fn Enrollment.major_of(self, request: RequestId) -> term.Major {
+pub fn Enrollment.major_of(self, request: RequestId) -> Major {
   @term.students[@student_of(request)].major
 }
 
@@ -106,11 +139,14 @@ pub fn Enrollment.apply(edit self, choice: Choice) -> Move {
   }
 
   claim every at, schedule in @schedules {
-    every id in schedule { result.adds.has(id) or (old @schedules)[at].has(id) }
+    every id in schedule {
+      (old @schedules)[at].has(id) or lets_in(@term, result, at, id)
+    }
   }
 
   move = @plan(choice) catch _ { panic("a request was chosen that doesn't suit its student") }
   student = @student_of(choice.request)
+  prove every id in move.schedule { @schedules[student].has(id) or move.adds.has(id) }
   major = @major_of(choice.request)
   count_in(edit @seats, move.adds, major, 1)
   count_in(edit @seats, move.drops, major, -1)
@@ -119,6 +155,14 @@ pub fn Enrollment.apply(edit self, choice: Choice) -> Move {
   prove every id in 0..@seats.size {
     head_count(@schedules, id)
       == head_count(before, id) + move.schedule.count_of(id) - before[student].count_of(id)
+  }
+
+  prove every id in 0..@seats.size {
+    every kept in @term.sections[id].reserved {
+      major_count(@term.students, @schedules, id, kept.major)
+        == major_count(@term.students, before, id, kept.major)
+          + if kept.major == major { move.adds.count_of(id) - move.drops.count_of(id) } else { 0 }
+    }
   }
 
   @granted.add(choice.request)

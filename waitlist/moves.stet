@@ -28,6 +28,8 @@ pub spec fn is_offered(sections: [Section], request: Request, id: SectionId) -> 
 
 // Works out the move from this schedule, or fails with the reason that it doesn't suit the student.
 pub fn Move.plan(term: Term, schedule: [SectionId], choice: Choice) -> Move fails Conflict {
+  claim if succeeds { result.choice == choice }
+
   // The student gets what was asked for, and nothing else.
   claim if succeeds and term.requests.get(choice.request) is some(asked) {
     result.schedule.has(asked.section) and every id in result.schedule {

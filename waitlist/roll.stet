@@ -1,6 +1,7 @@
 // The one place where requests are granted. The code that chooses them only proposes.
-import ./enrollment { Enrollment, head_count }
+import ./enrollment { Enrollment, head_count, lets_in }
 import ./moves { Choice, Move }
+import ./seats { has_place }
 import ./term { Term }
 
 pub type Roll { pub readonly now: Enrollment }
@@ -24,6 +25,14 @@ pub fn Roll.of(take term: Term) -> Roll {
 pub fn Roll.grant(edit self, choices: [Choice]) -> List<Move> {
   claim identical(@now.term, old @now.term)
 
+  // Nobody is let into a place that's reserved for another major.
+  claim every at, student in @now.term.students {
+    every id in @now.schedules[at] {
+      (old @now.schedules)[at].has(id)
+        or (@now.seats.get(id) is some(seats) and has_place(seats, student.major, 0))
+    }
+  }
+
   var made = List<Move>()
   for choice in choices {
     invariant identical(@now.term, old @now.term)
@@ -32,7 +41,9 @@ pub fn Roll.grant(edit self, choices: [Choice]) -> List<Move> {
     }
 
     invariant every at, schedule in @now.schedules {
-      every id in schedule { is_added(made, id) or (old @now.schedules)[at].has(id) }
+      every id in schedule {
+        (old @now.schedules)[at].has(id) or any move in made { lets_in(@now.term, move, at, id) }
+      }
     }
 
     made.push(@now.apply(choice))
@@ -52,7 +63,10 @@ fn all_have_places(now: Enrollment, made: [Move]) -> Bool {
   claim if result {
     every move in made {
       every id in move.adds {
-        now.seats.get(id) is some(seats) and seats.taken <= seats.capacity
+        now.term.requests.get(move.choice.request) is some(request)
+          and now.term.students.get(request.student) is some(student)
+          and now.seats.get(id) is some(seats)
+          and has_place(seats, student.major, 0)
       }
     }
   }

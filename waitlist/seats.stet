@@ -50,19 +50,26 @@ pub fn Seats.shortage_for_another(self, major: Major) -> Shortage? { @shortage_w
 // The same for a student who has already been counted in.
 pub fn Seats.shortage(self, major: Major) -> Shortage? { @shortage_with(major, 0) }
 
-fn Seats.shortage_with(self, major: Major, uncounted: Size) -> Shortage? {
-  // A student is refused only for lack of a place, and is never given another major's.
-  spec taken = @taken + uncounted
-  spec is_in_quota = any own in @quotas {
+// There's room for everyone, and this major's students either fit in its own places or leave all
+// of the other majors' unfilled ones free. `uncounted` of them haven't been counted in yet.
+pub spec fn has_place(seats: Seats, major: Major, uncounted: Int) -> Bool {
+  taken = seats.taken + uncounted
+  is_in_quota = any own in seats.quotas {
     own.major == major and own.taken + uncounted <= own.places
   }
 
-  spec kept_for_others =
-    @quotas.sum(other => if other.major == major { 0 } else { max(other.places - other.taken, 0) })
+  kept_for_others = seats.quotas.sum(other => if other.major == major {
+    0
+  } else {
+    max(other.places - other.taken, 0)
+  })
 
-  claim (result == :full) == (taken > @capacity)
-  claim (result is none)
-    == (taken <= @capacity and (is_in_quota or taken + kept_for_others <= @capacity))
+  taken <= seats.capacity and (is_in_quota or taken + kept_for_others <= seats.capacity)
+}
+
+fn Seats.shortage_with(self, major: Major, uncounted: Size) -> Shortage? {
+  claim (result is none) == has_place(self, major, uncounted)
+  claim (result == :full) == (@taken + uncounted > @capacity)
 
   var spare = @capacity - @taken - uncounted
   if spare < 0 { return :full }
