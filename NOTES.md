@@ -3,7 +3,7 @@
 ## Open questions about the spec
 1. **What does a rank compare?** Each request has one number, and a lower one is served first, across all waitlists. That suits a position on a waitlist, a time of joining or a student's own order of choice. It can't express a position and an order of choice at once. A tie goes to the request that's listed first.
 2. **May a circle pass someone who is higher on a waitlist?** Here it may, if that person has nothing to give the circle, since the place would never have come free for them.
-3. **What if the records already break a rule,** as after an instructor's override? They're accepted, and nobody is removed. An overfull section admits nobody until it's back within its capacity, even in a one-for-one swap. An old clash may stay. A student who is over their credit limit gets only a request that brings them within it.
+3. **What if the records already break a rule,** as after an instructor's override? They're accepted, and nobody is removed. An overfull section admits nobody until it's back within its capacity, even in a one-for-one swap. Where outsiders sit in reserved places, only majors within their quota get in. A circle never brings anyone into a section where it would take more than one departure to make room. An old clash or a missing lab may stay. A student who is over their credit limit gets only a request that brings them within it.
 4. **Which places may a double major take?** A student has at most one major, so the records office chooses which counts.
 
 ## Rules that must always hold
@@ -14,3 +14,18 @@
 5. I get a lecture and its required lab together, or neither.
 6. An open place never goes to someone ranked behind me if I could have taken it.
 7. I'm never left waiting for a place that I could take, and the reason that I'm given is true.
+
+## Other rules
+- Open places are filled before any circle is sought, and again after each one. So a student who offers one class in two requests gets an open place in preference to a better-ranked swap.
+- A class that's offered in several requests pays for just one. The others then wait, since their drop is gone.
+- A request may drop a class that the student doesn't have yet. It applies once another request has brought that class in.
+- A place isn't held for someone who can't take it at that moment, even if a later step would have freed them to.
+- Circles are sought in rounds, each in order of rank, and small ones first. A circle that only becomes possible during a round may have to wait for the next.
+- Nobody is in a circle that works without them, as far as the search limit lets that be checked. Nobody in one could be replaced by a better-ranked request for the same section.
+- A student can be in a circle more than once. Each of their requests has to suit their schedule by itself, as well as together.
+- If a request doesn't suit its student and the section is also full, the reason given is the student's own.
+- A major fills its reserved places first, and then competes for the rest. Reserved places are never released to others.
+- A lab that several lectures share stays for as long as the student has one of them. Someone who moves between such lectures keeps their lab if the request allows it, even if `drop` names it.
+- To change labs, ask for the new lab and drop the old one. Nobody is given two labs of one lecture.
+- A lab can't require a lab of its own.
+- Credits have at most two decimal places, and go up to 1,000,000. A meeting can't run past midnight, and every section lasts the whole term.

@@ -14,10 +14,6 @@ import ./records
 import ./reports
 import ./term { Term }
 
-pub type Mistake = term.Mistake
-
-pub type Source = term.Source
-
 pub type Records = records.Records
 pub type Section = records.Section
 pub type Meeting = records.Meeting
@@ -28,6 +24,8 @@ pub type Report = reports.Report
 pub type Reason = reports.Reason
 
 pub type InvalidRecords = term.InvalidRecords
+pub type Source = term.Source
+pub type Mistake = term.Mistake
 
 pub const default_search_limit = 10_000
 
