@@ -5,6 +5,7 @@
 2. **May a circle pass someone who is higher on a waitlist?** Here it may, if that person has nothing to give the circle, since the place would never have come free for them.
 3. **What if the records already break a rule,** as after an instructor's override? They're accepted, and nobody is removed. An overfull section admits nobody until it's back within its capacity, even in a one-for-one swap. Where outsiders sit in reserved places, only majors within their quota get in. A circle never brings anyone into a section where it would take more than one departure to make room. An old clash or a missing lab may stay. A student who is over their credit limit gets only a request that brings them within it.
 4. **Which places may a double major take?** A student has at most one major, so the records office chooses which counts.
+5. **Does a student keep a shared lab that they list second?** Here their own order comes first, so they're moved to their first choice if it has room. Only someone who lists no labs is kept where they are.
 
 ## Rules that must always hold
 1. Nobody is let into a section that would then be over its capacity.
@@ -25,7 +26,7 @@
 - A student can be in a circle more than once. Each of their requests has to suit their schedule by itself, as well as together.
 - If a request doesn't suit its student and the section is also full, the reason given is the student's own.
 - A major fills its reserved places first, and then competes for the rest. Reserved places are never released to others.
-- A lab that several lectures share stays for as long as the student has one of them. Someone who moves between such lectures keeps their lab if the request allows it, even if `drop` names it.
+- A lab that several lectures share stays for as long as the student has one of them. Someone who moves between such lectures and lists no labs keeps the one that they have at that moment, even if `drop` names it. Someone who lists labs gets the first that they can have, which may be their own.
 - To change labs, ask for the new lab and drop the old one. Nobody is given two labs of one lecture.
 - A lab can't require a lab of its own.
 - Credits have at most two decimal places, and go up to 1,000,000. A meeting can't run past midnight, and every section lasts the whole term.

@@ -1,6 +1,6 @@
 // Replays the report for each made-up college on the model, and checks every rule along the way.
 import json
-import ./colleges { college, college_with_ring }
+import ./colleges { college, college_with_ring, college_with_shared_labs }
 import ./model { Campus, Offer }
 import ./reports { Grant, Reason, Report, Waiting }
 import ./waitlist { Records, clear }
@@ -17,6 +17,7 @@ fn audit(office: Records) -> Report {
     alone = if offers.size == 1 { offers.map(offer => offer.number) } else { [] }
     expect alone == first_with_a_place(campus, waiting)
     if offers.size > 1 { check_circle(campus, waiting, offers) }
+    check_labs(campus, offers)
     campus = campus.after(offers) else panic("a step breaks a rule")
     waiting.retain(number => not offers.any(offer => offer.number == number))
   }
@@ -55,13 +56,24 @@ fn check_circle(campus: Campus, waiting: [Int], offers: [Offer]) {
     for rival in waiting {
       if numbers.has(rival) or campus.is_ahead(member, rival) { continue }
       if campus.request(rival).add != campus.request(member).add { continue }
-      for offer in campus.offers(rival) {
-        var changed = copy offers
-        changed[at] = offer
-        expect not campus.go_together(changed) or campus.after(changed) is none
-      }
+      for offer in campus.offers(rival) { expect not works_instead(campus, offers, at, offer) }
     }
   }
+}
+
+// Nobody in the step could have had a lab that they like better.
+fn check_labs(campus: Campus, offers: [Offer]) {
+  for at, offer in offers {
+    for better in campus.better_offers(offer) {
+      expect not works_instead(campus, offers, at, better)
+    }
+  }
+}
+
+fn works_instead(campus: Campus, offers: [Offer], at: Size, other: Offer) -> Bool {
+  var changed = copy offers
+  changed[at] = other
+  campus.go_together(changed) and campus.after(changed) is not none
 }
 
 // The offer that does exactly what the report says was done.
@@ -148,4 +160,29 @@ test "the made-up colleges have circles of every kind" {
   expect circles.count(grants => grants.any(grant => grant.added.size > 1)) >= 10
   expect circles.count(grants => Set.of(grants.map(grant => grant.student)).size < grants.size)
     >= 10
+}
+
+test "any college whose lectures share labs is cleared by the rules" (seed: u64) {
+  _ = audit(college_with_shared_labs(seed))
+}
+
+test "the made-up colleges give later choices of lab, and trade classes that were just gained" {
+  set_time_limit(120s)
+  var later_choices = 0, later_choices_in_circles = 0, traded_on = 0
+  for seed in 0..1_000 {
+    office = college_with_shared_labs(u64(seed))
+    campus = Campus.of(office)
+    for step in audit(office).steps {
+      for grant in step.grants {
+        labs = campus.request(grant.request).labs
+        if grant.added.any(id => labs.find(id) is some(at) and at > 0) {
+          if step.grants.size == 1 { later_choices += 1 } else { later_choices_in_circles += 1 }
+        }
+
+        if grant.dropped.any(id => not campus.schedules[grant.student].has(id)) { traded_on += 1 }
+      }
+    }
+  }
+
+  expect later_choices >= 10 and later_choices_in_circles >= 10 and traded_on >= 10
 }

@@ -66,7 +66,7 @@ pub fn Board.grant(edit self, choices: [Choice]) {
 fn Board.reconsider(edit self, request: RequestId) {
   @options[request].clear()
   if @roll.now.granted.has(request) { return }
-  for choice in moves.choices(@roll.now.term, request) {
+  for choice in @roll.now.choices(request) {
     @options[request].push(@roll.now.plan(choice) catch _ { continue })
   }
 

@@ -80,3 +80,12 @@ test "an overfull section admits nobody until it has room again" {
     ],
   ) == ["ann +y -x", "bo +y -x", "cy +x"]
 }
+
+test "someone who moves between lectures keeps the lab that they have now" {
+  lectures = ["chem-1", "chem-2"].map(id => section(id, 1, labs: "a b"))
+  expect fill(
+    lectures + [section("a", 1), section("b", 1)],
+    [student("ann", "chem-1 a")],
+    [request("ann", "b", "a"), request("ann", "chem-2", "chem-1")],
+  ) == ["ann +b -a", "ann +chem-2 -chem-1"]
+}

@@ -52,6 +52,51 @@ pub fn college_with_ring(seed: u64) -> Records {
   office
 }
 
+// A college where one course's lectures share their labs. Students put those labs in order, and may
+// offer a class that they've only asked for.
+pub fn college_with_shared_labs(seed: u64) -> Records {
+  var rng = random.new(seed)
+  lectures = names("chem-1 chem-2 chem-3")
+  labs = names("a b c")
+  subjects = lectures + names("x y")
+  var sections = (subjects + labs).map(id => any_section(edit rng, id))
+  for edit section in sections {
+    section.capacity = [0, 0, 0, 1, 1, 2][rng.below(6)]
+    section.course = if lectures.has(section.id) { "chem" } else { none }
+    if lectures.has(section.id) { section.labs = labs }
+    if rng.below(4) > 0 { section.meetings.clear() }
+  }
+
+  var students = names("ann bo cy di ed").map(id => Student { id, credit_limit: 15 })
+  for edit student in students {
+    student.major = majors[rng.below(3)]
+    subject = any_of(edit rng, subjects)
+    enroll(edit rng, edit sections, edit student, subject)
+  }
+
+  for edit section in sections {
+    if rng.below(8) == 0 { reserve_some(edit rng, edit section) }
+  }
+
+  var requests = List<Request>()
+  for _ in 0..4 + rng.below(4) {
+    student = students[rng.below(students.size)]
+    asked_for = requests.filter(each => each.student == student.id).map(each => each.add)
+    drop = any_of(edit rng, student.enrolled + asked_for)
+    add = any_of(edit rng, (if labs.has(drop) { labs } else { subjects }).filter(id => id != drop))
+    var request = Request { student: student.id, add, rank: rng.below(5), drop: [drop] }
+    if lectures.has(add) and rng.below(2) == 0 {
+      request.labs = labs
+      rng.shuffle(edit request.labs)
+      request.labs.truncate(2 + rng.below(2))
+    }
+
+    requests.push(request)
+  }
+
+  Records { sections, students, requests }
+}
+
 // Puts a student in a section and one of its labs, adding a place to each.
 fn enroll(edit rng: Rng, edit sections: List<Section>, edit student: Student, id: Text) {
   if student.enrolled.has(id) { return }

@@ -113,6 +113,10 @@ pub fn Enrollment.major_of(self, request: RequestId) -> Major {
   @term.students[@student_of(request)].major
 }
 
+pub fn Enrollment.choices(self, request: RequestId) -> List<Choice> {
+  moves.choices(@term, @schedules[@student_of(request)], request)
+}
+
 pub fn Enrollment.plan(self, choice: Choice) -> Move fails timetable.Conflict {
   Move.plan(@term, @schedules[@student_of(choice.request)], choice)
 }

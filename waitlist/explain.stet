@@ -45,7 +45,7 @@ fn describe_move(term: Term, move: Move) -> Grant {
 fn explain_wait(now: Enrollment, id: RequestId, is_undecided: Bool) -> Waiting {
   request = now.term.requests[id]
   var reasons = List<Reason>()
-  for choice in moves.choices(now.term, id) { reasons.push_unique(obstacle(now, choice)) }
+  for choice in now.choices(id) { reasons.push_unique(obstacle(now, choice)) }
 
   Waiting {
     request: request.number,

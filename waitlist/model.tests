@@ -34,6 +34,19 @@ pub fn Campus.offers(self, number: Int) -> List<Offer> {
   }
 }
 
+// The ways to grant the same request that its student would rather have. Someone who lists no labs
+// cares only about keeping the one that they have now.
+pub fn Campus.better_offers(self, offer: Offer) -> List<Offer> {
+  request = @request(offer.number)
+  offers = @offers(offer.number)
+  if not request.labs.is_empty() {
+    return copy offers[..offers.find(offer) else panic("no offer")]
+  }
+
+  keeping = offers.filter(each => each.lab is some(lab) and @schedules[request.student].has(lab))
+  if keeping.has(offer) { [] } else { keeping }
+}
+
 pub fn Campus.lectures_of(self, lab: Text) -> List<Text> {
   @office.sections.filter(each => each.labs.has(lab)).map(each => each.id)
 }

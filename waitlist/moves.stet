@@ -12,10 +12,13 @@ pub data Move {
   schedule: List<SectionId>,  // The whole schedule, afterward.
 }
 
-// The ways to grant a request, starting with the student's favorite.
-pub fn choices(term: Term, request: RequestId) -> List<Choice> {
-  labs = term.requests[request].labs
+// The ways to grant a request, starting with the favorite of a student who has this schedule.
+pub fn choices(term: Term, schedule: [SectionId], request: RequestId) -> List<Choice> {
+  var labs = copy term.requests[request].labs
   if labs.is_empty() { return [Choice { request, lab: none }] }
+
+  // Someone who moves to another lecture keeps their lab if they can.
+  if term.requests[request].takes_any_lab { labs.sort_by(lab => not schedule.has(lab)) }
   labs.map(lab => Choice { request, lab })
 }
 

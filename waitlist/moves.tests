@@ -14,7 +14,7 @@ fn outcomes(enrolled: Str, asked: records.Request) -> List<Text> {
   ]
 
   term = Term.of(Records { sections, students: [student("ann", enrolled)], requests: [asked] })
-  choices(term, 0).map(choice => {
+  choices(term, term.students[0].enrolled, 0).map(choice => {
     move = Move.plan(term, term.students[0].enrolled, choice) catch conflict {
       return match conflict {
         :already_enrolled(id) => "has {sections[id].id}"

@@ -28,6 +28,7 @@ pub data Request {
   section: SectionId,
   drops: List<SectionId>,
   labs: List<SectionId>,  // The labs that will do, best first. It's empty if none is required.
+  takes_any_lab: Bool,    // The student listed none, so `labs` has them all.
 }
 
 // The requests are in the order that they're served, so a lower RequestId is a better rank.
@@ -180,15 +181,12 @@ fn Names.read_request(self, term: Term, request: records.Request, number: Size) 
   if drops.has(section) { refuse(source, :drops_what_it_adds) }
 
   offered = term.sections[section].labs
-  var labs = @section_list(request.labs, source)
-  if labs.first_where(lab => not offered.has(lab)) is some(stray) {
+  listed = @section_list(request.labs, source)
+  if listed.first_where(lab => not offered.has(lab)) is some(stray) {
     refuse(source, :not_its_lab(term.sections[stray].name))
   }
 
-  if labs.is_empty() {
-    // Someone who moves to another lecture keeps their lab if they can.
-    labs = offered.sorted_by(lab => not term.students[student].enrolled.has(lab))
-  }
-
-  Request { number, rank: request.rank, student, section, drops, labs }
+  takes_any_lab = listed.is_empty()
+  labs = if takes_any_lab { offered } else { listed }
+  Request { number, rank: request.rank, student, section, drops, labs, takes_any_lab }
 }

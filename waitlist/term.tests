@@ -34,14 +34,15 @@ test "requests are put in order of rank, and a tie keeps the order of the record
   expect term.requests.map(each => each.number) == [2, 4, 1, 3]
 }
 
-test "a request that names no lab takes any, starting with the one that the student has" {
+test "a request that names no lab takes any" {
   term = Term.of(with_requests([
     request("bo", "chem"),
     request("ann", "chem"),
     request("ann", "chem", labs: "a"),
   ]))
 
-  expect term.requests.map(each => each.labs) == [[1, 2], [2, 1], [1]]
+  expect term.requests.map(each => each.labs) == [[1, 2], [1, 2], [1]]
+  expect term.requests.map(each => each.takes_any_lab) == [true, true, false]
   expect term.sections.map(each => each.is_lab()) == [false, true, true, false]
 }
 
