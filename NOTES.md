@@ -22,7 +22,7 @@
 - A request may drop a class that the student doesn't have yet. It applies once another request has brought that class in.
 - A place isn't held for someone who can't take it at that moment, even if a later step would have freed them to.
 - Circles are sought in rounds, each in order of rank, and small ones first. A circle that only becomes possible during a round may have to wait for the next.
-- Nobody is in a circle that works without them, as far as the search limit lets that be checked. Nobody in one could be replaced by a better-ranked request for the same section.
+- Nobody is in a circle that works without them, as far as 10,000 dead ends for each member can show. A higher search limit raises that number, and a lower one leaves it alone. Nobody in one could be replaced by a better-ranked request for the same section.
 - A student can be in a circle more than once. Each of their requests has to suit their schedule by itself, as well as together.
 - If a request doesn't suit its student and the section is also full, the reason given is the student's own.
 - A major fills its reserved places first, and then competes for the rest. Reserved places are never released to others.

@@ -1,12 +1,19 @@
 // Replays the report for each made-up college on the model, and checks every rule along the way.
 import json
-import ./colleges { college, college_with_ring, college_with_shared_labs }
+import ./colleges { college, college_with_ring, college_with_shared_labs, college_with_tangle }
 import ./model { Campus, Offer }
 import ./reports { Grant, Reason, Report, Waiting }
-import ./waitlist { Records, clear }
+import ./waitlist { Records, clear, default_search_limit }
 
+// At the default limit, no college this small leaves a request undecided.
 fn audit(office: Records) -> Report {
-  report = clear(office)
+  report = audit_with_limit(office, default_search_limit)
+  expect not report.waiting.any(each => each.is_undecided)
+  report
+}
+
+fn audit_with_limit(office: Records, search_limit: Size) -> Report {
+  report = clear(office, search_limit)
   var campus = Campus.of(office)
   var waiting = List.filled_by(office.requests.size, at => at + 1)
   waiting.sort_with((a, b) => campus.is_ahead(a, b))
@@ -23,10 +30,9 @@ fn audit(office: Records) -> Report {
   }
 
   expect first_with_a_place(campus, waiting).is_empty()
-  left = waiting.flat_map(number => campus.offers(number))
-  expect not can_grant_any(campus, left.filter(offer => campus.may_join_a_circle(offer)), [])
-  expect not report.waiting.any(each => each.is_undecided)
   expect report.waiting.map(each => Int(each.request)) == waiting
+  undecided = report.waiting.filter(each => each.is_undecided).map(each => Int(each.request))
+  expect circles_among(campus, waiting).all(circle => circle.all(number => undecided.has(number)))
   for each in report.waiting { check_reasons(campus, each) }
   check_schedules(campus, report)
   report
@@ -39,12 +45,23 @@ fn first_with_a_place(campus: Campus, waiting: [Int]) -> List<Int> {
     .first_items(1)
 }
 
+// The sets of these requests that could be granted at once, and have no part that could.
+fn circles_among(campus: Campus, numbers: [Int]) -> List<Set<Int>> {
+  offers = numbers.flat_map(number => campus.offers(number))
+  sets = grantable_sets(campus, offers.filter(offer => campus.may_join_a_circle(offer)), [])
+  sets.filter(set => not sets.any(part => part.size < set.size and set.has_all(part)))
+}
+
 // Tries every set of these offers, with one at most for a request, on top of those already chosen.
-fn can_grant_any(campus: Campus, offers: [Offer], chosen: [Offer]) -> Bool {
-  if not campus.go_together(chosen) { return false }
-  [offer, ..] = offers else return not chosen.is_empty() and campus.after(chosen) is not none
-  can_grant_any(campus, offers[1..], chosen)
-    or can_grant_any(campus, offers.filter(each => each.number != offer.number), chosen + [offer])
+fn grantable_sets(campus: Campus, offers: [Offer], chosen: [Offer]) -> List<Set<Int>> {
+  if not campus.go_together(chosen) { return [] }
+  [offer, ..] = offers else {
+    if chosen.is_empty() or campus.after(chosen) is none { return [] }
+    return [Set.of(chosen.map(each => each.number))]
+  }
+
+  grantable_sets(campus, offers[1..], chosen)
+    + grantable_sets(campus, offers.filter(each => each.number != offer.number), chosen + [offer])
 }
 
 // No part of a circle works without the rest, and nobody in it took the turn of someone ahead.
@@ -52,7 +69,7 @@ fn check_circle(campus: Campus, waiting: [Int], offers: [Offer]) {
   numbers = offers.map(offer => offer.number)
   for at, member in numbers {
     rest = numbers.filter(each => each != member).flat_map(number => campus.offers(number))
-    expect not can_grant_any(campus, rest, [])
+    expect grantable_sets(campus, rest, []).is_empty()
     for rival in waiting {
       if numbers.has(rival) or campus.is_ahead(member, rival) { continue }
       if campus.request(rival).add != campus.request(member).add { continue }
@@ -185,4 +202,33 @@ test "the made-up colleges give later choices of lab, and trade classes that wer
   }
 
   expect later_choices >= 10 and later_choices_in_circles >= 10 and traded_on >= 10
+}
+
+test "any tangle of swaps is cleared by the rules" (seed: u64) {
+  _ = audit(college_with_tangle(seed))
+}
+
+type LowLimit = Size where it <= 3
+
+test "the rules hold when the search gives up, and it marks every circle that it misses" (
+  seed: u64,
+  limit: LowLimit,
+) {
+  _ = audit_with_limit(college_with_ring(seed), limit)
+  _ = audit_with_limit(college_with_tangle(seed), limit)
+}
+
+test "the made-up colleges make the search give up, with circles both granted and missed" {
+  set_time_limit(120s)
+  var missed_a_circle = 0, granted_a_circle = 0, decided_others = 0
+  for seed in 0..1_000 {
+    office = college_with_tangle(u64(seed))
+    report = audit_with_limit(office, 0)
+    if not report.waiting.any(each => each.is_undecided) { continue }
+    if report.waiting.size > clear(office).waiting.size { missed_a_circle += 1 }
+    if report.steps.any(step => step.grants.size > 1) { granted_a_circle += 1 }
+    if report.waiting.any(each => not each.is_undecided) { decided_others += 1 }
+  }
+
+  expect missed_a_circle >= 10 and granted_a_circle >= 10 and decided_others >= 10
 }

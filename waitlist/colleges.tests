@@ -97,6 +97,39 @@ pub fn college_with_shared_labs(seed: u64) -> Records {
   Records { sections, students, requests }
 }
 
+// A full college where a request often needs two places or gives up two, so that circles branch and
+// the search for one meets dead ends.
+pub fn college_with_tangle(seed: u64) -> Records {
+  var rng = random.new(seed)
+  subjects = names("chem bio x y z")
+  var sections = (subjects + names("a b")).map(id => Section { id, credits: 3, capacity: 0 })
+  sections[0].labs = names("a b")
+  sections[1].labs = names("a b")
+
+  var students = List<Student>(), requests = List<Request>()
+  for id in names("ann bo cy di ed flo gus hal") {
+    var student = Student { id, major: majors[rng.below(3)], credit_limit: 15 }
+    var order = copy subjects
+    rng.shuffle(edit order)
+    drop = copy order[1..2 + rng.below(2)]
+    for held in drop { enroll(edit rng, edit sections, edit student, held) }
+
+    var request = Request { student: id, add: order[0], rank: rng.below(5), drop }
+    if subjects[..2].has(request.add) and rng.below(3) > 0 {
+      request.labs = [any_of(edit rng, names("a b"))]
+    }
+
+    students.push(student)
+    requests.push(request)
+  }
+
+  for edit section in sections {
+    if rng.below(8) == 0 { reserve_some(edit rng, edit section) }
+  }
+
+  Records { sections, students, requests }
+}
+
 // Puts a student in a section and one of its labs, adding a place to each.
 fn enroll(edit rng: Rng, edit sections: List<Section>, edit student: Student, id: Text) {
   if student.enrolled.has(id) { return }

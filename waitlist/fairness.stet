@@ -5,11 +5,16 @@ import ./search { Search }
 import ./term { SectionId }
 import ./trial { Pick, move_of, picks_for, works }
 
+// Someone who lowers the search limit accepts fewer circles, and not unfair ones. This search is
+// only among one circle's members, so it can afford a high limit anyway.
+const least_limit = 10_000
+
 // Returns a circle in which everyone is needed, and nobody could be replaced by a request that's
 // ahead of theirs for the same section.
 pub fn make_fair(board: Board, take picks: List<Pick>, max_dead_ends: Size) -> List<Pick> {
+  limit = max(max_dead_ends, least_limit)
   loop {
-    better = smaller_circle(board, picks, max_dead_ends) else with_better_member(board, picks)
+    better = smaller_circle(board, picks, limit) else with_better_member(board, picks)
     picks = better else return picks
   }
 }

@@ -63,3 +63,27 @@ test "each lab has its own reason, and one that they share is given once" {
   expect why("art", request("ann", "chem")) == "a is full; b clashes with art"
   expect why("", request("ann", "bio")) == "bio is full"
 }
+
+test "a low search limit doesn't let someone ride along with a circle, past the waitlist" {
+  report = clear(
+    Records {
+      sections: [section("bio", 2), section("chem", 1), section("x", 1)],
+      students: [
+        student("ann", "bio"),
+        student("bo", "chem"),
+        student("cy", "bio x"),
+        student("di"),
+      ],
+      requests: [
+        request("di", "x"),
+        request("ann", "x", "bio"),
+        request("bo", "bio", "chem"),
+        request("cy", "chem", "bio x"),
+      ],
+    },
+    search_limit: each(0, 1, default_search_limit),
+  )
+
+  expect report.steps.map(step => step.grants.map(grant => grant.student).sorted())
+    == [["bo", "cy"], ["di"]]
+}
