@@ -1,14 +1,14 @@
 #!/usr/bin/env python3
-"""Runs the built program on large inputs, and checks the schedules that come out."""
+"""Runs the built program on large inputs, and replays each report against the rules."""
 import json
 import os
 import subprocess
 import sys
 import time
-from collections import Counter
 
 sys.dont_write_bytecode = True
-from university import hours, university
+import replay
+from university import university
 
 
 def clear(name, records):
@@ -17,24 +17,9 @@ def clear(name, records):
                          stdout=subprocess.PIPE, check=True, timeout=120)
     print(f"{name}: {time.time() - started:.1f} s")
     report = json.loads(run.stdout)
-    granted = [grant["request"] for step in report["steps"] for grant in step["grants"]]
-    waiting = [each["request"] for each in report["waiting"]]
-    assert sorted(granted + waiting) == list(range(1, len(records["requests"]) + 1))
+    replay.check(records, report)
     assert not any(each["is_undecided"] for each in report["waiting"])
     return report
-
-
-def check_schedules(records, report):
-    sections = {each["id"]: each for each in records["sections"]}
-    taken = Counter(id for each in report["schedules"] for id in each["sections"])
-    for student, schedule in zip(records["students"], report["schedules"], strict=True):
-        held = [sections[id] for id in schedule["sections"]]
-        times = [time for section in held for time in hours(section)]
-        assert len(times) == len(set(times))
-        assert sum(section["credits"] for section in held) <= student["credit_limit"]
-        for section in held:
-            assert section["id"] in student["enrolled"] or taken[section["id"]] <= section["capacity"]
-            assert len(set(section.get("labs", [])) & set(schedule["sections"])) == ("labs" in section)
 
 
 def line_of_swaps(count, section_count):
@@ -50,7 +35,6 @@ def line_of_swaps(count, section_count):
 for name, records in [("a large university", university(50_000, 50_000, 5_000)),
                       ("long waitlists", university(20_000, 40_000, 50))]:
     report = clear(name, records)
-    check_schedules(records, report)
     assert sum(len(step["grants"]) > 1 for step in report["steps"]) > 1_000
 
 report = clear("one chain of vacancies", line_of_swaps(50_000, 50_001))

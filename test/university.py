@@ -10,7 +10,7 @@ def meeting(days, hour):
 
 
 def hours(section):
-    return {(day, each["start"]) for each in section["meetings"] for day in each["days"]}
+    return {(day, each["start"]) for each in section.get("meetings", []) for day in each["days"]}
 
 
 def catalog(rng, lecture_count):
