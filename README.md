@@ -35,8 +35,23 @@ prints the report as JSON, in the shape that waitlist/reports.stet gives. It exi
 mistake in the records, 2 for a wrong option or an unreadable file, and 3 if output was lost.
 
 Some records make the search for a circle very long, so it gives up on a request after 10,000 dead
-ends, and marks it as undecided. `--search-limit N` changes that. A made-up university with 50,000
-students and 50,000 requests takes about two seconds, and leaves none undecided.
+ends, and marks it as undecided. `--search-limit N` changes that. Giving up breaks no rule, but an
+undecided request may have a circle that wasn't found.
+
+**Expect some undecided requests** if a course's lectures share their labs, a few courses are popular,
+and students offer one drop for several choices. Such a university is called crowded here. The even
+one gives each lecture its own labs, and spreads the demand. All of them are made up.
+
+| University | Students | Requests | Search limit | Granted | Undecided | Time |
+|-|-:|-:|-:|-:|-:|-:|
+| Even | 50,000 | 50,000 | 10,000 | 17,298 | 0 | 2 s |
+| Crowded | 10,000 | 6,396 | 10,000 | 1,612 | 3 | 3 s |
+| | | | 100 | 1,604 | 133 | 0.3 s |
+| Crowded | 20,000 | 12,898 | 10,000 | 3,042 | 349 | 40 s |
+| | | | 100 | 3,025 | 441 | 1.4 s |
+
+These figures vary widely. Other crowded universities of 10,000 students have left up to 4% of their
+requests undecided, and taken half a minute. A higher limit takes longer, and needn't leave fewer.
 
 ## The records
 One JSON object has three lists, as in examples/spring.json. Fields in brackets may be left out.

@@ -1,25 +1,10 @@
 #!/usr/bin/env python3
 """Runs the built program on large inputs, and replays each report against the rules."""
-import json
-import os
-import subprocess
 import sys
-import time
 
 sys.dont_write_bytecode = True
-import replay
-from university import university
-
-
-def clear(name, records):
-    started = time.time()
-    run = subprocess.run([os.environ["PROGRAM"], "--json"], input=json.dumps(records).encode(),
-                         stdout=subprocess.PIPE, check=True, timeout=120)
-    print(f"{name}: {time.time() - started:.1f} s")
-    report = json.loads(run.stdout)
-    replay.check(records, report)
-    assert not any(each["is_undecided"] for each in report["waiting"])
-    return report
+from replay import clear
+from university import crowded_university, university
 
 
 def line_of_swaps(count, section_count):
@@ -42,3 +27,10 @@ assert len(report["steps"]) == 50_000
 
 report = clear("one circle of everyone", line_of_swaps(50_000, 50_000))
 assert [len(step["grants"]) for step in report["steps"]] == [50_000]
+
+# Here the search gives up on some requests. README.md says how many to expect.
+crowded = crowded_university(10_000, 300)
+for options, most_undecided in [([], 10), (["--search-limit", "100"], 200),
+                                (["--search-limit", "0"], 1_200)]:
+    report = clear("a crowded university", crowded, options, most_undecided)
+    assert sum(len(step["grants"]) > 1 for step in report["steps"]) > 300

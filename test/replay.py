@@ -3,6 +3,10 @@
 It's quick enough for a whole university, so unlike waitlist/model.tests it doesn't try every set of
 requests. It relies on meetings that start on the hour, and end within it.
 """
+import json
+import os
+import subprocess
+import time
 from collections import Counter, defaultdict
 
 from university import hours
@@ -90,6 +94,20 @@ class Campus:
         beyond = {each: max(count - kept.get(each, 0), 0) for each, count in self.majors[id].items()}
         if beyond[major] and sum(beyond.values()) > self.sections[id]["capacity"] - sum(kept.values()):
             return "reserved"
+
+
+def clear(name, records, options=(), most_undecided=0, timeout=120):
+    """Runs the built program, and returns its report once that has been checked."""
+    started = time.time()
+    run = subprocess.run([os.environ["PROGRAM"], "--json", *options], input=json.dumps(records).encode(),
+                         stdout=subprocess.PIPE, check=True, timeout=timeout)
+    seconds = time.time() - started
+    report = json.loads(run.stdout)
+    undecided = sum(each["is_undecided"] for each in report["waiting"])
+    print(name, *options, f"({seconds:.1f} s, {undecided} of {len(records['requests'])} undecided)")
+    check(records, report)
+    assert undecided <= most_undecided
+    return report
 
 
 def check(records, report):

@@ -27,10 +27,10 @@ def catalog(rng, lecture_count):
     return lectures, {each["id"]: each for each in lectures + labs}
 
 
-def enroll(rng, id, lectures, sections):
+def enroll(rng, id, wanted, sections):
     enrolled, busy = [], set()
-    for lecture in rng.sample(lectures, 5):
-        taken = [lecture] + ([sections[rng.choice(lecture["labs"])]] if "labs" in lecture else [])
+    for lecture in wanted:
+        taken = [lecture] + ([sections[rng.choice(lecture["labs"])]] if lecture.get("labs") else [])
         times = [time for each in taken for time in hours(each)]
         if len(set(times)) == len(times) and busy.isdisjoint(times):
             busy.update(times)
@@ -55,11 +55,7 @@ def ask(rng, student, lectures, sections):
     return request | {"add": wanted["id"], "drop": drops}
 
 
-def university(student_count, request_count, lecture_count):
-    rng = random.Random(1)
-    lectures, sections = catalog(rng, lecture_count)
-    students = [enroll(rng, f"U{n}", lectures, sections) for n in range(student_count)]
-
+def set_places(rng, lectures, sections, students):
     for section in sections.values():
         section["capacity"] = rng.choice([0] * 30 + [1, 2, -1])  # A few are overfull.
     for student in students:
@@ -70,5 +66,54 @@ def university(student_count, request_count, lecture_count):
     for lecture in rng.sample(lectures, len(lectures) // 5):
         lecture["reserved"] = {rng.choice(MAJORS): lecture["capacity"] // 10}
 
+
+def university(student_count, request_count, lecture_count):
+    """Each lecture has labs of its own, and demand is even."""
+    rng = random.Random(1)
+    lectures, sections = catalog(rng, lecture_count)
+    students = [enroll(rng, f"U{n}", rng.sample(lectures, 5), sections) for n in range(student_count)]
+    set_places(rng, lectures, sections, students)
     requests = [ask(rng, rng.choice(students), lectures, sections) for _ in range(request_count)]
+    return {"sections": list(sections.values()), "students": students, "requests": requests}
+
+
+def course_with_shared_labs(rng, name, lab_count):
+    labs = [{"id": f"{name}-L{k}", "credits": 1,
+             "meetings": [meeting([rng.choice(PATTERNS[0] + PATTERNS[1])], rng.randrange(8, 21))]}
+            for k in range(lab_count)]
+    lectures = [{"id": f"{name}-{k}", "course": name, "credits": 3, "labs": [lab["id"] for lab in labs],
+                 "meetings": [meeting(rng.choice(PATTERNS), rng.randrange(8, 18))]}
+                for k in range(rng.randint(1, 4))]
+    return lectures, labs
+
+
+def offer_one_drop(rng, student, wanted, sections):
+    drop = rng.choice([id for id in student["enrolled"] if "course" in sections[id]])
+    for lecture in wanted:
+        labs = lecture["labs"]
+        listed = rng.sample(labs, rng.randint(1, 3)) if labs and rng.random() < 0.5 else []
+        if lecture["id"] != drop:
+            yield {"student": student["id"], "add": lecture["id"], "drop": [drop], "labs": listed,
+                   "rank": rng.randrange(1, 50)}
+
+
+def crowded_university(student_count, course_count):
+    """A course's lectures share three to eight labs, a few courses are popular, and a third of the
+    students offer one drop for up to three choices. Circles are much harder to rule out here."""
+    rng = random.Random(1)
+    courses, sections = [], {}
+    for n in range(course_count):
+        lectures, labs = course_with_shared_labs(rng, f"C{n}", 0 if n % 3 else rng.randint(3, 8))
+        courses.append(lectures)
+        sections |= {each["id"]: each for each in lectures + labs}
+    popularity = [1 / (n + 1) for n in range(course_count)]
+
+    def favorites(count):
+        chosen = [rng.choice(course) for course in rng.choices(courses, popularity, k=count)]
+        return {lecture["course"]: lecture for lecture in chosen}.values()
+
+    students = [enroll(rng, f"U{n}", favorites(5), sections) for n in range(student_count)]
+    set_places(rng, [lecture for course in courses for lecture in course], sections, students)
+    requests = [request for student in students[::3]
+                for request in offer_one_drop(rng, student, favorites(rng.randint(1, 3)), sections)]
     return {"sections": list(sections.values()), "students": students, "requests": requests}
