@@ -28,6 +28,22 @@ spec fn was_traded(term: Term, granted: Set<RequestId>, student: Int, id: Sectio
   }
 }
 
+// A class that anyone had before and lacks now, however they came by it, was offered by a request
+// of theirs that was granted in between, and they have the section that it asked for.
+spec fn loses_only_by_trade(before: Enrollment, now: Enrollment) -> Bool {
+  every at, had in before.schedules {
+    now.schedules.get(at) is some(schedule) and every id in had {
+      schedule.has(id) or any number in now.granted {
+        not before.granted.has(number)
+          and now.term.requests.get(number) is some(request)
+          and request.student == at
+          and is_offered(now.term.sections, request, id)
+          and schedule.has(request.section)
+      }
+    }
+  }
+}
+
 pub spec fn lets_in(term: Term, move: Move, student: Int, id: SectionId) -> Bool {
   move.adds.has(id)
     and term.requests.get(move.choice.request) is some(request)
@@ -60,6 +76,8 @@ pub type Enrollment {
       @schedules[at].has(id) or was_traded(@term, @granted, at, id)
     }
   }
+  // That holds for each change by itself, so it also covers a class that was gained on the way.
+  claim every method { loses_only_by_trade(old self, self) }
   // The counts are true, in all and for each major that has places reserved.
   claim every id, section in @term.sections {
     @seats[id].capacity == section.capacity and @seats[id].taken == head_count(@schedules, id)
