@@ -1,4 +1,8 @@
 // The records, once they've been checked, with each id replaced by a position in a list.
+import ./reading {
+  are_linked, has_distinct_ids, has_same_reservations, is_same_request, is_same_section,
+  is_same_student, stand_for,
+}
 import ./records { Credits, Meeting, Records }
 
 pub type SectionId = Size
@@ -32,7 +36,29 @@ pub data Request {
 }
 
 // The requests are in the order that they're served, so a lower RequestId is a better rank.
-pub data Term { sections: List<Section>, students: List<Student>, requests: List<Request> }
+pub type Term {
+  pub readonly sections: List<Section>,
+  pub readonly students: List<Student>,
+  pub readonly requests: List<Request>,
+  pub readonly office: ProofOnly<Records>,  // What it was read from.
+}
+  // It says what the records do.
+  claim has_distinct_ids(@office)
+  claim @sections.size == @office.sections.size and every id, section in @sections {
+    is_same_section(@office, @office.sections[id], section)
+      and has_same_reservations(@office, @students, @office.sections[id], section)
+  }
+  claim are_linked(@sections)
+  claim @students.size == @office.students.size
+    and every id, student in @students { is_same_student(@office, @office.students[id], student) }
+  claim every request in @requests { is_same_request(@office, request) }
+  // It has each request once.
+  claim every number in 1..=@office.requests.size {
+    any request in @requests { request.number == number }
+  }
+  claim every i, a in @requests {
+    every j, b in @requests { i == j or a.number != b.number }
+  }
 
 // The part of the records that has a mistake. Requests are counted from 1.
 pub type Source = section(Text) | student(Text) | request(Size)
@@ -75,54 +101,98 @@ pub InvalidRecords is Shown {
 pub fn Section.is_lab(self) -> Bool { not @lectures.is_empty() }
 
 pub fn Term.of(office: Records) -> Term {
-  var names = Names.of(office)
+  claim if succeeds { identical(result.office, office) }
+
+  names = Names.of(office)
   var sections = office.sections.map(section => names.read_section(section))
   link_labs(edit sections)
   students = office.students.map(student => names.read_student(student))
 
-  var term = Term { sections, students, requests: [] }
+  var requests = List<Request>()
   for at, request in office.requests {
-    term.requests.push(names.read_request(term, request, at + 1))
+    invariant requests.size == at
+    invariant every i, each in requests { each.number == i + 1 and is_same_request(office, each) }
+
+    requests.push(names.read_request(sections, request, at + 1))
   }
 
-  term.requests.sort_by(request => request.rank)
-  term
+  requests.sort_by(request => request.rank)
+  Term { sections, students, requests, office: proof_only(office) }
 }
 
 // The number that stands for each name in the records.
 type Names {
-  sections: Map<Text, SectionId> = Map(),
-  students: Map<Text, StudentId> = Map(),
-  majors: Map<Text?, Major> = Map(),
+  sections: Map<Text, SectionId>,
+  students: Map<Text, StudentId>,
+  majors: Map<Text?, Major>,
+  office: ProofOnly<Records>,
 }
+  claim every name, id in @sections {
+    @office.sections.get(id) is some(section) and section.id == name
+  }
+  claim every name, id in @students {
+    @office.students.get(id) is some(student) and student.id == name
+  }
+  claim every a, major in @majors {
+    every b, other in @majors { a == b or major != other }
+  }
 
 fn Names.of(office: Records) -> Names {
-  var names = Names {}
+  claim if succeeds {
+    identical(result.office, office) and has_distinct_ids(office)
+  }
+
+  var sections = Map<Text, SectionId>(), students = Map<Text, StudentId>()
   for at, section in office.sections {
-    if names.sections.put(section.id, at) is not none { refuse(:section(section.id), :repeated_id) }
+    invariant every i in 0..at { sections.get(office.sections[i].id) == i }
+    invariant every name, id in sections { id < at and office.sections[id].id == name }
+
+    if sections.put(section.id, at) is not none { refuse(:section(section.id), :repeated_id) }
   }
 
   for at, student in office.students {
-    if names.students.put(student.id, at) is not none { refuse(:student(student.id), :repeated_id) }
+    invariant every i in 0..at { students.get(office.students[i].id) == i }
+    invariant every name, id in students { id < at and office.students[id].id == name }
+
+    if students.put(student.id, at) is not none { refuse(:student(student.id), :repeated_id) }
   }
 
-  names
+  Names { sections, students, majors: number_majors(office), office: proof_only(office) }
+}
+
+fn number_majors(office: Records) -> Map<Text?, Major> {
+  claim every a, major in result {
+    every b, other in result { a == b or major != other }
+  }
+
+  var names = office.students.map(student => student.major)
+  for section in office.sections {
+    for name, _ in section.reserved { names.push(name) }
+  }
+
+  var majors = Map<Text?, Major>()
+  for at, name in names {
+    invariant every each, major in majors { major < at and names[major] == each }
+
+    majors[name] = at
+  }
+
+  majors
 }
 
 fn refuse(source: Source, mistake: Mistake) -> never { fail InvalidRecords { source, mistake } }
-
-fn Names.major(edit self, name: Text?) -> Major {
-  next = @majors.size
-  @majors.get_or_insert(name, next)
-}
 
 fn Names.section(self, name: Str, source: Source) -> SectionId {
   @sections.get(name) else refuse(source, :unknown_section(name))
 }
 
 fn Names.section_list(self, names: [Text], source: Source) -> List<SectionId> {
+  claim if succeeds { stand_for(@office, result, names) }
+
   var ids = Set<SectionId>()
-  for name in names {
+  for at, name in names {
+    invariant stand_for(@office, ids.keys(), names[..at])
+
     id = @section(name, source)
     if ids.has(id) { refuse(source, :repeated_section(name)) }
     ids.add(id)
@@ -131,13 +201,25 @@ fn Names.section_list(self, names: [Text], source: Source) -> List<SectionId> {
   ids.keys()
 }
 
-fn Names.read_section(edit self, section: records.Section) -> Section {
+fn Names.read_section(self, section: records.Section) -> Section {
+  claim if succeeds {
+    is_same_section(@office, section, result) and result.lectures.is_empty()
+  }
+
+  claim if succeeds {
+    result.reserved.size == section.reserved.size
+      and every at, entry in section.reserved.entry_list() {
+        result.reserved[at].places == entry.value
+          and @majors.get(entry.key) == result.reserved[at].major
+      }
+  }
+
   source = Source.section(section.id)
   var reserved = List<Reservation>(), unreserved = section.capacity
   for major, places in section.reserved {
     if places > unreserved { refuse(source, :too_many_reserved) }
     unreserved -= places
-    reserved.push(Reservation { major: @major(major), places })
+    reserved.push(Reservation { major: @majors[major], places })
   }
 
   Section {
@@ -153,8 +235,29 @@ fn Names.read_section(edit self, section: records.Section) -> Section {
 
 // Tells each lab which lectures it serves.
 fn link_labs(edit sections: List<Section>) {
+  proved require every section in sections { section.lectures.is_empty() }
+
+  claim if succeeds { are_linked(sections) }
+  claim differ_only_in_lectures(sections, old sections)
+
   for lecture in 0..sections.size {
-    for lab in copy sections[lecture].labs {
+    invariant differ_only_in_lectures(sections, old sections)
+    invariant every id, each in sections {
+      every other: SectionId {
+        each.lectures.has(other) == (other < lecture and (old sections)[other].labs.has(id))
+      }
+    }
+
+    for at, lab in copy sections[lecture].labs {
+      invariant differ_only_in_lectures(sections, old sections)
+      invariant every id, each in sections {
+        every other: SectionId {
+          each.lectures.has(other)
+            == ((other < lecture and (old sections)[other].labs.has(id))
+              or (other == lecture and (old sections)[lecture].labs[..at].has(id)))
+        }
+      }
+
       if not sections[lab].labs.is_empty() {
         refuse(:section(sections[lecture].name), :lab_has_labs(sections[lab].name))
       }
@@ -164,26 +267,48 @@ fn link_labs(edit sections: List<Section>) {
   }
 }
 
-fn Names.read_student(edit self, student: records.Student) -> Student {
+spec fn differ_only_in_lectures(now: [Section], before: [Section]) -> Bool {
+  now.size == before.size and every id, section in now {
+    identical(section, Section { ..before[id], lectures: section.lectures })
+  }
+}
+
+fn Names.read_student(self, student: records.Student) -> Student {
+  claim if succeeds {
+    is_same_student(@office, student, result) and @majors.get(student.major) == result.major
+  }
+
   Student {
     name: student.id,
-    major: @major(student.major),
+    major: @majors[student.major],
     credit_limit: student.credit_limit,
     enrolled: @section_list(student.enrolled, :student(student.id)),
   }
 }
 
-fn Names.read_request(self, term: Term, request: records.Request, number: Size) -> Request {
+fn Names.read_request(
+  self,
+  sections: [Section],
+  request: records.Request,
+  number: Size,
+) -> Request {
+  proved require @office.requests.get(number - 1) is some(listed) and identical(listed, request)
+  proved require sections.size == @office.sections.size and every id, section in sections {
+    stand_for(@office, section.labs, @office.sections[id].labs)
+  }
+
+  claim if succeeds { result.number == number and is_same_request(@office, result) }
+
   source = Source.request(number)
   student = @students.get(request.student) else refuse(source, :unknown_student(request.student))
   section = @section(request.add, source)
   drops = @section_list(request.drop, source)
   if drops.has(section) { refuse(source, :drops_what_it_adds) }
 
-  offered = term.sections[section].labs
+  offered = sections[section].labs
   listed = @section_list(request.labs, source)
   if listed.first_where(lab => not offered.has(lab)) is some(stray) {
-    refuse(source, :not_its_lab(term.sections[stray].name))
+    refuse(source, :not_its_lab(sections[stray].name))
   }
 
   takes_any_lab = listed.is_empty()
