@@ -2,22 +2,22 @@
 import ./board { Board }
 import ./enrollment { Enrollment }
 import ./moves { Choice, Move }
+import ./naming { same_credits, still_suits }
+import ./reading { stand_for }
+import ./rules { harms_no_schedule, lists_every_student, credits_in, suits }
 import ./reports { Grant, Load, Pair, Reason, Report, Schedule, Step, Subject, Waiting }
-import ./term { RequestId, SectionId, Term }
+import ./term { RequestId, SectionId, StudentId, Term }
 import ./timetable { Conflict }
 import ./records
 
 pub fn report(board: Board, undecided: Set<RequestId>) -> Report {
+  spec office = board.roll.now.term.office
+
+  claim lists_every_student(office, result) and harms_no_schedule(office, result)
+
   now = board.roll.now
   var schedules = List<Schedule>(), waiting = List<Waiting>(), overfull = List<Text>()
-  for id, student in now.term.students {
-    schedules.push(Schedule {
-      student: student.name,
-      sections: names(now.term, now.schedules[id]),
-      credits: timetable.total_credits(now.term.sections, now.schedules[id]),
-    })
-  }
-
+  for id in 0..now.schedules.size { schedules.push(describe_schedule(now, id)) }
   for id in 0..now.term.requests.size {
     if not now.granted.has(id) { waiting.push(explain_wait(now, id, undecided.has(id))) }
   }
@@ -30,15 +30,39 @@ pub fn report(board: Board, undecided: Set<RequestId>) -> Report {
   Report { steps, schedules, waiting, overfull }
 }
 
-fn names(term: Term, ids: [SectionId]) -> List<Text> { ids.map(id => copy term.sections[id].name) }
+fn describe_schedule(now: Enrollment, id: StudentId) -> Schedule {
+  spec office = now.term.office
+
+  claim stand_for(office, now.schedules[id], result.sections)
+  claim result.student == office.students[id].id
+  claim result.credits.units == credits_in(office, result.sections)
+  claim result.sections == office.students[id].enrolled
+    or suits(office, office.students[id], office.students[id].enrolled, result.sections)
+
+  held = now.schedules[id]
+  student = now.term.students[id]
+  sections = now.term.names(held)
+  proof same_credits(now.term, held, sections)
+  prove if held != student.enrolled {
+    suits(office, office.students[id], office.students[id].enrolled, sections)
+  } by {
+    still_suits(now.term, id, student.enrolled, held, office.students[id].enrolled, sections)
+  }
+
+  Schedule {
+    student: student.name,
+    sections,
+    credits: timetable.total_credits(now.term.sections, held),
+  }
+}
 
 fn describe_move(term: Term, move: Move) -> Grant {
   request = term.requests[move.choice.request]
   Grant {
     request: request.number,
     student: term.students[request.student].name,
-    added: names(term, move.adds),
-    dropped: names(term, move.drops),
+    added: term.names(move.adds),
+    dropped: term.names(move.drops),
   }
 }
 

@@ -120,6 +120,12 @@ pub fn Term.of(office: Records) -> Term {
   Term { sections, students, requests, office: proof_only(office) }
 }
 
+pub fn Term.names(self, ids: [SectionId]) -> List<Text> {
+  claim stand_for(@office, ids, result)
+
+  ids.map(id => copy @sections[id].name)
+}
+
 // The number that stands for each name in the records.
 type Names {
   sections: Map<Text, SectionId>,

@@ -16,7 +16,7 @@ spec fn is_in_session(meeting: Meeting, day: Day, moment: time.TimeOfDay) -> Boo
   meeting.days.has(day) and meeting.start <= moment < meeting.end
 }
 
-spec fn coincide(a: Meeting, b: Meeting) -> Bool {
+pub spec fn coincide(a: Meeting, b: Meeting) -> Bool {
   any day in a.days {
     any moment: time.TimeOfDay {
       is_in_session(a, day, moment) and is_in_session(b, day, moment)

@@ -12,6 +12,7 @@ import ./circles
 import ./explain
 import ./records
 import ./reports
+import ./rules { harms_no_schedule, lists_every_student }
 import ./term { Term }
 
 pub type Records = records.Records
@@ -36,6 +37,12 @@ pub const default_search_limit = 10_000
 // that request as undecided.
 pub fn clear(office: Records, search_limit: Size = default_search_limit) -> Report
     fails InvalidRecords {
+  // Everyone gets a schedule. One that has changed has no new clash, no lecture that's newly
+  // without its lab or lab without its lecture, and no more credits than its student's limit.
+  claim if succeeds {
+    lists_every_student(office, result) and harms_no_schedule(office, result)
+  }
+
   var board = Board.of(Term.of(office))
   board.fill_open_places()
   undecided = circles.grant_all(edit board, search_limit)

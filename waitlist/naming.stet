@@ -1,0 +1,75 @@
+// The roll works with numbers, and the records and the report with ids. These lemmas carry each
+// rule from the one to the other.
+import ./reading { stand_for }
+import ./rules {
+  clash, credits_for, credits_in, is_alone, no_new_clash, no_newly_split_pair, suits,
+}
+import ./term { SectionId, Term }
+import ./timetable { clashes, credits_of, gains_no_clash, has_partner, splits_no_pair }
+
+pub proof fn same_members(term: Term, ids: [SectionId], names: [Text]) {
+  require stand_for(term.office, ids, names)
+
+  claim every id, section in term.office.sections { names.has(section.id) == ids.has(id) }
+}
+
+pub proof fn same_credits(term: Term, ids: [SectionId], names: [Text]) {
+  require stand_for(term.office, ids, names)
+
+  claim credits_in(term.office, names) == credits_of(term.sections, ids)
+
+  prove every id, section in term.office.sections {
+    credits_for(term.office, section.id) == term.sections[id].credits.units
+  }
+
+  if not ids.is_empty() {
+    same_credits(term, ids[..ids.size - 1], names[..ids.size - 1])
+  }
+}
+
+proof fn same_partners(term: Term, ids: [SectionId], names: [Text], id: SectionId) {
+  require stand_for(term.office, ids, names), id < term.office.sections.size
+
+  claim is_alone(term.office, names, term.office.sections[id])
+    == (ids.has(id) and not has_partner(term.sections, ids, id))
+
+  same_members(term, ids, names)
+  prove every at, lecture in term.office.sections {
+    lecture.labs.has(term.office.sections[id].id) == term.sections[id].lectures.has(at)
+  } by {
+    same_members(term, term.sections[at].labs, lecture.labs)
+  }
+}
+
+pub proof fn still_suits(
+  term: Term,
+  student: Size,
+  before: [SectionId],
+  after: [SectionId],
+  named_before: [Text],
+  named_after: [Text],
+) {
+  require stand_for(term.office, before, named_before), stand_for(term.office, after, named_after)
+  require gains_no_clash(term.sections, before, after), splits_no_pair(term.sections, before, after)
+  require student < term.students.size
+  require credits_of(term.sections, after) <= term.students[student].credit_limit.units
+
+  claim suits(term.office, term.office.students[student], named_before, named_after)
+
+  same_members(term, before, named_before)
+  same_members(term, after, named_after)
+  same_credits(term, after, named_after)
+  prove every i, a in term.office.sections {
+    every j, b in term.office.sections {
+      if clash(a, b) { clashes(term.sections, i, j) }
+    }
+  }
+
+  prove no_new_clash(term.office, named_before, named_after)
+  prove every id, section in term.office.sections {
+    if is_alone(term.office, named_after, section) { is_alone(term.office, named_before, section) }
+  } by {
+    same_partners(term, before, named_before, id)
+    same_partners(term, after, named_after, id)
+  }
+}
