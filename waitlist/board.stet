@@ -6,8 +6,6 @@ import ./term { RequestId, SectionId, Term }
 
 pub type Board {
   pub readonly roll: Roll,
-  // What has been granted, in order. The moves of a step were made at once.
-  pub readonly steps: List<List<Move>>,
   // For each request, the moves that suit its student now. There are none once it's granted.
   pub readonly options: List<List<Move>>,
   // For each section, the requests that would take a place in it, in order of rank.
@@ -28,7 +26,6 @@ pub fn Board.of(take term: Term) -> Board {
   count = term.requests.size
   var board = Board {
     roll: Roll.of(term),
-    steps: [],
     options: List.filled(count, List<Move>()),
     waitlists,
     requests_of_student,
@@ -50,16 +47,13 @@ pub fn Board.fill_open_places(edit self) {
 }
 
 pub fn Board.grant(edit self, choices: [Choice]) {
-  made = @roll.grant(choices)
-  for move in made {
+  for move in @roll.grant(choices) {
     student = @roll.now.student_of(move.choice.request)
     for request in copy @requests_of_student[student] { @reconsider(request) }
     for section in move.drops {
       for request in @waitlists[section] { @untried.push(request) }
     }
   }
-
-  @steps.push(made)
 }
 
 // Brings a request's options up to date with its student's schedule.

@@ -11,9 +11,9 @@ import ./trial { move_of }
 // Returns the requests for which the search gave up in the last round.
 pub fn grant_all(edit board: Board, max_dead_ends: Size) -> Set<RequestId> {
   loop {
-    steps_before = board.steps.size
+    steps_before = board.roll.steps.size
     undecided = run_round(edit board, max_dead_ends)
-    if board.steps.size == steps_before { return undecided }
+    if board.roll.steps.size == steps_before { return undecided }
   }
 }
 

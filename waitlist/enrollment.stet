@@ -155,6 +155,11 @@ pub fn Enrollment.apply(edit self, choice: Choice) -> Move {
     and now.has(asked.section)
     and @schedules == (old @schedules).with_item_at(asked.student, now)
 
+  claim result.choice == choice
+    and @term.requests.get(choice.request) is some(asked)
+    and (old @schedules).get(asked.student) is some(held)
+    and @schedules[asked.student] == held.filter(id => not result.drops.has(id)) + result.adds
+
   // The result's `adds` has every section that gained a student.
   claim every id in 0..@seats.size {
     result.adds.has(id) or @seats[id].taken <= (old @seats)[id].taken

@@ -26,8 +26,7 @@ pub fn report(board: Board, undecided: Set<RequestId>) -> Report {
     if now.seats[id].taken > section.capacity { overfull.push(section.name) }
   }
 
-  steps = board.steps.map(step => Step { grants: step.map(move => describe_move(now.term, move)) })
-  Report { steps, schedules, waiting, overfull }
+  Report { steps: board.roll.steps, schedules, waiting, overfull }
 }
 
 fn describe_schedule(now: Enrollment, id: StudentId) -> Schedule {
@@ -53,16 +52,6 @@ fn describe_schedule(now: Enrollment, id: StudentId) -> Schedule {
     student: student.name,
     sections,
     credits: timetable.total_credits(now.term.sections, held),
-  }
-}
-
-fn describe_move(term: Term, move: Move) -> Grant {
-  request = term.requests[move.choice.request]
-  Grant {
-    request: request.number,
-    student: term.students[request.student].name,
-    added: term.names(move.adds),
-    dropped: term.names(move.drops),
   }
 }
 

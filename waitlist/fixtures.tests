@@ -2,6 +2,7 @@
 import time
 import ./board { Board }
 import ./records { Credits, Day, Meeting, Request, Section, Student }
+import ./reports { Grant }
 
 pub fn names(words: Str) -> List<Text> { words.words().map(word => copy word) }
 
@@ -43,15 +44,9 @@ pub fn request(who: Str, add: Str, drop: Str = "", rank: Int = 1, labs: Str = ""
 
 // Each step in a line, such as "ann +x -y, bo +y -x".
 pub fn story(board: Board) -> List<Text> {
-  term = board.roll.now.term
-  board.steps.map(
-    step => step
-      .map(move => {
-        var line = copy term.students[board.roll.now.student_of(move.choice.request)].name
-        for id in move.adds { line.add(" +{term.sections[id].name}") }
-        for id in move.drops { line.add(" -{term.sections[id].name}") }
-        line
-      })
-      .join(", ")
-  )
+  board.roll.steps.map(step => step.grants.map(grant_line).join(", "))
+}
+
+fn grant_line(grant: Grant) -> Text {
+  ([grant.student] + grant.added.map(id => "+{id}") + grant.dropped.map(id => "-{id}")).join(" ")
 }

@@ -64,6 +64,10 @@ pub fn Move.plan(term: Term, schedule: [SectionId], choice: Choice) -> Move fail
 
   // The adds and the drops are the whole difference.
   claim if succeeds {
+    result.schedule == schedule.filter(id => not result.drops.has(id)) + result.adds
+  }
+
+  claim if succeeds {
     every id: SectionId {
       result.schedule.count_of(id)
         == schedule.count_of(id) + result.adds.count_of(id) - result.drops.count_of(id)
@@ -79,16 +83,13 @@ pub fn Move.plan(term: Term, schedule: [SectionId], choice: Choice) -> Move fail
   var adds: List<SectionId> = [request.section]
   if choice.lab is some(lab) and not schedule.has(lab) { adds.push(lab) }
 
-  var kept = List<SectionId>(), drops = List<SectionId>()
-  for id in schedule {
-    if choice.lab != id and is_given_up(term.sections, schedule, request, id) {
-      drops.push(id)
-    } else {
-      kept.push(id)
-    }
+  drops =
+    schedule.filter(id => choice.lab != id and is_given_up(term.sections, schedule, request, id))
+  prove every id: SectionId {
+    drops.count_of(id) == if drops.has(id) { schedule.count_of(id) } else { 0 }
   }
 
-  after = kept + adds
+  after = without(schedule, drops) + adds
   timetable.check_change(
     term.sections,
     term.students[request.student].credit_limit,
@@ -96,6 +97,15 @@ pub fn Move.plan(term: Term, schedule: [SectionId], choice: Choice) -> Move fail
     after,
   )
   Move { choice, adds, drops, schedule: after }
+}
+
+fn without(schedule: [SectionId], drops: [SectionId]) -> List<SectionId> {
+  claim result == schedule.filter(id => not drops.has(id))
+  claim every id: SectionId {
+    result.count_of(id) == if drops.has(id) { 0 } else { schedule.count_of(id) }
+  }
+
+  schedule.filter(id => not drops.has(id))
 }
 
 // A lab goes with its lecture, unless it also serves one that the student is keeping.

@@ -1,8 +1,10 @@
 // The roll works with numbers, and the records and the report with ids. These lemmas carry each
 // rule from the one to the other.
+import ./moves { Move }
 import ./reading { stand_for }
+import ./reports { Grant }
 import ./rules {
-  clash, credits_for, credits_in, is_alone, no_new_clash, no_newly_split_pair, suits,
+  clash, credits_for, credits_in, is_alone, no_new_clash, no_newly_split_pair, suits, with_grant,
 }
 import ./term { SectionId, Term }
 import ./timetable { clashes, credits_of, gains_no_clash, has_partner, splits_no_pair }
@@ -71,5 +73,40 @@ pub proof fn still_suits(
   } by {
     same_partners(term, before, named_before, id)
     same_partners(term, after, named_after, id)
+  }
+}
+
+pub proof fn same_change(term: Term, held: [SectionId], named: [Text], move: Move, grant: Grant) {
+  require stand_for(term.office, held, named)
+  require stand_for(term.office, move.adds, grant.added)
+  require stand_for(term.office, move.drops, grant.dropped)
+
+  claim stand_for(
+    term.office,
+    held.filter(id => not move.drops.has(id)) + move.adds,
+    with_grant(named, grant),
+  )
+
+  same_remainder(term, held, named, move.drops, grant.dropped)
+}
+
+proof fn same_remainder(
+  term: Term,
+  held: [SectionId],
+  named: [Text],
+  drops: [SectionId],
+  dropped: [Text],
+) {
+  require stand_for(term.office, held, named), stand_for(term.office, drops, dropped)
+
+  claim stand_for(
+    term.office,
+    held.filter(id => not drops.has(id)),
+    named.filter(id => not dropped.has(id)),
+  )
+
+  same_members(term, drops, dropped)
+  if not held.is_empty() {
+    same_remainder(term, held[..held.size - 1], named[..held.size - 1], drops, dropped)
   }
 }

@@ -40,11 +40,11 @@ pub fn Prospects.of(board: Board) -> Prospects {
     choices: swaps.map(swap => swap.choice),
     handovers,
     givers,
-    step_count: board.steps.size,
+    step_count: board.roll.steps.size,
   }
 }
 
-pub fn Prospects.is_stale(self, board: Board) -> Bool { @step_count != board.steps.size }
+pub fn Prospects.is_stale(self, board: Board) -> Bool { @step_count != board.roll.steps.size }
 
 pub fn Prospects.nodes_of(self, request: RequestId) -> List<Node> {
   first = @choices.partition_point(choice => choice.request < request)

@@ -1,10 +1,21 @@
 // The one place where requests are granted. The code that chooses them only proposes.
 import ./enrollment { Enrollment, head_count, lets_in }
 import ./moves { Choice, Move }
+import ./naming { same_change }
+import ./reading { stand_for }
+import ./reports { Grant, Step }
+import ./rules { schedule_after, with_grants }
 import ./seats { has_place }
 import ./term { Term }
 
-pub type Roll { pub readonly now: Enrollment }
+pub type Roll {
+  pub readonly now: Enrollment,
+  pub readonly steps: List<Step>,  // What has been granted, in order, as the report gives it.
+}
+  // The steps lead from the records to the schedules.
+  claim every at, student in @now.term.office.students {
+    stand_for(@now.term.office, @now.schedules[at], schedule_after(student, @steps))
+  }
   // A section that anyone has been let into is within its capacity.
   claim every at, student in @now.term.students {
     every id, section in @now.term.sections {
@@ -17,7 +28,7 @@ pub type Roll { pub readonly now: Enrollment }
 pub fn Roll.of(take term: Term) -> Roll {
   claim identical(result.now.term, old term)
 
-  Roll { now: Enrollment.of(term) }
+  Roll { now: Enrollment.of(term), steps: [] }
 }
 
 // Grants these requests at once, so each may take a place that another gives up. It panics if
@@ -33,9 +44,18 @@ pub fn Roll.grant(edit self, choices: [Choice]) -> List<Move> {
     }
   }
 
-  var made = List<Move>()
+  spec office = @now.term.office
+  var made = List<Move>(), grants = List<Grant>()
   for choice in choices {
     invariant identical(@now.term, old @now.term)
+    invariant every at, student in office.students {
+      stand_for(
+        office,
+        @now.schedules[at],
+        with_grants(student, schedule_after(student, @steps), grants),
+      )
+    }
+
     invariant every id in 0..@now.seats.size {
       is_added(made, id) or @now.seats[id].taken <= (old @now.seats)[id].taken
     }
@@ -46,11 +66,30 @@ pub fn Roll.grant(edit self, choices: [Choice]) -> List<Move> {
       }
     }
 
-    made.push(@now.apply(choice))
+    spec before = @now.schedules
+    move = @now.apply(choice)
+    grant = describe(@now.term, move)
+    spec who = @now.term.requests[choice.request].student
+    spec named =
+      with_grants(office.students[who], schedule_after(office.students[who], @steps), grants)
+    proof same_change(@now.term, before[who], named, move, grant)
+    grants.push(grant)
+    made.push(move)
   }
 
   if not all_have_places(@now, made) { panic("a request was chosen that has no place") }
+  @steps.push(Step { grants })
   made
+}
+
+fn describe(term: Term, move: Move) -> Grant {
+  request = term.requests[move.choice.request]
+  Grant {
+    request: request.number,
+    student: term.students[request.student].name,
+    added: term.names(move.adds),
+    dropped: term.names(move.drops),
+  }
 }
 
 spec fn is_added(made: [Move], id: Int) -> Bool {

@@ -1,7 +1,7 @@
 // The words that `clear`'s claims are written in. They speak only of the office's records and of
 // ids, and call none of the code that they judge. A schedule is a list of section ids.
 import ./records { Records, Section, Student }
-import ./reports { Report }
+import ./reports { Grant, Report, Step }
 import ./timetable { coincide }
 
 // Someone who took both sections would have to be in two places at once.
@@ -56,10 +56,28 @@ pub spec fn suits(office: Records, student: Student, before: [Text], after: [Tex
     and credits_in(office, after) <= student.credit_limit.units
 }
 
-// The report has every student's schedule, in the order of the records, with its true credits.
+pub spec fn with_grant(schedule: [Text], grant: Grant) -> [Text] {
+  schedule.filter(id => not grant.dropped.has(id)) + grant.added
+}
+
+// A student's schedule once the grants that name them have been entered, one after another.
+pub spec fn with_grants(student: Student, schedule: [Text], grants: [Grant]) -> [Text] {
+  last = grants.last() else return schedule
+  before = with_grants(student, schedule, grants[..grants.size - 1])
+  if last.student == student.id { with_grant(before, last) } else { before }
+}
+
+// A student's schedule once these steps have been entered in the records.
+pub spec fn schedule_after(student: Student, steps: [Step]) -> [Text] {
+  last = steps.last() else return student.enrolled
+  with_grants(student, schedule_after(student, steps[..steps.size - 1]), last.grants)
+}
+
+// The report has every student's schedule as its steps leave it, with its true credits.
 pub spec fn lists_every_student(office: Records, report: Report) -> Bool {
   report.schedules.size == office.students.size and every at, schedule in report.schedules {
     schedule.student == office.students[at].id
+      and schedule.sections == schedule_after(office.students[at], report.steps)
       and schedule.credits.units == credits_in(office, schedule.sections)
   }
 }
