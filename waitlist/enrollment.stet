@@ -1,6 +1,6 @@
 // Every student's schedule, and the places that they take up. A move may overfill a section here,
 // as the first one in a circle has to. The Roll makes sure that none is left that way.
-import ./moves { Choice, Move, is_offered }
+import ./moves { Choice, Move, is_accepted, is_offered, is_sound }
 import ./seats { Seats }
 import ./term { Major, RequestId, SectionId, Student, StudentId, Term }
 import ./timetable { credits_of, gains_no_clash, splits_no_pair }
@@ -143,7 +143,7 @@ pub fn Enrollment.plan(self, choice: Choice) -> Move fails timetable.Conflict {
 pub fn Enrollment.apply(edit self, choice: Choice) -> Move {
   require not @granted.has(choice.request)
 
-  claim identical(@term, old @term)
+  claim identical(@term, old @term) and is_accepted(@term, choice)
 
   // A request counts as granted only if its student gets the section, and only they are affected.
   claim every number: RequestId {
@@ -158,7 +158,8 @@ pub fn Enrollment.apply(edit self, choice: Choice) -> Move {
   claim result.choice == choice
     and @term.requests.get(choice.request) is some(asked)
     and (old @schedules).get(asked.student) is some(held)
-    and @schedules[asked.student] == held.filter(id => not result.drops.has(id)) + result.adds
+    and @schedules[asked.student] == result.schedule
+    and is_sound(@term, held, result)
 
   // The result's `adds` has every section that gained a student.
   claim every id in 0..@seats.size {
@@ -169,6 +170,10 @@ pub fn Enrollment.apply(edit self, choice: Choice) -> Move {
     every id in schedule {
       (old @schedules)[at].has(id) or lets_in(@term, result, at, id)
     }
+  }
+
+  if choice.lab is some(lab) and not @term.requests[choice.request].labs.has(lab) {
+    panic("a lab was chosen that its student wouldn't accept")
   }
 
   move = @plan(choice) catch _ { panic("a request was chosen that doesn't suit its student") }

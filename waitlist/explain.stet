@@ -13,6 +13,7 @@ import ./records
 pub fn report(board: Board, undecided: Set<RequestId>) -> Report {
   spec office = board.roll.now.term.office
 
+  claim result.steps == board.roll.steps
   claim lists_every_student(office, result) and harms_no_schedule(office, result)
 
   now = board.roll.now

@@ -29,9 +29,45 @@ pub spec fn is_offered(sections: [Section], request: Request, id: SectionId) -> 
       and any lecture in lab.lectures { request.drops.has(lecture) })
 }
 
+pub spec fn is_accepted(term: Term, choice: Choice) -> Bool {
+  term.requests.get(choice.request) is some(asked)
+    and if choice.lab is some(lab) { asked.labs.has(lab) }
+}
+
+// The move adds the section and the lab that were chosen, and drops what its request says.
+pub spec fn follows_request(term: Term, schedule: [SectionId], move: Move) -> Bool {
+  asked = term.requests.get(move.choice.request) else return false
+  adds_the_choice = move.adds.has(asked.section) and move.adds.size <= 2 and every id in move.adds {
+    not schedule.has(id) and (id == asked.section or move.choice.lab == id)
+  }
+
+  drops_only_offers = every id in move.drops {
+    schedule.has(id) and is_offered(term.sections, asked, id)
+  }
+
+  drops_all_named = every id in asked.drops {
+    schedule.has(id) and (move.drops.has(id) or move.choice.lab == id)
+  }
+
+  adds_the_choice and drops_only_offers and drops_all_named
+}
+
+// All that `Move.plan` shows about how a move changes this schedule.
+pub spec fn is_sound(term: Term, schedule: [SectionId], move: Move) -> Bool {
+  follows_request(term, schedule, move)
+    and move.schedule == schedule.filter(id => not move.drops.has(id)) + move.adds
+    and gains_no_clash(term.sections, schedule, move.schedule)
+    and splits_no_pair(term.sections, schedule, move.schedule)
+    and term.requests.get(move.choice.request) is some(asked)
+    and term.students.get(asked.student) is some(who)
+    and credits_of(term.sections, move.schedule) <= who.credit_limit.units
+}
+
 // Works out the move from this schedule, or fails with the reason that it doesn't suit the student.
 pub fn Move.plan(term: Term, schedule: [SectionId], choice: Choice) -> Move fails Conflict {
-  claim if succeeds { result.choice == choice }
+  claim if succeeds {
+    result.choice == choice and follows_request(term, schedule, result)
+  }
 
   // The student gets what was asked for, and nothing else.
   claim if succeeds and term.requests.get(choice.request) is some(asked) {

@@ -1,10 +1,11 @@
 // The roll works with numbers, and the records and the report with ids. These lemmas carry each
 // rule from the one to the other.
-import ./moves { Move }
+import ./moves { Move, follows_request, is_accepted, is_offered, is_sound }
 import ./reading { stand_for }
 import ./reports { Grant }
 import ./rules {
   clash, credits_for, credits_in, is_alone, no_new_clash, no_newly_split_pair, suits, with_grant,
+  accepts_lab, is_allowed, is_as_asked, offers,
 }
 import ./term { SectionId, Term }
 import ./timetable { clashes, credits_of, gains_no_clash, has_partner, splits_no_pair }
@@ -76,18 +77,49 @@ pub proof fn still_suits(
   }
 }
 
-pub proof fn same_change(term: Term, held: [SectionId], named: [Text], move: Move, grant: Grant) {
-  require stand_for(term.office, held, named)
-  require stand_for(term.office, move.adds, grant.added)
-  require stand_for(term.office, move.drops, grant.dropped)
+// The grant is how a report writes this move.
+pub spec fn describes(term: Term, move: Move, grant: Grant) -> Bool {
+  term.requests.get(move.choice.request) is some(asked)
+    and term.students.get(asked.student) is some(student)
+    and grant.request == asked.number
+    and grant.student == student.name
+    and stand_for(term.office, move.adds, grant.added)
+    and stand_for(term.office, move.drops, grant.dropped)
+}
 
-  claim stand_for(
-    term.office,
-    held.filter(id => not move.drops.has(id)) + move.adds,
-    with_grant(named, grant),
-  )
+pub proof fn same_change(term: Term, held: [SectionId], named: [Text], move: Move, grant: Grant) {
+  require stand_for(term.office, held, named), describes(term, move, grant)
+  require is_sound(term, held, move), is_accepted(term, move.choice)
+
+  spec who = term.requests[move.choice.request].student
+
+  claim stand_for(term.office, move.schedule, with_grant(named, grant))
+  claim is_allowed(term.office, term.office.students[who], named, grant)
 
   same_remainder(term, held, named, move.drops, grant.dropped)
+  prove stand_for(term.office, move.schedule, with_grant(named, grant))
+  still_suits(term, who, held, move.schedule, named, with_grant(named, grant))
+  same_request(term, held, named, move, grant)
+}
+
+proof fn same_request(term: Term, held: [SectionId], named: [Text], move: Move, grant: Grant) {
+  require stand_for(term.office, held, named), describes(term, move, grant)
+  require follows_request(term, held, move), is_accepted(term, move.choice)
+
+  claim is_as_asked(term.office, named, grant)
+
+  spec asked = term.requests[move.choice.request]
+  spec listed = term.office.requests[asked.number - 1]
+  same_members(term, held, named)
+  same_members(term, move.drops, grant.dropped)
+  same_members(term, asked.drops, listed.drop)
+  prove every id, section in term.office.sections {
+    if asked.labs.has(id) { accepts_lab(term.office, listed, section.id) }
+  }
+
+  prove every id, section in term.office.sections {
+    if is_offered(term.sections, asked, id) { offers(term.office, listed, section.id) }
+  }
 }
 
 proof fn same_remainder(

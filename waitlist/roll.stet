@@ -1,10 +1,10 @@
 // The one place where requests are granted. The code that chooses them only proposes.
 import ./enrollment { Enrollment, head_count, lets_in }
 import ./moves { Choice, Move }
-import ./naming { same_change }
+import ./naming { describes, same_change }
 import ./reading { stand_for }
 import ./reports { Grant, Step }
-import ./rules { schedule_after, with_grants }
+import ./rules { are_allowed, schedule_after, with_grants }
 import ./seats { has_place }
 import ./term { Term }
 
@@ -16,6 +16,7 @@ pub type Roll {
   claim every at, student in @now.term.office.students {
     stand_for(@now.term.office, @now.schedules[at], schedule_after(student, @steps))
   }
+  claim every at, step in @steps { are_allowed(@now.term.office, @steps[..at], step.grants) }
   // A section that anyone has been let into is within its capacity.
   claim every at, student in @now.term.students {
     every id, section in @now.term.sections {
@@ -48,6 +49,7 @@ pub fn Roll.grant(edit self, choices: [Choice]) -> List<Move> {
   var made = List<Move>(), grants = List<Grant>()
   for choice in choices {
     invariant identical(@now.term, old @now.term)
+    invariant are_allowed(office, @steps, grants)
     invariant every at, student in office.students {
       stand_for(
         office,
@@ -83,6 +85,8 @@ pub fn Roll.grant(edit self, choices: [Choice]) -> List<Move> {
 }
 
 fn describe(term: Term, move: Move) -> Grant {
+  claim describes(term, move, result)
+
   request = term.requests[move.choice.request]
   Grant {
     request: request.number,

@@ -1,6 +1,6 @@
 // The words that `clear`'s claims are written in. They speak only of the office's records and of
 // ids, and call none of the code that they judge. A schedule is a list of section ids.
-import ./records { Records, Section, Student }
+import ./records { Records, Request, Section, Student }
 import ./reports { Grant, Report, Step }
 import ./timetable { coincide }
 
@@ -71,6 +71,56 @@ pub spec fn with_grants(student: Student, schedule: [Text], grants: [Grant]) -> 
 pub spec fn schedule_after(student: Student, steps: [Step]) -> [Text] {
   last = steps.last() else return student.enrolled
   with_grants(student, schedule_after(student, steps[..steps.size - 1]), last.grants)
+}
+
+// The request offers to drop this section, or a lecture that it's a lab of.
+pub spec fn offers(office: Records, request: Request, id: Text) -> Bool {
+  request.drop.has(id)
+    or any lecture in office.sections { request.drop.has(lecture.id) and lecture.labs.has(id) }
+}
+
+pub spec fn accepts_lab(office: Records, request: Request, id: Text) -> Bool {
+  if not request.labs.is_empty() { return request.labs.has(id) }
+  any lecture in office.sections { lecture.id == request.add and lecture.labs.has(id) }
+}
+
+// The grant gives its request's student the section that they asked for, and at most one lab that
+// they'd accept. It takes nothing that they didn't offer. It takes all that they named, unless it's
+// a lab that they can keep.
+pub spec fn is_as_asked(office: Records, before: [Text], grant: Grant) -> Bool {
+  request = office.requests.get(grant.request - 1) else return false
+  adds_what_was_asked = grant.added.has(request.add)
+    and grant.added.size <= 2
+    and every id in grant.added {
+      not before.has(id) and (id == request.add or accepts_lab(office, request, id))
+    }
+
+  drops_only_offers = every id in grant.dropped { before.has(id) and offers(office, request, id) }
+  drops_all_named = every id in request.drop {
+    before.has(id) and (grant.dropped.has(id) or accepts_lab(office, request, id))
+  }
+
+  grant.student == request.student and adds_what_was_asked and drops_only_offers and drops_all_named
+}
+
+// Entered after the steps that are done, each of these grants in turn is as asked, and suits its
+// student.
+pub spec fn are_allowed(office: Records, done: [Step], grants: [Grant]) -> Bool {
+  every at, grant in grants {
+    any student in office.students {
+      student.id == grant.student
+        and is_allowed(
+          office,
+          student,
+          with_grants(student, schedule_after(student, done), grants[..at]),
+          grant,
+        )
+    }
+  }
+}
+
+pub spec fn is_allowed(office: Records, student: Student, before: [Text], grant: Grant) -> Bool {
+  is_as_asked(office, before, grant) and suits(office, student, before, with_grant(before, grant))
 }
 
 // The report has every student's schedule as its steps leave it, with its true credits.

@@ -12,7 +12,7 @@ import ./circles
 import ./explain
 import ./records
 import ./reports
-import ./rules { harms_no_schedule, lists_every_student }
+import ./rules { are_allowed, harms_no_schedule, lists_every_student }
 import ./term { Term }
 
 pub type Records = records.Records
@@ -42,6 +42,12 @@ pub fn clear(office: Records, search_limit: Size = default_search_limit) -> Repo
   // and no more credits than its student's limit.
   claim if succeeds {
     lists_every_student(office, result) and harms_no_schedule(office, result)
+  }
+
+  // Those rules also hold for each grant in turn, which does just what its request asked. So a
+  // class is lost, whenever it was gained, only in the grant that gives what it was offered for.
+  claim if succeeds {
+    every at, step in result.steps { are_allowed(office, result.steps[..at], step.grants) }
   }
 
   var board = Board.of(Term.of(office))
