@@ -9,7 +9,7 @@ pub spec fn head_count(schedules: [List<SectionId>], section: SectionId) -> Int 
   schedules.sum(schedule => schedule.count_of(section))
 }
 
-spec fn major_count(
+pub spec fn major_count(
   students: [Student],
   schedules: [List<SectionId>],
   section: SectionId,

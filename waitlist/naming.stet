@@ -1,11 +1,14 @@
 // The roll works with numbers, and the records and the report with ids. These lemmas carry each
 // rule from the one to the other.
+import ./enrollment { Enrollment, head_count, major_count }
+import ./seats { has_place }
 import ./moves { Move, follows_request, is_accepted, is_offered, is_sound }
 import ./reading { stand_for }
-import ./reports { Grant }
+import ./reports { Grant, Step }
 import ./rules {
   clash, credits_for, credits_in, is_alone, no_new_clash, no_newly_split_pair, suits, with_grant,
-  accepts_lab, is_allowed, is_as_asked, offers,
+  class_size, has_room_for, have_places, majors_in_class, schedule_after, accepts_lab, is_allowed,
+  is_as_asked, offers,
 }
 import ./term { SectionId, Term }
 import ./timetable { clashes, credits_of, gains_no_clash, has_partner, splits_no_pair }
@@ -140,5 +143,126 @@ proof fn same_remainder(
   same_members(term, drops, dropped)
   if not held.is_empty() {
     same_remainder(term, held[..held.size - 1], named[..held.size - 1], drops, dropped)
+  }
+}
+
+// The steps lead from the records to the enrollment's schedules.
+pub spec fn lead_to(steps: [Step], now: Enrollment) -> Bool {
+  every at, student in now.term.office.students {
+    now.schedules.get(at) is some(held)
+      and stand_for(now.term.office, held, schedule_after(student, steps))
+  }
+}
+
+proof fn same_count(term: Term, ids: [SectionId], names: [Text], id: SectionId) {
+  require stand_for(term.office, ids, names), id < term.office.sections.size
+
+  claim names.count_of(term.office.sections[id].id) == ids.count_of(id)
+
+  if not ids.is_empty() {
+    same_count(term, ids[..ids.size - 1], names[..ids.size - 1], id)
+  }
+}
+
+pub proof fn same_class_sizes(now: Enrollment, steps: [Step]) {
+  require lead_to(steps, now)
+
+  spec office = now.term.office
+
+  claim every id, section in office.sections {
+    class_size(office.students, steps, section.id) == now.seats[id].taken
+  } by {
+    same_heads(now, steps, id, now.schedules.size)
+  }
+}
+
+// The counts agree for the first `n` students.
+proof fn same_heads(now: Enrollment, steps: [Step], id: SectionId, n: Size) {
+  require lead_to(steps, now), id < now.term.office.sections.size, n <= now.schedules.size
+
+  spec office = now.term.office
+
+  claim class_size(office.students[..n], steps, office.sections[id].id)
+    == head_count(now.schedules[..n], id)
+
+  if n > 0 {
+    same_heads(now, steps, id, n - 1)
+    same_count(now.term, now.schedules[n - 1], schedule_after(office.students[n - 1], steps), id)
+  }
+}
+
+proof fn same_majors(
+  now: Enrollment,
+  steps: [Step],
+  id: SectionId,
+  major: Size,
+  name: Text,
+  n: Size,
+) {
+  require lead_to(steps, now), id < now.term.office.sections.size, n <= now.schedules.size
+  require every at, student in now.term.students {
+    (student.major == major) == (now.term.office.students[at].major == name)
+  }
+
+  spec office = now.term.office
+
+  claim majors_in_class(office.students[..n], steps, office.sections[id].id, name)
+    == range_list(0, n).sum(at => if now.term.students[at].major == major {
+      now.schedules[at].count_of(id)
+    } else {
+      0
+    })
+
+  if n > 0 {
+    same_majors(now, steps, id, major, name, n - 1)
+    same_count(now.term, now.schedules[n - 1], schedule_after(office.students[n - 1], steps), id)
+  }
+}
+
+proof fn same_room(now: Enrollment, steps: [Step], id: SectionId, who: Size) {
+  require lead_to(steps, now), id < now.seats.size, who < now.term.students.size
+  require has_place(now.seats[id], now.term.students[who].major, 0)
+
+  spec office = now.term.office
+
+  claim has_room_for(office, steps, office.sections[id], office.students[who].major)
+
+  spec section = office.sections[id]
+  same_class_sizes(now, steps)
+  prove every at, quota in section.reserved.entry_list() {
+    majors_in_class(office.students, steps, section.id, quota.key) == now.seats[id].quotas[at].taken
+  } by {
+    same_majors(now, steps, id, now.seats[id].quotas[at].major, quota.key, now.schedules.size)
+  }
+}
+
+pub proof fn same_places(now: Enrollment, steps: [Step], made: [Move], grants: [Grant]) {
+  require lead_to(steps, now)
+  require made.size == grants.size
+    and every at, move in made { describes(now.term, move, grants[at]) }
+  require every move in made {
+    every id in move.adds {
+      now.term.requests.get(move.choice.request) is some(request)
+        and now.term.students.get(request.student) is some(student)
+        and now.seats.get(id) is some(seats)
+        and has_place(seats, student.major, 0)
+    }
+  }
+
+  spec office = now.term.office
+
+  claim have_places(office, steps, grants)
+
+  prove every at, grant in grants {
+    every who, student in office.students {
+      every id, section in office.sections {
+        if student.id == grant.student and grant.added.has(section.id) {
+          has_room_for(office, steps, section, student.major)
+        }
+      }
+    }
+  } by {
+    same_members(now.term, made[at].adds, grant.added)
+    same_room(now, steps, id, who)
   }
 }

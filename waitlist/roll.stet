@@ -1,10 +1,10 @@
 // The one place where requests are granted. The code that chooses them only proposes.
 import ./enrollment { Enrollment, head_count, lets_in }
 import ./moves { Choice, Move }
-import ./naming { describes, same_change }
+import ./naming { describes, lead_to, same_change, same_class_sizes, same_places }
 import ./reading { stand_for }
 import ./reports { Grant, Step }
-import ./rules { are_allowed, schedule_after, with_grants }
+import ./rules { are_allowed, have_places, overfills_nothing, schedule_after, with_grants }
 import ./seats { has_place }
 import ./term { Term }
 
@@ -13,10 +13,11 @@ pub type Roll {
   pub readonly steps: List<Step>,  // What has been granted, in order, as the report gives it.
 }
   // The steps lead from the records to the schedules.
-  claim every at, student in @now.term.office.students {
-    stand_for(@now.term.office, @now.schedules[at], schedule_after(student, @steps))
-  }
+  claim lead_to(@steps, @now)
+  // Each was allowed when it was made, and left a place for everyone whom it let in.
   claim every at, step in @steps { are_allowed(@now.term.office, @steps[..at], step.grants) }
+  claim every at, step in @steps { have_places(@now.term.office, @steps[..at + 1], step.grants) }
+  claim overfills_nothing(@now.term.office, @steps)
   // A section that anyone has been let into is within its capacity.
   claim every at, student in @now.term.students {
     every id, section in @now.term.sections {
@@ -46,9 +47,12 @@ pub fn Roll.grant(edit self, choices: [Choice]) -> List<Move> {
   }
 
   spec office = @now.term.office
+  proof same_class_sizes(@now, @steps)
   var made = List<Move>(), grants = List<Grant>()
   for choice in choices {
     invariant identical(@now.term, old @now.term)
+    invariant made.size == grants.size
+      and every at, move in made { describes(@now.term, move, grants[at]) }
     invariant are_allowed(office, @steps, grants)
     invariant every at, student in office.students {
       stand_for(
@@ -81,6 +85,9 @@ pub fn Roll.grant(edit self, choices: [Choice]) -> List<Move> {
 
   if not all_have_places(@now, made) { panic("a request was chosen that has no place") }
   @steps.push(Step { grants })
+  prove lead_to(@steps, @now)
+  proof same_class_sizes(@now, @steps)
+  proof same_places(@now, @steps, made, @steps[@steps.size - 1].grants)
   made
 }
 

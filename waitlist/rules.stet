@@ -123,6 +123,59 @@ pub spec fn is_allowed(office: Records, student: Student, before: [Text], grant:
   is_as_asked(office, before, grant) and suits(office, student, before, with_grant(before, grant))
 }
 
+// How many students are in a section once these steps have been entered.
+pub spec fn class_size(students: [Student], steps: [Step], id: Text) -> Int {
+  students.sum(student => schedule_after(student, steps).count_of(id))
+}
+
+pub spec fn majors_in_class(students: [Student], steps: [Step], id: Text, major: Text) -> Int {
+  students.sum(student => if student.major == major {
+    schedule_after(student, steps).count_of(id)
+  } else {
+    0
+  })
+}
+
+// The section is within its capacity, and this major's students either fit in its own reserved
+// places or leave all of the other majors' unfilled ones free.
+pub spec fn has_room_for(office: Records, steps: [Step], section: Section, major: Text?) -> Bool {
+  size = class_size(office.students, steps, section.id)
+  quotas = section.reserved.entry_list()
+  is_in_quota = any quota in quotas {
+    major == quota.key
+      and majors_in_class(office.students, steps, section.id, quota.key) <= quota.value
+  }
+
+  kept_for_others = quotas.sum(quota => if major == quota.key {
+    0
+  } else {
+    max(quota.value - majors_in_class(office.students, steps, section.id, quota.key), 0)
+  })
+
+  size <= section.capacity and (is_in_quota or size + kept_for_others <= section.capacity)
+}
+
+// Once these steps have been entered, there's room for everyone whom the grants let in.
+pub spec fn have_places(office: Records, steps: [Step], grants: [Grant]) -> Bool {
+  every grant in grants {
+    every student in office.students {
+      every section in office.sections {
+        if student.id == grant.student and grant.added.has(section.id) {
+          has_room_for(office, steps, section, student.major)
+        }
+      }
+    }
+  }
+}
+
+// No section is over its capacity, unless it came in that way and hasn't grown.
+pub spec fn overfills_nothing(office: Records, steps: [Step]) -> Bool {
+  every section in office.sections {
+    class_size(office.students, steps, section.id)
+      <= max(section.capacity, class_size(office.students, [], section.id))
+  }
+}
+
 // The report has every student's schedule as its steps leave it, with its true credits.
 pub spec fn lists_every_student(office: Records, report: Report) -> Bool {
   report.schedules.size == office.students.size and every at, schedule in report.schedules {

@@ -12,7 +12,9 @@ import ./circles
 import ./explain
 import ./records
 import ./reports
-import ./rules { are_allowed, harms_no_schedule, lists_every_student }
+import ./rules {
+  are_allowed, have_places, overfills_nothing, harms_no_schedule, lists_every_student,
+}
 import ./term { Term }
 
 pub type Records = records.Records
@@ -49,6 +51,14 @@ pub fn clear(office: Records, search_limit: Size = default_search_limit) -> Repo
   claim if succeeds {
     every at, step in result.steps { are_allowed(office, result.steps[..at], step.grants) }
   }
+
+  // After each step, everyone whom it let in has a place: the section is within its capacity, and
+  // they haven't taken one that's reserved for another major.
+  claim if succeeds {
+    every at, step in result.steps { have_places(office, result.steps[..at + 1], step.grants) }
+  }
+
+  claim if succeeds { overfills_nothing(office, result.steps) }
 
   var board = Board.of(Term.of(office))
   board.fill_open_places()
