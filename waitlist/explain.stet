@@ -2,9 +2,12 @@
 import ./board { Board }
 import ./enrollment { Enrollment }
 import ./moves { Choice, Move }
-import ./naming { same_credits, still_suits }
+import ./naming { same_class_sizes, same_credits, still_suits }
 import ./reading { stand_for }
-import ./rules { harms_no_schedule, lists_every_student, credits_in, suits }
+import ./rules {
+  harms_no_schedule, accounts_for_every_request, lists_the_overfull, lists_every_student,
+  credits_in, suits,
+}
 import ./reports { Grant, Load, Pair, Reason, Report, Schedule, Step, Subject, Waiting }
 import ./term { RequestId, SectionId, StudentId, Term }
 import ./timetable { Conflict }
@@ -16,14 +19,26 @@ pub fn report(board: Board, undecided: Set<RequestId>) -> Report {
   claim result.steps == board.roll.steps
   claim lists_every_student(office, result) and harms_no_schedule(office, result)
 
+  claim accounts_for_every_request(office, result) and lists_the_overfull(office, result)
+
   now = board.roll.now
   var schedules = List<Schedule>(), waiting = List<Waiting>(), overfull = List<Text>()
   for id in 0..now.schedules.size { schedules.push(describe_schedule(now, id)) }
   for id in 0..now.term.requests.size {
+    invariant every at, request in now.term.requests {
+      waiting.count(each => each.request == request.number)
+        == Int(at < id and not now.granted.has(at))
+    }
+
     if not now.granted.has(id) { waiting.push(explain_wait(now, id, undecided.has(id))) }
   }
 
+  proof same_class_sizes(now, board.roll.steps)
   for id, section in now.term.sections {
+    invariant every at, each in now.term.sections {
+      overfull.has(each.name) == (at < id and now.seats[at].taken > each.capacity)
+    }
+
     if now.seats[id].taken > section.capacity { overfull.push(section.name) }
   }
 
@@ -57,6 +72,8 @@ fn describe_schedule(now: Enrollment, id: StudentId) -> Schedule {
 }
 
 fn explain_wait(now: Enrollment, id: RequestId, is_undecided: Bool) -> Waiting {
+  claim result.request == now.term.requests[id].number
+
   request = now.term.requests[id]
   var reasons = List<Reason>()
   for choice in now.choices(id) { reasons.push_unique(obstacle(now, choice)) }

@@ -4,7 +4,9 @@ import ./moves { Choice, Move }
 import ./naming { describes, lead_to, same_change, same_class_sizes, same_places }
 import ./reading { stand_for }
 import ./reports { Grant, Step }
-import ./rules { are_allowed, have_places, overfills_nothing, schedule_after, with_grants }
+import ./rules {
+  are_allowed, have_places, overfills_nothing, times_granted, schedule_after, with_grants,
+}
 import ./seats { has_place }
 import ./term { Term }
 
@@ -18,6 +20,10 @@ pub type Roll {
   claim every at, step in @steps { are_allowed(@now.term.office, @steps[..at], step.grants) }
   claim every at, step in @steps { have_places(@now.term.office, @steps[..at + 1], step.grants) }
   claim overfills_nothing(@now.term.office, @steps)
+  // They have each granted request once, and no others.
+  claim every id, request in @now.term.requests {
+    times_granted(@steps, request.number) == Int(@now.granted.has(id))
+  }
   // A section that anyone has been let into is within its capacity.
   claim every at, student in @now.term.students {
     every id, section in @now.term.sections {
@@ -53,6 +59,11 @@ pub fn Roll.grant(edit self, choices: [Choice]) -> List<Move> {
     invariant identical(@now.term, old @now.term)
     invariant made.size == grants.size
       and every at, move in made { describes(@now.term, move, grants[at]) }
+    invariant every id, request in @now.term.requests {
+      times_granted(@steps, request.number) + grants.count(each => each.request == request.number)
+        == Int(@now.granted.has(id))
+    }
+
     invariant are_allowed(office, @steps, grants)
     invariant every at, student in office.students {
       stand_for(

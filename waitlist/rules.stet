@@ -193,3 +193,22 @@ pub spec fn harms_no_schedule(office: Records, report: Report) -> Bool {
         or suits(office, student, student.enrolled, now.sections))
   }
 }
+
+pub spec fn times_granted(steps: [Step], number: Int) -> Int {
+  steps.sum(step => step.grants.count(grant => grant.request == number))
+}
+
+// Each request is either granted once, or listed once as waiting.
+pub spec fn accounts_for_every_request(office: Records, report: Report) -> Bool {
+  every number in 1..=office.requests.size {
+    times_granted(report.steps, number) + report.waiting.count(each => each.request == number) == 1
+  }
+}
+
+// A section is listed as overfull just when it is.
+pub spec fn lists_the_overfull(office: Records, report: Report) -> Bool {
+  every section in office.sections {
+    report.overfull.has(section.id)
+      == (class_size(office.students, report.steps, section.id) > section.capacity)
+  }
+}

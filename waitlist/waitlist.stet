@@ -13,7 +13,8 @@ import ./explain
 import ./records
 import ./reports
 import ./rules {
-  are_allowed, have_places, overfills_nothing, harms_no_schedule, lists_every_student,
+  are_allowed, accounts_for_every_request, lists_the_overfull, have_places, overfills_nothing,
+  harms_no_schedule, lists_every_student,
 }
 import ./term { Term }
 
@@ -58,7 +59,14 @@ pub fn clear(office: Records, search_limit: Size = default_search_limit) -> Repo
     every at, step in result.steps { have_places(office, result.steps[..at + 1], step.grants) }
   }
 
-  claim if succeeds { overfills_nothing(office, result.steps) }
+  // No section ends up over its capacity, unless it came in that way and hasn't grown. The report
+  // names those.
+  claim if succeeds {
+    overfills_nothing(office, result.steps) and lists_the_overfull(office, result)
+  }
+
+  // No request is forgotten, or granted twice.
+  claim if succeeds { accounts_for_every_request(office, result) }
 
   var board = Board.of(Term.of(office))
   board.fill_open_places()
