@@ -2,7 +2,7 @@
 import ./enrollment { Enrollment }
 import ./moves { Choice, Move }
 import ./roll { Roll }
-import ./term { RequestId, SectionId, Term }
+import ./term { RequestId, Term }
 
 pub type Board {
   pub readonly roll: Roll,

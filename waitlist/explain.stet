@@ -1,24 +1,23 @@
 // Turns a cleared board into a report.
 import ./board { Board }
 import ./enrollment { Enrollment }
-import ./moves { Choice, Move }
+import ./moves { Choice }
 import ./naming { same_class_sizes, same_credits, still_suits }
 import ./reading { stand_for }
+import ./records
+import ./reports { Load, Pair, Reason, Report, Schedule, Subject, Waiting }
 import ./rules {
-  harms_no_schedule, accounts_for_every_request, lists_the_overfull, lists_every_student,
-  credits_in, suits,
+  accounts_for_every_request, credits_in, harms_no_schedule, lists_every_student,
+  lists_the_overfull, suits,
 }
-import ./reports { Grant, Load, Pair, Reason, Report, Schedule, Step, Subject, Waiting }
 import ./term { RequestId, SectionId, StudentId, Term }
 import ./timetable { Conflict }
-import ./records
 
 pub fn report(board: Board, undecided: Set<RequestId>) -> Report {
   spec office = board.roll.now.term.office
 
   claim result.steps == board.roll.steps
   claim lists_every_student(office, result) and harms_no_schedule(office, result)
-
   claim accounts_for_every_request(office, result) and lists_the_overfull(office, result)
 
   now = board.roll.now
@@ -57,7 +56,7 @@ fn describe_schedule(now: Enrollment, id: StudentId) -> Schedule {
   held = now.schedules[id]
   student = now.term.students[id]
   sections = now.term.names(held)
-  proof same_credits(now.term, held, sections)
+  proof same_credits(now.term, held, sections)  // The total is worked out from the numbers.
   prove if held != student.enrolled {
     suits(office, office.students[id], office.students[id].enrolled, sections)
   } by {

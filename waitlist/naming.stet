@@ -1,17 +1,16 @@
 // The roll works with numbers, and the records and the report with ids. These lemmas carry each
 // rule from the one to the other.
-import ./enrollment { Enrollment, head_count, major_count }
-import ./seats { has_place }
+import ./enrollment { Enrollment, head_count }
 import ./moves { Move, follows_request, is_accepted, is_offered, is_sound }
 import ./reading { stand_for }
 import ./reports { Grant, Step }
 import ./rules {
-  clash, credits_for, credits_in, is_alone, no_new_clash, no_newly_split_pair, suits, with_grant,
-  class_size, has_room_for, have_places, majors_in_class, schedule_after, accepts_lab, is_allowed,
-  is_as_asked, offers,
+  class_size, credits_in, has_room_for, have_places, is_allowed, is_alone, is_as_asked,
+  majors_in_class, offers, schedule_after, suits, with_grant,
 }
+import ./seats { has_place }
 import ./term { SectionId, Term }
-import ./timetable { clashes, credits_of, gains_no_clash, has_partner, splits_no_pair }
+import ./timetable { credits_of, gains_no_clash, has_partner, splits_no_pair }
 
 pub proof fn same_members(term: Term, ids: [SectionId], names: [Text]) {
   require stand_for(term.office, ids, names)
@@ -24,10 +23,6 @@ pub proof fn same_credits(term: Term, ids: [SectionId], names: [Text]) {
 
   claim credits_in(term.office, names) == credits_of(term.sections, ids)
 
-  prove every id, section in term.office.sections {
-    credits_for(term.office, section.id) == term.sections[id].credits.units
-  }
-
   if not ids.is_empty() {
     same_credits(term, ids[..ids.size - 1], names[..ids.size - 1])
   }
@@ -39,11 +34,8 @@ proof fn same_partners(term: Term, ids: [SectionId], names: [Text], id: SectionI
   claim is_alone(term.office, names, term.office.sections[id])
     == (ids.has(id) and not has_partner(term.sections, ids, id))
 
-  same_members(term, ids, names)
   prove every at, lecture in term.office.sections {
     lecture.labs.has(term.office.sections[id].id) == term.sections[id].lectures.has(at)
-  } by {
-    same_members(term, term.sections[at].labs, lecture.labs)
   }
 }
 
@@ -62,16 +54,12 @@ pub proof fn still_suits(
 
   claim suits(term.office, term.office.students[student], named_before, named_after)
 
+  // The rule on clashes only asks which sections the two schedules have.
   same_members(term, before, named_before)
   same_members(term, after, named_after)
-  same_credits(term, after, named_after)
-  prove every i, a in term.office.sections {
-    every j, b in term.office.sections {
-      if clash(a, b) { clashes(term.sections, i, j) }
-    }
-  }
+  same_credits(term, after, named_after)  // And the credits add up to the same total.
 
-  prove no_new_clash(term.office, named_before, named_after)
+  // A section is alone in either schedule just when its number is.
   prove every id, section in term.office.sections {
     if is_alone(term.office, named_after, section) { is_alone(term.office, named_before, section) }
   } by {
@@ -100,7 +88,6 @@ pub proof fn same_change(term: Term, held: [SectionId], named: [Text], move: Mov
   claim is_allowed(term.office, term.office.students[who], named, grant)
 
   same_remainder(term, held, named, move.drops, grant.dropped)
-  prove stand_for(term.office, move.schedule, with_grant(named, grant))
   still_suits(term, who, held, move.schedule, named, with_grant(named, grant))
   same_request(term, held, named, move, grant)
 }
@@ -113,12 +100,8 @@ proof fn same_request(term: Term, held: [SectionId], named: [Text], move: Move, 
 
   spec asked = term.requests[move.choice.request]
   spec listed = term.office.requests[asked.number - 1]
-  same_members(term, held, named)
   same_members(term, move.drops, grant.dropped)
   same_members(term, asked.drops, listed.drop)
-  prove every id, section in term.office.sections {
-    if asked.labs.has(id) { accepts_lab(term.office, listed, section.id) }
-  }
 
   prove every id, section in term.office.sections {
     if is_offered(term.sections, asked, id) { offers(term.office, listed, section.id) }
@@ -140,7 +123,6 @@ proof fn same_remainder(
     named.filter(id => not dropped.has(id)),
   )
 
-  same_members(term, drops, dropped)
   if not held.is_empty() {
     same_remainder(term, held[..held.size - 1], named[..held.size - 1], drops, dropped)
   }

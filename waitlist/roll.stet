@@ -5,7 +5,7 @@ import ./naming { describes, lead_to, same_change, same_class_sizes, same_places
 import ./reading { stand_for }
 import ./reports { Grant, Step }
 import ./rules {
-  are_allowed, have_places, overfills_nothing, times_granted, schedule_after, with_grants,
+  are_allowed, have_places, overfills_nothing, schedule_after, times_granted, with_grants,
 }
 import ./seats { has_place }
 import ./term { Term }

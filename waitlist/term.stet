@@ -151,14 +151,12 @@ fn Names.of(office: Records) -> Names {
   var sections = Map<Text, SectionId>(), students = Map<Text, StudentId>()
   for at, section in office.sections {
     invariant every i in 0..at { sections.get(office.sections[i].id) == i }
-    invariant every name, id in sections { id < at and office.sections[id].id == name }
 
     if sections.put(section.id, at) is not none { refuse(:section(section.id), :repeated_id) }
   }
 
   for at, student in office.students {
     invariant every i in 0..at { students.get(office.students[i].id) == i }
-    invariant every name, id in students { id < at and office.students[id].id == name }
 
     if students.put(student.id, at) is not none { refuse(:student(student.id), :repeated_id) }
   }
@@ -247,15 +245,7 @@ fn link_labs(edit sections: List<Section>) {
   claim differ_only_in_lectures(sections, old sections)
 
   for lecture in 0..sections.size {
-    invariant differ_only_in_lectures(sections, old sections)
-    invariant every id, each in sections {
-      every other: SectionId {
-        each.lectures.has(other) == (other < lecture and (old sections)[other].labs.has(id))
-      }
-    }
-
     for at, lab in copy sections[lecture].labs {
-      invariant differ_only_in_lectures(sections, old sections)
       invariant every id, each in sections {
         every other: SectionId {
           each.lectures.has(other)

@@ -13,8 +13,8 @@ import ./explain
 import ./records
 import ./reports
 import ./rules {
-  are_allowed, accounts_for_every_request, lists_the_overfull, have_places, overfills_nothing,
-  harms_no_schedule, lists_every_student,
+  accounts_for_every_request, are_allowed, harms_no_schedule, have_places, lists_every_student,
+  lists_the_overfull, overfills_nothing,
 }
 import ./term { Term }
 
