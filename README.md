@@ -87,22 +87,41 @@ fn main() {
 ```
 
 ## What's proved, and what isn't
-Every grant goes through waitlist/roll.stet. These are proved of the schedules that it keeps:
+The search only proposes steps. Every one goes through waitlist/roll.stet, which checks it at run
+time, and would stop the program with no report if it broke a rule. It's proved that no step gets
+past that check without meeting these rules. The claims are on `waitlist.clear`, for any records and
+any search limit, and compare the report with the records in the words of waitlist/rules.stet.
+- After each step, a section that it let anyone into is within its capacity, and they haven't taken
+  a place that's reserved for another major.
+- No section ends up over its capacity, unless it came in that way and hasn't grown.
 - No student gains a time clash, and everyone whose schedule changes is within their credit limit.
 - Nobody is left with a lecture and no lab, or a lab and no lecture, unless they came in that way.
-- A student loses a class only if a request of theirs was granted that offered it, or its lecture.
-  Granting a request gives them the section that it asked for in the same step.
-- The counts of places taken, in all and by each major that has places reserved, are true.
+- A grant gives its student the section that the request asked for, and at most one lab that it
+  accepts.
+- A student loses a class only in a grant whose request offered it, or its lecture. That includes a
+  class gained earlier in the run. All that the request names goes, except perhaps a lab that it
+  accepts.
 
-Two rules are checked on every step against those counts, and it's proved that no step gets past
-without meeting them:
-- A section that anyone is let into is within its capacity.
-- Nobody is let into a place that's reserved for another major.
+These are proved of the report too:
+- Its schedules are just what its steps make of those in the records, and their credits are true.
+- Each request is either granted once, or listed once as waiting.
+- It lists a section as overfull just when it is.
 
-If the search ever proposed a step that broke any of these rules, the program would stop with no
-report. That it never does is only tested.
+**Where the proofs stop.** They begin at a `Records` value and end at a `Report` value, so reading
+JSON and printing are only tested. They say nothing of a call that refuses the records, panics or
+never ends, and a program that granted nothing would satisfy them.
 
-These are only tested too: reading the records, writing the report, the order of rank, the rule
-against taking a course twice, that no open place or circle is missed, that circles are fair, and
-that each reason is true. The tests replay the reports for thousands of small made-up colleges on a
-separate plain model, which tries every set of requests. test/large.py runs the largest inputs.
+**Checked at run time, with no proof:** no request is reported as waiting while it has an open place.
+
+**Only tested:**
+- Bad records are refused, and good ones always get a report.
+- Places go in order of rank, and a student gets the best lab that they can have.
+- Nobody is given a course twice.
+- Circles are fair, and a request has no circle unless it's marked as undecided.
+- Each reason is true.
+
+waitlist/audit.tests replays the reports for thousands of small made-up colleges on a separate plain
+model, which tries every set of requests. It does that at the default search limit, and at limits so
+low that the search gives up. test/large.py and slow/crowded.py replay every step for the largest
+inputs, and check the reasons and that no open place or two-way swap is missed. At that size nothing
+checks longer circles, fairness, the choice of lab, or who gets an open place first.
