@@ -117,3 +117,31 @@ def crowded_university(student_count, course_count):
     requests = [request for student in students[::3]
                 for request in offer_one_drop(rng, student, favorites(rng.randint(1, 3)), sections)]
     return {"sections": list(sections.values()), "students": students, "requests": requests}
+
+
+def large_course(student_count, lecture_count, lab_count, mover_count, seed=1):
+    """One full course, whose lectures share all of its labs. Some students want another lecture or
+    another lab, and most of them want the same few."""
+    rng = random.Random(seed)
+    labs = [{"id": f"L{n}", "credits": 1, "capacity": 0,
+             "meetings": [meeting([rng.choice(PATTERNS[0] + PATTERNS[1])], rng.randrange(13, 20))]}
+            for n in range(lab_count)]
+    lectures = [{"id": f"C{n}", "course": "C", "credits": 3, "capacity": 0,
+                 "labs": [lab["id"] for lab in labs], "meetings": [meeting(PATTERNS[n % 2], 8 + n // 2)]}
+                for n in range(lecture_count)]
+
+    students, requests = [], []
+    for n in range(student_count):
+        lecture, lab = rng.choice(lectures), rng.choice(labs)
+        lecture["capacity"] += 1
+        lab["capacity"] += 1
+        students.append({"id": f"U{n}", "credit_limit": 18, "enrolled": [lecture["id"], lab["id"]]})
+        if n >= mover_count:
+            continue
+        held, kind = (lecture, lectures) if rng.random() < 0.5 else (lab, labs)
+        [wanted] = rng.choices(kind, [1 / (at + 1) for at in range(len(kind))])
+        if wanted is not held:
+            listed = rng.sample(labs, rng.choice([0, 0, 1, 2, 3])) if held is lecture else []
+            requests.append({"student": f"U{n}", "add": wanted["id"], "drop": [held["id"]], "rank": n,
+                             "labs": [each["id"] for each in listed]})
+    return {"sections": lectures + labs, "students": students, "requests": requests}
