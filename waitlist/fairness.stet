@@ -33,7 +33,7 @@ fn smaller_circle(board: Board, picks: [Pick], max_dead_ends: Size) -> List<Pick
 
     for pick in own {
       for section in move_of(board, pick).drops {
-        givers.get_or_insert(section, []).push(Giver { pick, distance: 1 })
+        givers.get_or_insert(section, []).push(Giver(board, pick, 1))
       }
     }
   }

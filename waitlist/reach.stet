@@ -1,12 +1,17 @@
 // Finds who could be in a circle with a request, by following the places that it would give up:
 // who is waiting for those, what they would give up in turn, and so on.
 import ./board { Board }
+import ./effects { Effect, effect_of }
 import ./prospects { Node, Prospects }
 import ./term { RequestId, SectionId }
 import ./trial { Pick }
 
 // A move that gives up a place. It's `distance` handovers from the request that the reach is from.
-pub data Giver { pick: Pick, distance: Size }
+pub data Giver { pick: Pick, distance: Size, effect: Effect }
+
+pub fn Giver.new(board: Board, pick: Pick, distance: Size) -> Giver {
+  Giver { pick, distance, effect: effect_of(board, pick) }
+}
 
 pub type Reach {
   distances: List<u32>,  // For each node, or 0 if it hasn't been reached.
@@ -46,7 +51,7 @@ pub fn Reach.givers(self, board: Board, prospects: Prospects, section: SectionId
   for node in prospects.givers[section] {
     if @distances[node] == 0 { continue }
     pick = prospects.pick_at(board, node) else continue
-    givers.push(Giver { pick, distance: @distances[node] })
+    givers.push(Giver(board, pick, @distances[node]))
   }
 
   givers.sort_by(giver => giver.distance)

@@ -4,6 +4,7 @@
 // With labs, a move can need two places and give up two, so a circle may branch and the search may
 // have to back out of dead ends. No known method rules that out quickly for all inputs.
 import ./board { Board }
+import ./effects { Effect }
 import ./prospects { Prospects }
 import ./reach { Giver, Reach }
 import ./term { RequestId, SectionId }
@@ -41,8 +42,8 @@ pub type Search {
 
 pub fn Search.new(max_dead_ends: Size) -> Search { Search { dead_ends_left: max_dead_ends } }
 
-// A choice between moves, and the needs that were unmet before it.
-type Fork { unmet: List<Need>, untried: List<Pick> }
+// A choice between moves, and how things stood before it.
+type Fork { untried: List<Giver>, unmet: List<Need> = [], effect: Effect = 0, refusals: Int = 0 }
 
 // Looks for a circle of up to `max_size` moves, made of one of `starts` and some givers.
 // `givers_of` lists those for a section, nearest first.
@@ -54,10 +55,17 @@ pub fn Search.run(
   givers_of: fn(SectionId) -> List<Giver>,
 ) -> Finding {
   @was_cramped = false
-  var trial = Trial()
-  var forks: List<Fork> = [Fork { unmet: [], untried: starts.reversed() }]
+  var trial = Trial(), givers = Map<SectionId, List<Giver>>()
+  var forks: List<Fork> = [Fork { untried: starts.reversed().map(pick => Giver(board, pick, 0)) }]
+
+  // Many sets of moves have the same effect, and there's no use in following more than one of them
+  // to a dead end. This has each such effect, and the fewest moves that it was tried with.
+  var fruitless = Map<Effect, Size>()
+  var refusals = 0  // How many moves didn't go with their student's others.
   while edit forks.last() is some(fork) {
-    pick = fork.untried.pop() else {
+    Giver { pick, effect: own_effect, .. } = fork.untried.pop() else {
+      // After a refusal, it did matter whose moves these were.
+      if refusals == fork.refusals { fruitless[fork.effect] = trial.picks.size }
       _ = forks.pop()
       if trial.picks.size > 1 { @dead_ends_left -= 1 }
       if @dead_ends_left < 0 { return :gave_up }
@@ -65,7 +73,12 @@ pub fn Search.run(
       continue
     }
 
-    if not trial.add(board, pick) { continue }
+    effect = fork.effect +% own_effect
+    if fruitless.get(effect) is some(size) and size <= trial.picks.size + 1 { continue }
+    if not trial.add(board, pick) {
+      refusals += 1
+      continue
+    }
 
     // A need that was met stays out of the list. A later move can only take its place away by
     // having an unmet need in the same section, and meeting that one restores it.
@@ -73,17 +86,21 @@ pub fn Search.run(
     if unmet.is_empty() { return :circle(trial.picks) }
 
     // All of the needs have to be met, so the one with the fewest helpers fails soonest.
-    helpers = unmet.map(need => helpers_for(board, trial, need, givers_of(need.section), max_size))
+    helpers = unmet.map(need => {
+      known = givers.get_or_insert_by(need.section, () => givers_of(need.section))
+      helpers_for(board, trial, need, known, max_size)
+    })
+
     fewest =
-      helpers.min_by(each => (each.picks.size, each.was_cramped)) else panic("there's a need")
+      helpers.min_by(each => (each.givers.size, each.was_cramped)) else panic("there's a need")
     if fewest.was_cramped { @was_cramped = true }
-    forks.push(Fork { unmet, untried: fewest.picks.reversed() })
+    forks.push(Fork { untried: fewest.givers.reversed(), unmet, effect, refusals })
   }
 
   :no_circle
 }
 
-type Helpers { picks: List<Pick> = [], was_cramped: Bool = false }
+type Helpers { givers: List<Giver> = [], was_cramped: Bool = false }
 
 fn helpers_for(board: Board, trial: Trial, need: Need, givers: [Giver], max_size: Int) -> Helpers {
   var helpers = Helpers {}
@@ -94,7 +111,7 @@ fn helpers_for(board: Board, trial: Trial, need: Need, givers: [Giver], max_size
       break
     }
 
-    helpers.picks.push(giver.pick)
+    helpers.givers.push(giver)
   }
 
   helpers
