@@ -103,9 +103,10 @@ pub fn Search.run(
 type Helpers { givers: List<Giver> = [], was_cramped: Bool = false }
 
 fn helpers_for(board: Board, trial: Trial, need: Need, givers: [Giver], max_size: Int) -> Helpers {
+  unhelpful = trial.unhelpful_majors(board, need)
   var helpers = Helpers {}
   for giver in givers {
-    if not trial.is_helped_by(board, need, giver.pick) { continue }
+    if unhelpful.any(major => major == board.roll.now.major_of(giver.pick.request)) { continue }
     if trial.picks.size + giver.distance > max_size {
       helpers.was_cramped = true
       break

@@ -50,12 +50,12 @@ pub fn Trial.is_met(self, board: Board, need: Need) -> Bool {
   @seats(board, need.section).shortage(need.major) is none
 }
 
-// Whether this move would bring an unmet need any closer to being met.
-pub fn Trial.is_helped_by(self, board: Board, need: Need, pick: Pick) -> Bool {
-  if not move_of(board, pick).drops.has(need.section) { return false }
+// The majors whose students wouldn't bring an unmet need any closer to being met by leaving, since
+// their places are reserved.
+pub fn Trial.unhelpful_majors(self, board: Board, need: Need) -> List<Major> {
   seats = @seats(board, need.section)
-  seats.is_within_quota(need.major)
-    or not seats.is_within_quota(board.roll.now.major_of(pick.request))
+  if seats.is_within_quota(need.major) { return [] }
+  seats.quotas.map(quota => quota.major).filter(major => seats.is_within_quota(major))
 }
 
 // Whether these moves can all be made at once.

@@ -34,7 +34,7 @@ test "only someone who leaves an unreserved place helps a student of no major" {
   var trial = Trial()
   expect trial.add(board, only(0))
   need = needs_of(board, only(0))[0]
-  expect [1, 2, 3].filter(each => trial.is_helped_by(board, need, only(each))) == [2]
+  expect trial.unhelpful_majors(board, need) == [board.roll.now.major_of(1)]
 
   expect trial.add(board, only(2)) and trial.is_met(board, need)
   trial.remove_last(board)
