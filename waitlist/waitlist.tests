@@ -87,3 +87,21 @@ test "a low search limit doesn't let someone ride along with a circle, past the 
   expect report.steps.map(step => step.grants.map(grant => grant.student).sorted())
     == [["bo", "cy"], ["di"]]
 }
+
+test "a lab that's a course of its own isn't taken twice" {
+  report = clear(Records {
+    sections: [
+      section("chem", 1, labs: "a", course: "CHEM"),
+      section("honors", 1, labs: "b", course: "HONORS"),
+      section("a", 1, course: "LAB"),
+      section("b", 1, course: "LAB"),
+      section("evening", 1, course: "LAB"),
+    ],
+    students: [student("ann", "chem a"), student("bo")],
+    requests: [request("ann", "evening"), request("ann", "honors"), request("bo", "evening")],
+  })
+
+  expect report.schedules.map(each => each.sections) == [["chem", "a"], ["evening"]]
+  expect report.waiting.flat_map(waiting => waiting.reasons.map(reason => reason.text()))
+    == ["evening is the same course as a", "b is the same course as a"]
+}
