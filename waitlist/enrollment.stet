@@ -3,7 +3,7 @@
 import ./moves { Choice, Move, is_accepted, is_offered, is_sound }
 import ./seats { Seats }
 import ./term { Major, RequestId, SectionId, Student, StudentId, Term }
-import ./timetable { credits_of, gains_no_clash, splits_no_pair }
+import ./timetable { credits_of, gains_no_clash, gains_no_repeat, splits_no_pair }
 
 pub spec fn head_count(schedules: [List<SectionId>], section: SectionId) -> Int {
   schedules.sum(schedule => schedule.count_of(section))
@@ -60,6 +60,10 @@ pub type Enrollment {
   // Since the records were read, no student has gained a clash.
   claim every at, student in @term.students {
     gains_no_clash(@term.sections, student.enrolled, @schedules[at])
+  }
+  // Nobody has been given a course twice.
+  claim every at, student in @term.students {
+    gains_no_repeat(@term.sections, student.enrolled, @schedules[at])
   }
   // Nobody has been left with a lecture and no lab, or a lab and no lecture.
   claim every at, student in @term.students {

@@ -66,10 +66,10 @@ pub fn Campus.clash(self, a: Text, b: Text) -> Bool {
 }
 
 pub fn Campus.is_repeat(self, a: Text, b: Text) -> Bool {
-  are_lectures = @lectures_of(a).is_empty() and @lectures_of(b).is_empty()
+  are_partners = @section(a).labs.has(b) or @section(b).labs.has(a)
   is_one_course = @section(a).course is some(course) and @section(b).course == course
   a != b
-    and ((are_lectures and is_one_course)
+    and ((is_one_course and not are_partners)
       or @office.sections.any(each => each.labs.has(a) and each.labs.has(b)))
 }
 

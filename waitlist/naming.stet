@@ -10,7 +10,7 @@ import ./rules {
 }
 import ./seats { has_place }
 import ./term { SectionId, Term }
-import ./timetable { credits_of, gains_no_clash, has_partner, splits_no_pair }
+import ./timetable { credits_of, gains_no_clash, gains_no_repeat, has_partner, splits_no_pair }
 
 pub proof fn same_members(term: Term, ids: [SectionId], names: [Text]) {
   require stand_for(term.office, ids, names)
@@ -49,12 +49,13 @@ pub proof fn still_suits(
 ) {
   require stand_for(term.office, before, named_before), stand_for(term.office, after, named_after)
   require gains_no_clash(term.sections, before, after), splits_no_pair(term.sections, before, after)
+  require gains_no_repeat(term.sections, before, after)
   require student < term.students.size
   require credits_of(term.sections, after) <= term.students[student].credit_limit.units
 
   claim suits(term.office, term.office.students[student], named_before, named_after)
 
-  // The rule on clashes only asks which sections the two schedules have.
+  // The rules on clashes and courses only ask which sections the two schedules have.
   same_members(term, before, named_before)
   same_members(term, after, named_after)
   same_credits(term, after, named_after)  // And the credits add up to the same total.

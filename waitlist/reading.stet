@@ -23,6 +23,7 @@ pub spec fn has_distinct_ids(office: Records) -> Bool {
 
 pub spec fn is_same_section(office: Records, listed: records.Section, section: Section) -> Bool {
   section.name == listed.id
+    and section.course == listed.course
     and section.credits == listed.credits
     and section.capacity == listed.capacity
     and section.meetings == listed.meetings

@@ -22,6 +22,26 @@ pub spec fn no_new_clash(office: Records, before: [Text], after: [Text]) -> Bool
   }
 }
 
+// Two sections of one course, other than a lecture and its own lab.
+pub spec fn repeat(a: Section, b: Section) -> Bool {
+  a.id != b.id
+    and a.course is not none
+    and a.course == b.course
+    and not a.labs.has(b.id)
+    and not b.labs.has(a.id)
+}
+
+// Any two sections that repeat a course were both there before.
+pub spec fn no_new_repeat(office: Records, before: [Text], after: [Text]) -> Bool {
+  every a in office.sections {
+    every b in office.sections {
+      if after.has(a.id) and after.has(b.id) and repeat(a, b) {
+        before.has(a.id) and before.has(b.id)
+      }
+    }
+  }
+}
+
 // The schedule has this lecture and none of its labs, or this lab and none of its lectures.
 pub spec fn is_alone(office: Records, schedule: [Text], section: Section) -> Bool {
   lacks_lab = not section.labs.is_empty() and every lab in section.labs { not schedule.has(lab) }
@@ -52,6 +72,7 @@ pub spec fn credits_in(office: Records, schedule: [Text]) -> Int {
 // The student may go from one schedule to the other, if the sections have room.
 pub spec fn suits(office: Records, student: Student, before: [Text], after: [Text]) -> Bool {
   no_new_clash(office, before, after)
+    and no_new_repeat(office, before, after)
     and no_newly_split_pair(office, before, after)
     and credits_in(office, after) <= student.credit_limit.units
 }

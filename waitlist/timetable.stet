@@ -34,6 +34,17 @@ pub spec fn clashes(sections: [Section], a: SectionId, b: SectionId) -> Bool {
     }
 }
 
+// Two sections of one course, other than a lecture and its own lab.
+pub spec fn repeats(sections: [Section], a: SectionId, b: SectionId) -> Bool {
+  a != b
+    and sections.get(a) is some(first)
+    and sections.get(b) is some(second)
+    and first.course is not none
+    and first.course == second.course
+    and not first.labs.has(b)
+    and not second.labs.has(a)
+}
+
 pub spec fn credits_of(sections: [Section], schedule: [SectionId]) -> Int {
   schedule.sum(id => if sections.get(id) is some(section) { section.credits.units } else { 0 })
 }
@@ -54,6 +65,15 @@ pub spec fn gains_no_clash(sections: [Section], before: [SectionId], after: [Sec
   }
 }
 
+// Any two sections that repeat a course were both there before.
+pub spec fn gains_no_repeat(sections: [Section], before: [SectionId], after: [SectionId]) -> Bool {
+  every a in after {
+    every b in after {
+      if repeats(sections, a, b) { before.has(a) and before.has(b) }
+    }
+  }
+}
+
 // Any lecture without its lab, or lab without its lecture, was there without it before.
 pub spec fn splits_no_pair(sections: [Section], before: [SectionId], after: [SectionId]) -> Bool {
   every id in after {
@@ -65,6 +85,7 @@ pub spec fn splits_no_pair(sections: [Section], before: [SectionId], after: [Sec
 // had is let stand, unless it's too many credits.
 pub fn check_change(sections: [Section], limit: Credits, before: [SectionId], after: [SectionId]) {
   claim if succeeds { gains_no_clash(sections, before, after) }
+  claim if succeeds { gains_no_repeat(sections, before, after) }
   claim if succeeds { splits_no_pair(sections, before, after) }
   claim if succeeds { credits_of(sections, after) <= limit.units }
 
@@ -88,15 +109,19 @@ pub fn total_credits(sections: [Section], schedule: [SectionId]) -> CreditTotal 
 
 fn check_additions(sections: [Section], before: [SectionId], after: [SectionId]) {
   claim if succeeds { gains_no_clash(sections, before, after) }
+  claim if succeeds { gains_no_repeat(sections, before, after) }
 
   for i, added in after {
     invariant every a in after[..i] {
-      before.has(a) or every b in after { not clashes(sections, a, b) }
+      before.has(a)
+        or every b in after { not clashes(sections, a, b) and not repeats(sections, a, b) }
     }
 
     if before.has(added) { continue }
     for j, other in after {
-      invariant every b in after[..j] { not clashes(sections, added, b) }
+      invariant every b in after[..j] {
+        not clashes(sections, added, b) and not repeats(sections, added, b)
+      }
 
       if other == added { continue }
       if are_alternatives(sections[added], sections[other]) {

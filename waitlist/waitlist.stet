@@ -41,8 +41,8 @@ pub const default_search_limit = 10_000
 pub fn clear(office: Records, search_limit: Size = default_search_limit) -> Report
     fails InvalidRecords {
   // Everyone gets a schedule, which is what the steps make of the one in the records. One that has
-  // changed has no new clash, no lecture that's newly without its lab or lab without its lecture,
-  // and no more credits than its student's limit.
+  // changed has no new clash, no course that's newly there twice, no lecture that's newly without
+  // its lab or lab without its lecture, and no more credits than its student's limit.
   claim if succeeds {
     lists_every_student(office, result) and harms_no_schedule(office, result)
   }
