@@ -105,3 +105,13 @@ test "a lab that's a course of its own isn't taken twice" {
   expect report.waiting.flat_map(waiting => waiting.reasons.map(reason => reason.text()))
     == ["evening is the same course as a", "b is the same course as a"]
 }
+
+test "sections whose course is left blank aren't all one course" {
+  report = clear(Records {
+    sections: [section("art", 1, course: ""), section("math", 1, course: "")],
+    students: [student("ann", "art")],
+    requests: [request("ann", "math")],
+  })
+
+  expect report.schedules.map(each => each.sections) == [["art", "math"]]
+}
