@@ -4,6 +4,7 @@ import ./fixtures { meeting, names }
 import ./records { Day, Records, Request, Section, Student }
 
 const majors: List<Text?> = [none, "cs", "art"]
+const courses: List<Text?> = ["shared", "", " ", none, none]
 
 // Two of the lectures share a lab, and the records may break any rule from the start.
 pub fn college(seed: u64) -> Records {
@@ -147,7 +148,7 @@ fn any_section(edit rng: Rng, id: Text) -> Section {
   start = 8 + rng.below(6)
   Section {
     id,
-    course: if rng.below(5) == 0 { "shared" } else { none },
+    course: courses[rng.below(courses.size)],
     credits: if rng.below(3) == 0 { 1.5 } else { 3 },
     capacity: 0,
     meetings: [meeting(Day.all[rng.below(3)], start, start + 1 + rng.below(2))],

@@ -67,7 +67,8 @@ pub fn Campus.clash(self, a: Text, b: Text) -> Bool {
 
 pub fn Campus.is_repeat(self, a: Text, b: Text) -> Bool {
   are_partners = @section(a).labs.has(b) or @section(b).labs.has(a)
-  is_one_course = @section(a).course is some(course) and @section(b).course == course
+  is_one_course =
+    @section(a).course is some(course) and not course.is_blank() and @section(b).course == course
   a != b
     and ((is_one_course and not are_partners)
       or @office.sections.any(each => each.labs.has(a) and each.labs.has(b)))
