@@ -22,8 +22,9 @@ pub spec fn has_distinct_ids(office: Records) -> Bool {
 }
 
 pub spec fn is_same_section(office: Records, listed: records.Section, section: Section) -> Bool {
+  has_course = listed.course is some(name) and not name.is_blank()
   section.name == listed.id
-    and section.course == listed.course
+    and section.course == (if has_course { listed.course } else { none })
     and section.credits == listed.credits
     and section.capacity == listed.capacity
     and section.meetings == listed.meetings

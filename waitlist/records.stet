@@ -19,7 +19,8 @@ pub data Meeting { days: List<Day>, start: time.TimeOfDay, end: time.TimeOfDay }
 
 pub data Section {
   id: Text,
-  course: Text? = none,  // Nobody is given a second section of one course, apart from its lab.
+  // Nobody is given a second section of one course, apart from its lab. A blank one counts as none.
+  course: Text? = none,
   credits: Credits,
   capacity: Size,
   meetings: List<Meeting> = [],

@@ -25,7 +25,8 @@ pub spec fn no_new_clash(office: Records, before: [Text], after: [Text]) -> Bool
 // Two sections of one course, other than a lecture and its own lab.
 pub spec fn repeat(a: Section, b: Section) -> Bool {
   a.id != b.id
-    and a.course is not none
+    and a.course is some(name)
+    and not name.is_blank()
     and a.course == b.course
     and not a.labs.has(b.id)
     and not b.labs.has(a.id)

@@ -228,7 +228,7 @@ fn Names.read_section(self, section: records.Section) -> Section {
 
   Section {
     name: section.id,
-    course: section.course,
+    course: if section.course is some(name) and name.is_blank() { none } else { section.course },
     credits: section.credits,
     capacity: section.capacity,
     meetings: section.meetings,
