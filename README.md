@@ -40,18 +40,22 @@ undecided request may have a circle that wasn't found.
 
 **Expect some undecided requests** if a course's lectures share their labs, a few courses are popular,
 and students offer one drop for several choices. Such a university is called crowded here. The even
-one gives each lecture its own labs, and spreads the demand. All of them are made up.
+one gives each lecture its own labs, and spreads the demand. A single full course whose lectures share
+dozens of labs is harder still, and may leave most of its requests undecided. All of these are made up.
 
-| University | Students | Requests | Search limit | Granted | Undecided | Time |
+| Records | Students | Requests | Search limit | Granted | Undecided | Time |
 |-|-:|-:|-:|-:|-:|-:|
-| Even | 50,000 | 50,000 | 10,000 | 17,298 | 0 | 2 s |
-| Crowded | 10,000 | 6,396 | 10,000 | 1,612 | 3 | 3 s |
-| | | | 100 | 1,604 | 133 | 0.3 s |
-| Crowded | 20,000 | 12,898 | 10,000 | 3,042 | 349 | 40 s |
-| | | | 100 | 3,025 | 441 | 1.4 s |
+| Even | 50,000 | 50,000 | 10,000 | 17,413 | 0 | 2 s |
+| Crowded | 10,000 | 6,396 | 10,000 | 1,616 | 3 | 0.7 s |
+| | | | 100 | 1,609 | 149 | 0.2 s |
+| Crowded | 20,000 | 12,898 | 10,000 | 3,060 | 355 | 7 s |
+| | | | 100 | 3,039 | 427 | 1.1 s |
+| One course, 60 labs | 1,500 | 594 | 10,000 | 252 | 260 | 6 s |
+| One course, 100 labs | 2,400 | 1,098 | 10,000 | 419 | 590 | 20 s |
+| | | | 1,000 | 452 | 122 | 2.5 s |
 
-These figures vary widely. Other crowded universities of 10,000 students have left up to 4% of their
-requests undecided, and taken half a minute. A higher limit takes longer, and needn't leave fewer.
+These figures vary widely, since each circle changes which others are possible. A higher limit takes
+longer, and needn't grant more or leave fewer undecided.
 
 ## The records
 One JSON object has three lists, as in examples/spring.json. Fields in brackets may be left out.
@@ -62,7 +66,7 @@ One JSON object has three lists, as in examples/spring.json. Fields in brackets 
 | | [`meetings`] | Each has `days` (`mon` to `sun`), `start` and `end`. Back to back isn't a clash. |
 | | [`reserved`] | How many of the places are kept for each major, as in `{"cs": 2}` |
 | | [`labs`] | The sections of which each student has to take one |
-| | [`course`] | Nobody is given a second section of one course, apart from its lab. |
+| | [`course`] | Nobody is given two sections of one course, apart from a lecture and its own lab. Blank means none. |
 | `students` | `id`, `credit_limit`, [`major`], [`enrolled`] | |
 | `requests` | `student`, `add` | |
 | | `rank` | The lowest is served first, and a tie goes to the one that's listed first. |
@@ -95,6 +99,7 @@ any search limit, and compare the report with the records in the words of waitli
   a place that's reserved for another major.
 - No section ends up over its capacity, unless it came in that way and hasn't grown.
 - No student gains a time clash, and everyone whose schedule changes is within their credit limit.
+- Nobody is given a second section of one course, apart from a lecture and its own lab.
 - Nobody is left with a lecture and no lab, or a lab and no lecture, unless they came in that way.
 - A grant gives its student the section that the request asked for, and at most one lab that it
   accepts.
@@ -116,12 +121,14 @@ never ends, and a program that granted nothing would satisfy them.
 **Only tested:**
 - Bad records are refused, and good ones always get a report.
 - Places go in order of rank, and a student gets the best lab that they can have.
-- Nobody is given a course twice.
-- Circles are fair, and a request has no circle unless it's marked as undecided.
-- Each reason is true.
+- Nobody is given two labs of one lecture.
+- Circles are fair, and a request has no circle unless it's marked as undecided. The exception is a
+  circle in which one student's requests fit their schedule only together, or only in a certain order
+  (question 6 in NOTES.md).
+- Each waiting request names the right student and section, and its reasons are true.
 
 waitlist/audit.tests replays the reports for thousands of small made-up colleges on a separate plain
 model, which tries every set of requests. It does that at the default search limit, and at limits so
-low that the search gives up. test/large.py and slow/crowded.py replay every step for the largest
+low that the search gives up. The scripts in test/ and slow/ replay every step for the largest
 inputs, and check the reasons and that no open place or two-way swap is missed. At that size nothing
 checks longer circles, fairness, the choice of lab, or who gets an open place first.
