@@ -123,8 +123,8 @@ never ends, and a program that granted nothing would satisfy them.
 - Places go in order of rank, and a student gets the best lab that they can have.
 - Nobody is given two labs of one lecture.
 - Circles are fair, and a request has no circle unless it's marked as undecided. The exception is a
-  circle in which one student's requests fit their schedule only together, or only in a certain order
-  (question 6 in NOTES.md).
+  circle in which one student's requests fit their schedule only together, or only in a certain order,
+  since each request is a separate wish.
 - Each waiting request names the right student and section, and its reasons are true.
 
 waitlist/audit.tests replays the reports for thousands of small made-up colleges on a separate plain
