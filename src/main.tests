@@ -126,3 +126,146 @@ test "a request is marked if the search for its circle gave up" with scenarios {
       .contains("#1 ann for X: X is full (a higher --search-limit may find a circle)\n")
   })
 }
+
+// BIO requires BIO-L, CHEM requires CHEM-L, and SCI accepts either. Each student comes with what
+// they're enrolled in.
+fn sciences(students: [(Str, Str)], requests: Str, lab_course: Str = "") -> Text {
+  sections = `
+    {"id": "BIO", "credits": 3, "capacity": 5, "labs": ["BIO-L"]},
+    {"id": "CHEM", "credits": 3, "capacity": 1, "labs": ["CHEM-L"]},
+    {"id": "SCI", "credits": 3, "capacity": 5, "labs": ["BIO-L", "CHEM-L"]},
+    {"id": "BIO-L", "credits": 1, "capacity": 5, "course": "LAB"},
+    {"id": "CHEM-L", "credits": 1, "capacity": 5, "course": "LAB"},
+    {"id": "ART", "credits": 3, "capacity": 1}
+    `.replace("LAB", lab_course)
+
+  enrolled = students.map(((id, held)) => {
+    ids = json.encode(held.words().map(word => copy word))
+    "\{\"id\": \"{id}\", \"credit_limit\": 18, \"enrolled\": {ids}}"
+  })
+
+  "\{\"sections\": [{sections}], \"students\": [{enrolled.join(", ")}], \"requests\": [{requests}]}"
+}
+
+const both_ask_for_chem = `
+  {"student": "ann", "add": "CHEM", "rank": 1}, {"student": "bo", "add": "CHEM", "rank": 2}
+  `
+
+test "a lecture that a student doesn't take doesn't keep them from a lab" with scenarios {
+  input = sciences([("ann", "BIO BIO-L"), ("bo", "")], both_ask_for_chem)
+  expected = """
+    Granted
+      #1 ann gets CHEM and CHEM-L
+
+    Schedules
+      ann: BIO, BIO-L, CHEM, CHEM-L (8 credits)
+      bo: no classes
+
+    Still waiting
+      #2 bo for CHEM: CHEM is full
+
+    """
+
+  with_tool(() => {
+    expect run_command("", input: input) == CommandResult { stdout: expected }
+  })
+}
+
+test "a lecture that's kept or added refuses a second of its labs" with scenarios {
+  input = sciences([("ann", "SCI BIO-L"), ("bo", "BIO BIO-L")], `
+    {"student": "ann", "add": "CHEM", "rank": 1},
+    {"student": "bo", "add": "SCI", "rank": 2, "labs": ["CHEM-L"]}
+    `)
+  expected = """
+    Granted
+      none
+
+    Schedules
+      ann: SCI, BIO-L (4 credits)
+      bo: BIO, BIO-L (4 credits)
+
+    Still waiting
+      #1 ann for CHEM: CHEM-L is the same course as BIO-L
+      #2 bo for SCI: CHEM-L is the same course as BIO-L
+
+    """
+
+  with_tool(() => {
+    expect run_command("", input: input) == CommandResult { stdout: expected }
+  })
+}
+
+test "a lecture that's being dropped doesn't keep a student from a lab" with scenarios {
+  input = sciences(
+    [("ann", "SCI BIO BIO-L")],
+    `{"student": "ann", "add": "CHEM", "rank": 1, "drop": ["SCI"]}`,
+  )
+  expected = """
+    Granted
+      #1 ann gets CHEM and CHEM-L, drops SCI
+
+    Schedules
+      ann: BIO, BIO-L, CHEM, CHEM-L (8 credits)
+
+    Still waiting
+      none
+
+    """
+
+  with_tool(() => {
+    expect run_command("", input: input) == CommandResult { stdout: expected }
+  })
+}
+
+test "a lecture that a student doesn't take doesn't keep them from a circle" with scenarios {
+  input = sciences([("ann", "BIO BIO-L ART"), ("bo", "CHEM CHEM-L")], `
+    {"student": "ann", "add": "CHEM", "rank": 1, "drop": ["ART"]},
+    {"student": "bo", "add": "ART", "rank": 2, "drop": ["CHEM"]}
+    `)
+  expected = """
+    Granted
+      A circle of 2, all at once:
+        #1 ann gets CHEM and CHEM-L, drops ART
+        #2 bo gets ART, drops CHEM and CHEM-L
+
+    Schedules
+      ann: BIO, BIO-L, CHEM, CHEM-L (8 credits)
+      bo: ART (3 credits)
+
+    Still waiting
+      none
+
+    """
+
+  with_tool(() => {
+    expect run_command("", input: input) == CommandResult { stdout: expected }
+  })
+}
+
+test "two labs of one course exclude each other, whatever the lectures" with scenarios {
+  input = sciences([("ann", "BIO BIO-L"), ("bo", "")], both_ask_for_chem, lab_course: "LAB-100")
+  expected = """
+    Granted
+      #2 bo gets CHEM and CHEM-L
+
+    Schedules
+      ann: BIO, BIO-L (4 credits)
+      bo: CHEM, CHEM-L (4 credits)
+
+    Still waiting
+      #1 ann for CHEM: CHEM-L is the same course as BIO-L
+
+    """
+
+  with_tool(() => {
+    expect run_command("", input: input) == CommandResult { stdout: expected }
+  })
+}
+
+test "someone who has both of a lecture's labs may still be given it" with scenarios {
+  input =
+    sciences([("ann", "BIO BIO-L CHEM CHEM-L")], `{"student": "ann", "add": "SCI", "rank": 1}`)
+  with_tool(() => {
+    expect run_command("", input: input).stdout.starts_with("Granted\n  #1 ann gets SCI\n")
+  })
+}
