@@ -63,7 +63,7 @@ class Campus:
                 if self.hours[id] & self.hours[other]:
                     yield {"reason": "clash", "section": id, "other": other}
                 if (course and course == self.sections[other].get("course")
-                        or self.lectures[id] & self.lectures[other]):
+                        or self.lectures[id] & self.lectures[other] & after):
                     yield {"reason": "same_course", "section": id, "other": other}
         for id in after:
             if self.labs(id) and after.isdisjoint(self.labs(id)):

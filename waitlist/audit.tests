@@ -1,6 +1,9 @@
 // Replays the report for each made-up college on the model, and checks every rule along the way.
 import json
-import ./colleges { college, college_with_ring, college_with_shared_labs, college_with_tangle }
+import ./colleges {
+  college, college_with_overlapping_labs, college_with_ring, college_with_shared_labs,
+  college_with_tangle,
+}
 import ./model { Campus, Offer }
 import ./reports { Grant, Reason, Report, Waiting }
 import ./waitlist { Records, clear, default_search_limit }
@@ -134,8 +137,9 @@ fn is_true(campus: Campus, offer: Offer, reason: Reason) -> Bool {
       and not campus.can_seat(request.student, it.section)
     :clash(it) =>
       added.has(it.section) and after.has(it.other) and campus.clash(it.section, it.other)
-    :same_course(it) =>
-      added.has(it.section) and after.has(it.other) and campus.is_repeat(it.section, it.other)
+    :same_course(it) => added.has(it.section)
+      and after.has(it.other)
+      and campus.is_repeat(it.section, it.other, after)
     :over_credit_limit(it) =>
       campus.credits(after) == it.credits > it.limit == campus.student(request.student).credit_limit
     :needs_lab(it) =>
@@ -202,6 +206,34 @@ test "the made-up colleges give later choices of lab, and trade classes that wer
   }
 
   expect later_choices >= 10 and later_choices_in_circles >= 10 and traded_on >= 10
+}
+
+test "any college whose lectures' labs overlap is cleared by the rules" (seed: u64) {
+  _ = audit(college_with_overlapping_labs(seed))
+}
+
+test "the made-up colleges give a lab beside one that only someone else's lecture lists with it" {
+  set_time_limit(120s)
+  var alone = 0, in_circles = 0
+  for seed in 0..1_000 {
+    office = college_with_overlapping_labs(u64(seed))
+    var campus = Campus.of(office)
+    for step in audit(office).steps {
+      campus = campus.after(step.grants.map(grant => offer_for(campus, grant)))
+        else panic("it was audited")
+      for grant in step.grants {
+        held = campus.schedules[grant.student]
+        has_pair = office.sections.any(
+          lecture => grant.added.any(id => lecture.labs.has(id))
+            and held.count(id => lecture.labs.has(id)) > 1
+        )
+        if not has_pair { continue }
+        if step.grants.size == 1 { alone += 1 } else { in_circles += 1 }
+      }
+    }
+  }
+
+  expect alone >= 10 and in_circles >= 10
 }
 
 test "any tangle of swaps is cleared by the rules" (seed: u64) {

@@ -98,6 +98,36 @@ pub fn college_with_shared_labs(seed: u64) -> Records {
   Records { sections, students, requests }
 }
 
+// A college where each lecture lists one or two of the same few labs, so whether two labs go
+// together depends on which lectures a student has.
+pub fn college_with_overlapping_labs(seed: u64) -> Records {
+  var rng = random.new(seed), labs = names("a b c")
+  lectures = names("bio chem geo sci")
+  subjects = lectures + names("x y")
+  var sections = (subjects + labs).map(id => Section { id, credits: 1, capacity: 0 })
+  for edit section in sections {
+    section.capacity = rng.below(if labs.has(section.id) { 4 } else { 2 })
+    rng.shuffle(edit labs)
+    if lectures.has(section.id) { section.labs = copy labs[..1 + rng.below(2)] }
+  }
+
+  var students = List<Student>(), requests = List<Request>()
+  for id in names("ann bo cy di") {
+    var student = Student { id, credit_limit: 15 }, order = copy subjects
+    rng.shuffle(edit order)
+    for held in order[..3] { enroll(edit rng, edit sections, edit student, held) }
+    for at in 0..1 + rng.below(2) {
+      var request = Request { student: id, add: order[3 + at], rank: rng.below(5) }
+      if rng.below(6) > 0 { request.drop = [order[at]] }
+      requests.push(request)
+    }
+
+    students.push(student)
+  }
+
+  Records { sections, students, requests }
+}
+
 // A full college where a request often needs two places or gives up two, so that circles branch and
 // the search for one meets dead ends.
 pub fn college_with_tangle(seed: u64) -> Records {

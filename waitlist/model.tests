@@ -65,13 +65,14 @@ pub fn Campus.clash(self, a: Text, b: Text) -> Bool {
     )
 }
 
-pub fn Campus.is_repeat(self, a: Text, b: Text) -> Bool {
+// Two sections of one course, or two labs of a lecture that's in the schedule.
+pub fn Campus.is_repeat(self, a: Text, b: Text, schedule: [Text]) -> Bool {
   are_partners = @section(a).labs.has(b) or @section(b).labs.has(a)
   is_one_course =
     @section(a).course is some(course) and not course.is_blank() and @section(b).course == course
   a != b
     and ((is_one_course and not are_partners)
-      or @office.sections.any(each => each.labs.has(a) and each.labs.has(b)))
+      or schedule.any(id => @section(id).labs.has(a) and @section(id).labs.has(b)))
 }
 
 pub fn Campus.is_alone(self, id: Text, schedule: [Text]) -> Bool {
@@ -99,7 +100,7 @@ pub fn Campus.suits(self, offer: Offer) -> Bool {
   added = after.filter(id => not before.has(id))
   added.has(request.add)
     and request.drop.all(id => before.has(id))
-    and not added.any(a => after.any(b => @clash(a, b) or @is_repeat(a, b)))
+    and not added.any(a => after.any(b => @clash(a, b) or @is_repeat(a, b, after)))
     and not after.any(id => @is_alone(id, after) and not @is_alone(id, before))
     and @credits(after) <= @student(request.student).credit_limit
 }

@@ -1,6 +1,8 @@
 // What granting a request would do to the schedule of the student who made it.
 import ./term { Request, RequestId, Section, SectionId, Term }
-import ./timetable { Conflict, credits_of, gains_no_clash, gains_no_repeat, splits_no_pair }
+import ./timetable {
+  Conflict, credits_of, gains_no_clash, gains_no_repeat, gains_no_second_lab, splits_no_pair,
+}
 
 // One way to grant a request. There's one for each lab that the student would accept.
 pub data Choice { request: RequestId, lab: SectionId? }
@@ -58,6 +60,7 @@ pub spec fn is_sound(term: Term, schedule: [SectionId], move: Move) -> Bool {
     and move.schedule == schedule.filter(id => not move.drops.has(id)) + move.adds
     and gains_no_clash(term.sections, schedule, move.schedule)
     and gains_no_repeat(term.sections, schedule, move.schedule)
+    and gains_no_second_lab(term.sections, schedule, move.schedule)
     and splits_no_pair(term.sections, schedule, move.schedule)
     and term.requests.get(move.choice.request) is some(asked)
     and term.students.get(asked.student) is some(who)
@@ -93,6 +96,10 @@ pub fn Move.plan(term: Term, schedule: [SectionId], choice: Choice) -> Move fail
 
   claim if succeeds { gains_no_clash(term.sections, schedule, result.schedule) }
   claim if succeeds { gains_no_repeat(term.sections, schedule, result.schedule) }
+  claim if succeeds {
+    gains_no_second_lab(term.sections, schedule, result.schedule)
+  }
+
   claim if succeeds { splits_no_pair(term.sections, schedule, result.schedule) }
   claim if succeeds {
     term.requests.get(choice.request) is some(asked)

@@ -6,11 +6,13 @@ import ./reading { stand_for }
 import ./reports { Grant, Step }
 import ./rules {
   class_size, credits_in, has_room_for, have_places, is_allowed, is_alone, is_as_asked,
-  majors_in_class, offers, schedule_after, suits, with_grant,
+  majors_in_class, no_second_lab, offers, schedule_after, suits, with_grant,
 }
 import ./seats { has_place }
 import ./term { SectionId, Term }
-import ./timetable { credits_of, gains_no_clash, gains_no_repeat, has_partner, splits_no_pair }
+import ./timetable {
+  credits_of, gains_no_clash, gains_no_repeat, gains_no_second_lab, has_partner, splits_no_pair,
+}
 
 pub proof fn same_members(term: Term, ids: [SectionId], names: [Text]) {
   require stand_for(term.office, ids, names)
@@ -69,6 +71,22 @@ pub proof fn still_suits(
   }
 }
 
+proof fn still_no_second_lab(
+  term: Term,
+  before: [SectionId],
+  after: [SectionId],
+  named_before: [Text],
+  named_after: [Text],
+) {
+  require stand_for(term.office, before, named_before), stand_for(term.office, after, named_after)
+  require gains_no_second_lab(term.sections, before, after)
+
+  claim no_second_lab(term.office, named_before, named_after)
+
+  same_members(term, before, named_before)
+  same_members(term, after, named_after)
+}
+
 // The grant is how a report writes this move.
 pub spec fn describes(term: Term, move: Move, grant: Grant) -> Bool {
   term.requests.get(move.choice.request) is some(asked)
@@ -90,6 +108,7 @@ pub proof fn same_change(term: Term, held: [SectionId], named: [Text], move: Mov
 
   same_remainder(term, held, named, move.drops, grant.dropped)
   still_suits(term, who, held, move.schedule, named, with_grant(named, grant))
+  still_no_second_lab(term, held, move.schedule, named, with_grant(named, grant))
   same_request(term, held, named, move, grant)
 }
 

@@ -43,6 +43,18 @@ pub spec fn no_new_repeat(office: Records, before: [Text], after: [Text]) -> Boo
   }
 }
 
+// No lecture in the new schedule has a new lab there beside another of its labs. That's a rule for
+// one grant, since a later one may add a lecture to two labs that the student has by then.
+pub spec fn no_second_lab(office: Records, before: [Text], after: [Text]) -> Bool {
+  every lecture in office.sections {
+    every a in lecture.labs {
+      every b in lecture.labs {
+        if a != b and after.has(lecture.id) and after.has(a) and after.has(b) { before.has(a) }
+      }
+    }
+  }
+}
+
 // The schedule has this lecture and none of its labs, or this lab and none of its lectures.
 pub spec fn is_alone(office: Records, schedule: [Text], section: Section) -> Bool {
   lacks_lab = not section.labs.is_empty() and every lab in section.labs { not schedule.has(lab) }
@@ -125,8 +137,8 @@ pub spec fn is_as_asked(office: Records, before: [Text], grant: Grant) -> Bool {
   grant.student == request.student and adds_what_was_asked and drops_only_offers and drops_all_named
 }
 
-// Entered after the steps that are done, each of these grants in turn is as asked, and suits its
-// student.
+// Entered after the steps that are done, each of these grants in turn is as asked, suits its
+// student and gives none of their lectures a second lab.
 pub spec fn are_allowed(office: Records, done: [Step], grants: [Grant]) -> Bool {
   every at, grant in grants {
     any student in office.students {
@@ -142,7 +154,10 @@ pub spec fn are_allowed(office: Records, done: [Step], grants: [Grant]) -> Bool 
 }
 
 pub spec fn is_allowed(office: Records, student: Student, before: [Text], grant: Grant) -> Bool {
-  is_as_asked(office, before, grant) and suits(office, student, before, with_grant(before, grant))
+  after = with_grant(before, grant)
+  is_as_asked(office, before, grant)
+    and suits(office, student, before, after)
+    and no_second_lab(office, before, after)
 }
 
 // How many students are in a section once these steps have been entered.

@@ -45,6 +45,19 @@ pub spec fn repeats(sections: [Section], a: SectionId, b: SectionId) -> Bool {
     and not second.labs.has(a)
 }
 
+// Two labs that a lecture in this schedule both lists.
+pub spec fn share_a_lecture(
+  sections: [Section],
+  schedule: [SectionId],
+  a: SectionId,
+  b: SectionId,
+) -> Bool {
+  a != b
+    and sections.get(a) is some(first)
+    and sections.get(b) is some(second)
+    and any lecture in schedule { first.lectures.has(lecture) and second.lectures.has(lecture) }
+}
+
 pub spec fn credits_of(sections: [Section], schedule: [SectionId]) -> Int {
   schedule.sum(id => if sections.get(id) is some(section) { section.credits.units } else { 0 })
 }
@@ -74,6 +87,20 @@ pub spec fn gains_no_repeat(sections: [Section], before: [SectionId], after: [Se
   }
 }
 
+// Any two labs of one of the student's lectures were both there before, though it needn't have
+// been.
+pub spec fn gains_no_second_lab(
+  sections: [Section],
+  before: [SectionId],
+  after: [SectionId],
+) -> Bool {
+  every a in after {
+    every b in after {
+      if share_a_lecture(sections, after, a, b) { before.has(a) and before.has(b) }
+    }
+  }
+}
+
 // Any lecture without its lab, or lab without its lecture, was there without it before.
 pub spec fn splits_no_pair(sections: [Section], before: [SectionId], after: [SectionId]) -> Bool {
   every id in after {
@@ -86,8 +113,17 @@ pub spec fn splits_no_pair(sections: [Section], before: [SectionId], after: [Sec
 pub fn check_change(sections: [Section], limit: Credits, before: [SectionId], after: [SectionId]) {
   claim if succeeds { gains_no_clash(sections, before, after) }
   claim if succeeds { gains_no_repeat(sections, before, after) }
+  claim if succeeds { gains_no_second_lab(sections, before, after) }
   claim if succeeds { splits_no_pair(sections, before, after) }
   claim if succeeds { credits_of(sections, after) <= limit.units }
+
+  // Nobody is refused a lab because of a lecture that they wouldn't be taking.
+  claim if fails Conflict.same_course(added, other) {
+    not before.has(added)
+      and after.has(added)
+      and after.has(other)
+      and (repeats(sections, added, other) or share_a_lecture(sections, after, added, other))
+  }
 
   check_additions(sections, before, after)
   for id in after {
@@ -110,17 +146,23 @@ pub fn total_credits(sections: [Section], schedule: [SectionId]) -> CreditTotal 
 fn check_additions(sections: [Section], before: [SectionId], after: [SectionId]) {
   claim if succeeds { gains_no_clash(sections, before, after) }
   claim if succeeds { gains_no_repeat(sections, before, after) }
+  claim if succeeds { gains_no_second_lab(sections, before, after) }
 
   for i, added in after {
     invariant every a in after[..i] {
-      before.has(a)
-        or every b in after { not clashes(sections, a, b) and not repeats(sections, a, b) }
+      before.has(a) or every b in after {
+        not clashes(sections, a, b)
+          and not repeats(sections, a, b)
+          and not share_a_lecture(sections, after, a, b)
+      }
     }
 
     if before.has(added) { continue }
     for j, other in after {
       invariant every b in after[..j] {
-        not clashes(sections, added, b) and not repeats(sections, added, b)
+        not clashes(sections, added, b)
+          and not repeats(sections, added, b)
+          and not share_a_lecture(sections, after, added, b)
       }
 
       if other == added { continue }
