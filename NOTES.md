@@ -1,8 +1,7 @@
 # Notes
 
 ## Open questions about the spec
-1. **Are two labs exclusive because of a lecture that the student doesn't take?** Here they are, if any lecture lists both, and the reason given is that they're the same course. The alternative is to count only the student's own lectures.
-2. **Should a place that's reserved for a major that nobody has be refused as a mistake?** Here it's accepted. Majors are compared exactly, so a place for `CS` stays empty while students of `cs` wait.
+1. **Should a place that's reserved for a major that nobody has be refused as a mistake?** Here it's accepted. Majors are compared exactly, so a place for `CS` stays empty while students of `cs` wait.
 
 ## Rules that must always hold
 1. Nobody is let into a section that would then be over its capacity.
@@ -12,6 +11,8 @@
 5. I get a lecture and its required lab together, or neither.
 6. An open place never goes to someone ranked behind me if I could have taken it.
 7. I'm never left waiting for a place that I could take, and the reason that I'm given is true.
+8. I'm never refused a lab because of a lecture that I wouldn't be taking.
+9. I'm never given a lab when one of my lectures would then have another of its labs in my schedule.
 
 ## Other rules
 - There's one rank across all waitlists. The lowest is served first, and a tie goes to the request that's listed first.
@@ -32,6 +33,8 @@
 - A student has at most one major, so the records office chooses which of a double major counts.
 - A major fills its reserved places first, and then competes for the rest. Reserved places are never released to others.
 - A lab that several lectures share stays for as long as the student has one of them. Someone who moves between such lectures and lists no labs keeps the one that they have at that moment, even if `drop` names it, unless it clashes, the new lecture doesn't list it or their circle needs it. Someone who lists labs gets the first that they can have, even if they hold one that they list later.
-- To change labs, ask for the new lab and drop the old one. Nobody is given two labs of one lecture.
+- To change labs, ask for the new lab and drop the old one.
+- A new lab is refused beside another if they have the same `course`, or if a lecture that the student would have after the grant lists both. The lecture being added counts, and one being dropped doesn't. Either way, the reason given is that they're the same course. Someone who already has both labs may still be given a lecture that lists them.
+- A circle is made all at once, so a lecture that it gives a student counts against every lab that it gives them, whichever request is listed first.
 - A lab can't require a lab of its own.
 - Credits have at most two decimal places, and go up to 1,000,000. A meeting can't run past midnight, and every section lasts the whole term.

@@ -65,7 +65,7 @@ One JSON object has three lists, as in examples/spring.json. Fields in brackets 
 | `sections` | `id`, `credits`, `capacity` | |
 | | [`meetings`] | Each has `days` (`mon` to `sun`), `start` and `end`. Back to back isn't a clash. |
 | | [`reserved`] | How many of the places are kept for each major, as in `{"cs": 2}` |
-| | [`labs`] | The sections of which each student has to take one |
+| | [`labs`] | The sections of which each student has to take one. Nobody is given a second while they have this lecture. |
 | | [`course`] | Nobody is given two sections of one course, apart from a lecture and its own lab. Blank means none. |
 | `students` | `id`, `credit_limit`, [`major`], [`enrolled`] | |
 | `requests` | `student`, `add` | |
@@ -100,6 +100,8 @@ any search limit, and compare the report with the records in the words of waitli
 - No section ends up over its capacity, unless it came in that way and hasn't grown.
 - No student gains a time clash, and everyone whose schedule changes is within their credit limit.
 - Nobody is given a second section of one course, apart from a lecture and its own lab.
+- No grant gives a student a lab if one of their lectures would then have another of its labs in
+  their schedule.
 - Nobody is left with a lecture and no lab, or a lab and no lecture, unless they came in that way.
 - A grant gives its student the section that the request asked for, and at most one lab that it
   accepts.
@@ -121,7 +123,10 @@ never ends, and a program that granted nothing would satisfy them.
 **Only tested:**
 - Bad records are refused, and good ones always get a report.
 - Places go in order of rank, and a student gets the best lab that they can have.
-- Nobody is given two labs of one lecture.
+- Nobody is refused a lab because of a lecture that they wouldn't be taking. That's proved of the
+  check on one change of schedule, but not of the search or the report that use it.
+- A circle doesn't give a student a lab in one grant, and in a later one a lecture that lists it with
+  another of their labs.
 - Circles are fair, and a request has no circle unless it's marked as undecided. The exception is a
   circle in which one student's requests fit their schedule only together, or only in a certain order,
   since each request is a separate wish.

@@ -99,3 +99,25 @@ test "where outsiders sit in reserved places, a major can still swap within its 
     ],
   ) == ["bo +y -x, di +x -y"]
 }
+
+// Each of ann's requests suits her, and so does sci after chem. But a circle is made all at once.
+test "a circle doesn't give a student a lab, and a lecture that lists it with one that they have" {
+  sci_labs = each("bio-l chem-l", "bio-l")
+  steps = swap_all(
+    [
+      section("bio", 1, labs: "bio-l"),
+      section("chem", 1, labs: "chem-l"),
+      section("sci", 1, labs: sci_labs),
+      section("bio-l", 2),
+    ] + single_seats("chem-l x y"),
+    [student("ann", "bio bio-l x y"), student("bo", "chem chem-l"), student("cy", "sci bio-l")],
+    [
+      request("ann", "chem", "x"),
+      request("bo", "y", "chem"),
+      request("ann", "sci", "y"),
+      request("cy", "x", "sci"),
+    ],
+  )
+
+  expect steps.size == if sci_labs == "bio-l" { 1 } else { 0 }
+}

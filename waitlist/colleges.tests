@@ -106,7 +106,7 @@ pub fn college_with_overlapping_labs(seed: u64) -> Records {
   subjects = lectures + names("x y")
   var sections = (subjects + labs).map(id => Section { id, credits: 1, capacity: 0 })
   for edit section in sections {
-    section.capacity = rng.below(if labs.has(section.id) { 4 } else { 2 })
+    section.capacity = if labs.has(section.id) { rng.below(4) } else { [0, 0, 0, 1][rng.below(4)] }
     rng.shuffle(edit labs)
     if lectures.has(section.id) { section.labs = copy labs[..1 + rng.below(2)] }
   }

@@ -137,9 +137,9 @@ pub fn Campus.after(self, offers: [Offer]) -> Campus? {
   }
 
   for who, schedule in next.schedules {
-    if schedule.any(id => not @schedules[who].has(id) and not next.can_seat(who, id)) {
-      return none
-    }
+    gained = schedule.filter(id => not @schedules[who].has(id))
+    if gained.any(id => not next.can_seat(who, id)) { return none }
+    if gained.any(a => schedule.any(b => @is_repeat(a, b, schedule))) { return none }
   }
 
   next

@@ -166,7 +166,7 @@ fn check_additions(sections: [Section], before: [SectionId], after: [SectionId])
       }
 
       if other == added { continue }
-      if are_alternatives(sections, added, other) { fail Conflict.same_course(added, other) }
+      if are_alternatives(sections, after, added, other) { fail Conflict.same_course(added, other) }
 
       if meet_together(sections[added], sections[other]) { fail Conflict.clash(added, other) }
     }
@@ -185,15 +185,21 @@ proof fn clashes_are_mutual(sections: [Section], a: SectionId, b: SectionId) {
   claim if clashes(sections, a, b) { clashes(sections, b, a) }
 }
 
-// Two sections of one course that aren't a lecture and its lab, or two labs of one lecture.
-fn are_alternatives(sections: [Section], a: SectionId, b: SectionId) -> Bool {
+// Two sections of one course that aren't a lecture and its lab, or two labs of a lecture that's in
+// the schedule.
+fn are_alternatives(
+  sections: [Section],
+  schedule: [SectionId],
+  a: SectionId,
+  b: SectionId,
+) -> Bool {
   claim if repeats(sections, a, b) { result }
 
   first = sections[a]
   second = sections[b]
   is_one_course = first.course is not none and first.course == second.course
   (is_one_course and not first.labs.has(b) and not second.labs.has(a))
-    or first.lectures.any(lecture => second.lectures.has(lecture))
+    or first.lectures.any(lecture => schedule.has(lecture) and second.lectures.has(lecture))
 }
 
 fn meet_together(a: Section, b: Section) -> Bool {

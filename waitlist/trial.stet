@@ -3,6 +3,7 @@ import ./board { Board }
 import ./moves { Move }
 import ./seats { Seats }
 import ./term { Major, RequestId, SectionId, StudentId }
+import ./timetable
 
 // One of a request's options on the board. It only means that until the next grant.
 pub data Pick { request: RequestId, option: Size }
@@ -91,12 +92,19 @@ fn can_follow(board: Board, earlier: [Pick], pick: Pick) -> Bool {
   if earlier.any(each => each.request == pick.request) { return false }
 
   now = board.roll.now
-  var schedule = copy now.schedules[now.student_of(pick.request)]
+  student = now.student_of(pick.request)
+  var schedule = copy now.schedules[student]
   for each in earlier + [pick] {
     alone = move_of(board, each)
     in_turn = Move.plan(now.term, schedule, alone.choice) catch _ { return false }
     if in_turn.adds != alone.adds or in_turn.drops != alone.drops { return false }
     schedule = in_turn.schedule
+  }
+
+  // They're made all at once, so a lecture that one adds also counts against another's new lab.
+  limit = now.term.students[student].credit_limit
+  timetable.check_change(now.term.sections, limit, now.schedules[student], schedule) catch _ {
+    return false
   }
 
   true
