@@ -269,3 +269,71 @@ test "someone who has both of a lecture's labs may still be given it" with scena
     expect run_command("", input: input).stdout.starts_with("Granted\n  #1 ann gets SCI\n")
   })
 }
+
+test "records that spell a reserved major in two ways get no report" with scenarios {
+  input = `
+    {"sections": [{"id": "ALG", "credits": 3, "capacity": 2, "reserved": {"CS": 2}}],
+     "students": [{"id": "ann", "credit_limit": 18, "enrolled": [], "major": "cs"}],
+     "requests": [{"student": "ann", "add": "ALG", "rank": 1}]}
+    `
+
+  with_tool(() => {
+    expect run_command("", input: input) == CommandResult {
+      exit_code: 1,
+      stderr: `waitlist: student ann: its major "cs" is spelled "CS" in section ALG` + "\n",
+    }
+  })
+}
+
+test "the first student is named, though they ask for nothing and no place is lost" with scenarios {
+  input = `
+    {"sections": [
+      {"id": "ALG", "credits": 3, "capacity": 2, "reserved": {"CS": 2}},
+      {"id": "NET", "credits": 3, "capacity": 5, "reserved": {"Cs ": 0}}],
+     "students": [
+      {"id": "di", "credit_limit": 18, "enrolled": [], "major": "math"},
+      {"id": "ann", "credit_limit": 18, "enrolled": [], "major": "CS"},
+      {"id": "bo", "credit_limit": 18, "enrolled": [], "major": "cs"}],
+     "requests": [{"student": "di", "add": "NET", "rank": 1}]}
+    `
+
+  with_tool(() => {
+    expect run_command("", input: input) == CommandResult {
+      exit_code: 1,
+      stderr: `waitlist: student ann: its major "CS" is spelled "Cs " in section NET` + "\n",
+    }
+  })
+}
+
+test "spellings may differ where nothing is reserved, and a major may have nobody" with scenarios {
+  input = `
+    {"sections": [{"id": "ALG", "credits": 3, "capacity": 3, "reserved": {"CS": 1, "NURS": 1}}],
+     "students": [
+      {"id": "ann", "credit_limit": 18, "enrolled": [], "major": "art"},
+      {"id": "bo", "credit_limit": 18, "enrolled": [], "major": "Art"},
+      {"id": "cy", "credit_limit": 18, "enrolled": [], "major": "CS"}],
+     "requests": [
+      {"student": "ann", "add": "ALG", "rank": 1},
+      {"student": "bo", "add": "ALG", "rank": 2},
+      {"student": "cy", "add": "ALG", "rank": 3}]}
+    `
+
+  expected = """
+    Granted
+      #1 ann gets ALG
+      #3 cy gets ALG
+
+    Schedules
+      ann: ALG (3 credits)
+      bo: no classes
+      cy: ALG (3 credits)
+
+    Still waiting
+      #2 bo for ALG: the places left in ALG are reserved for other majors
+
+    """
+
+  with_tool(() => {
+    expect run_command("", input: input) == CommandResult { stdout: expected }
+  })
+}
