@@ -4,6 +4,22 @@ import ./records { Records, Request, Section, Student }
 import ./reports { Grant, Report, Step }
 import ./timetable { coincide }
 
+// The two differ, but only in the case of the letters A to Z or in spaces at either end.
+pub spec fn is_respelling(a: Text, b: Text) -> Bool {
+  a != b and a.trim_chars(" ").lower_ascii() == b.trim_chars(" ").lower_ascii()
+}
+
+// No student's major is another spelling of one that any section has a reservation for.
+pub spec fn spells_majors_one_way(office: Records) -> Bool {
+  every student in office.students {
+    every section in office.sections {
+      every kept, _ in section.reserved {
+        if student.major is some(major) { not is_respelling(major, kept) }
+      }
+    }
+  }
+}
+
 // Someone who took both sections would have to be in two places at once.
 pub spec fn clash(a: Section, b: Section) -> Bool {
   a.id != b.id and any x in a.meetings {

@@ -1,4 +1,5 @@
 import json
+import random
 import ./fixtures { request, section, student }
 
 fn valid() -> Records {
@@ -71,6 +72,61 @@ test "a mistake in a request is named" {
     == "request 1: it drops the section that it adds"
   expect complaint(with_requests([request("bo", "art"), request("bo", "chem", labs: "art")]))
     == "request 2: art isn't a lab of the section that it adds"
+}
+
+// The names in a row differ only in the case of A to Z or in outer spaces. Those in two rows differ
+// in some other way.
+const spellings: List<List<Text>> = [
+  ["cs", "CS", "Cs ", "  cs", " cS "],
+  ["c s", "C S"],
+  ["cs\t", "CS\t "],
+  ["CompSci"],
+  ["éco", "éCO"],
+  ["Éco"],
+  ["", " "],
+]
+
+fn any_spelling(edit rng: random.Rng) -> Text {
+  row = spellings[rng.below(spellings.size)]
+  row[rng.below(row.size)]
+}
+
+fn first_misspelling(office: Records) -> Text {
+  for who in office.students {
+    major = who.major else continue
+    for place in office.sections {
+      for kept, _ in place.reserved {
+        if kept != major and spellings.any(row => row.has(kept) and row.has(major)) {
+          return "student {who.id}: its major \"{major}\" is spelled \"{kept}\" in section {place.id}"
+        }
+      }
+    }
+  }
+
+  "none"
+}
+
+test "records are refused just when a student's major is reserved in another spelling" (seed: u64) {
+  var rng = random.new(seed), office = valid()
+  for edit each in office.sections {
+    for _ in 0..rng.below(3) {
+      major = any_spelling(edit rng)
+      each.reserved[major] = rng.below(2)
+    }
+  }
+
+  for edit each in office.students {
+    if rng.below(4) > 0 { each.major = any_spelling(edit rng) }
+  }
+
+  expect complaint(office) == first_misspelling(office)
+}
+
+test "any other mistake is named before a major's spelling" {
+  var office = with_section(section("x", 1, reserved: [("CS", 1)]))
+  office.students[0].major = "cs"
+  office.requests = [request("bo", "art", "art")]
+  expect complaint(office) == "request 1: it drops the section that it adds"
 }
 
 const sample = `

@@ -14,7 +14,7 @@ import ./records
 import ./reports
 import ./rules {
   accounts_for_every_request, are_allowed, harms_no_schedule, have_places, lists_every_student,
-  lists_the_overfull, overfills_nothing,
+  lists_the_overfull, overfills_nothing, spells_majors_one_way,
 }
 import ./term { Term }
 
@@ -68,6 +68,9 @@ pub fn clear(office: Records, search_limit: Size = default_search_limit) -> Repo
 
   // No request is forgotten, or granted twice.
   claim if succeeds { accounts_for_every_request(office, result) }
+
+  // There's no report if a student's major and a reserved one differ only in case or outer spaces.
+  claim if succeeds { spells_majors_one_way(office) }
 
   var board = Board.of(Term.of(office))
   board.fill_open_places()
