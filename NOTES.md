@@ -1,7 +1,7 @@
 # Notes
 
 ## Open questions about the spec
-1. **Should a place that's reserved for a major that nobody has be refused as a mistake?** Here it's accepted. Majors are compared exactly, so a place for `CS` stays empty while students of `cs` wait.
+None.
 
 ## Rules that must always hold
 1. Nobody is let into a section that would then be over its capacity.
@@ -13,6 +13,7 @@
 7. I'm never left waiting for a place that I could take, and the reason that I'm given is true.
 8. I'm never refused a lab because of a lecture that I wouldn't be taking.
 9. I'm never given a lab when one of my lectures would then have another of its labs in my schedule.
+10. Records in which a student's major and a reserved one differ only in case or outer spaces never get a report.
 
 ## Other rules
 - There's one rank across all waitlists. The lowest is served first, and a tie goes to the request that's listed first.
@@ -31,6 +32,7 @@
 - A student can be in a circle more than once. Each of their requests has to suit their schedule by itself, and after each of the ones before it. A circle in which they fit only in a certain order may be missed, and not marked as undecided.
 - If a request doesn't suit its student and the section is also full, the reason given is the student's own.
 - A student has at most one major, so the records office chooses which of a double major counts.
+- A major that's spelled in two ways is named only if the records have no other mistake. If the section has several other spellings of it, the first is named. Only the space character counts as a space there, and not a tab or a no-break space.
 - A major fills its reserved places first, and then competes for the rest. Reserved places are never released to others.
 - A lab that several lectures share stays for as long as the student has one of them. Someone who moves between such lectures and lists no labs keeps the one that they have at that moment, even if `drop` names it, unless it clashes, the new lecture doesn't list it or their circle needs it. Someone who lists labs gets the first that they can have, even if they hold one that they list later.
 - To change labs, ask for the new lab and drop the old one.

@@ -73,7 +73,18 @@ One JSON object has three lists, as in examples/spring.json. Fields in brackets 
 | | [`drop`] | Sections to give up only if `add` is granted. A lecture takes its lab with it. |
 | | [`labs`] | The labs that will do, best first. Without it, any will. |
 
-NOTES.md has the finer rules, and the questions that the spec leaves open.
+**Spell each major in one way.** It's a mistake if a student's major differs from one in any section's
+`reserved` only in the case of the letters A to Z, in spaces at either end, or in both. That's so even
+if the student has no request, the reservation is for no places, or their own spelling is reserved too.
+The command names the first such student, and the first such section for them:
+
+    waitlist: student ann: its major "cs" is spelled "CS" in section ALG
+
+Majors are otherwise compared exactly. Places may be reserved for a major that nobody has, and
+spellings may differ where no reservation is concerned. So other misspellings, such as `CompSci` for
+`CS`, aren't noticed, and that student can't take the reserved places.
+
+NOTES.md has the finer rules.
 
 ## The library
 The folder waitlist/ is a package that only computes. Build `Records` in code, or read them:
@@ -113,6 +124,8 @@ These are proved of the report too:
 - Its schedules are just what its steps make of those in the records, and their credits are true.
 - Each request is either granted once, or listed once as waiting.
 - It lists a section as overfull just when it is.
+- There's none if a student's major and a reserved one differ only in the case of A to Z or in outer
+  spaces.
 
 **Where the proofs stop.** They begin at a `Records` value and end at a `Report` value, so reading
 JSON and printing are only tested. They say nothing of a call that refuses the records, panics or
@@ -121,7 +134,7 @@ never ends, and a program that granted nothing would satisfy them.
 **Checked at run time, with no proof:** no request is reported as waiting while it has an open place.
 
 **Only tested:**
-- Bad records are refused, and good ones always get a report.
+- Other bad records are refused, the right mistake is named, and good records always get a report.
 - Places go in order of rank, and a student gets the best lab that they can have.
 - Nobody is refused a lab because of a lecture that they wouldn't be taking. That's proved of the
   check on one change of schedule, but not of the search or the report that use it.

@@ -4,6 +4,7 @@ import ./reading {
   is_same_student, stand_for,
 }
 import ./records { Credits, Meeting, Records }
+import ./rules { is_respelling, spells_majors_one_way }
 
 pub type SectionId = Size
 pub type StudentId = Size
@@ -72,6 +73,7 @@ pub type Mistake =
   | lab_has_labs(Text)
   | not_its_lab(Text)
   | drops_what_it_adds
+  | respelled_major(major: Text, spelling: Text, section: Text)
 
 pub data InvalidRecords { source: Source, mistake: Mistake }
 
@@ -92,6 +94,8 @@ pub InvalidRecords is Shown {
       :lab_has_labs(id) => "its lab {id} requires a lab too"
       :not_its_lab(id) => "{id} isn't a lab of the section that it adds"
       :drops_what_it_adds => "it drops the section that it adds"
+      :respelled_major(major, spelling, id) =>
+        "its major \"{major}\" is spelled \"{spelling}\" in section {id}"
     }
 
     "{source}: {mistake}"
@@ -101,7 +105,9 @@ pub InvalidRecords is Shown {
 pub fn Section.is_lab(self) -> Bool { not @lectures.is_empty() }
 
 pub fn Term.of(office: Records) -> Term {
-  claim if succeeds { identical(result.office, office) }
+  claim if succeeds {
+    identical(result.office, office) and spells_majors_one_way(office)
+  }
 
   names = Names.of(office)
   var sections = office.sections.map(section => names.read_section(section))
@@ -116,6 +122,7 @@ pub fn Term.of(office: Records) -> Term {
     requests.push(names.read_request(sections, request, at + 1))
   }
 
+  check_spellings(office)  // Any other mistake is named first.
   requests.sort_by(request => request.rank)
   Term { sections, students, requests, office: proof_only(office) }
 }
@@ -183,6 +190,57 @@ fn number_majors(office: Records) -> Map<Text?, Major> {
 
   majors
 }
+
+// The records can't say whether "cs" and "CS" are one major, so it's a mistake for a student to
+// have the one if a section has a reservation for the other.
+fn check_spellings(office: Records) {
+  claim if succeeds { spells_majors_one_way(office) }
+
+  // For each major's plain form, its spellings in order, each with the first section that has it.
+  var reserved = Map<Text, Map<Text, Text>>()
+  for at, section in office.sections {
+    invariant every done in office.sections[..at] {
+      every kept, _ in done.reserved { has_spelling(reserved, kept) }
+    }
+
+    for spelling, _ in section.reserved {
+      invariant every done in office.sections[..at] {
+        every kept, _ in done.reserved { has_spelling(reserved, kept) }
+      }
+
+      invariant every kept, _ in section.reserved {
+        _rest.has(kept) or has_spelling(reserved, kept)
+      }
+
+      edit spellings = reserved.get_or_insert(plain_form(spelling), Map())
+      if not spellings.has(spelling) { spellings[spelling] = section.id }
+    }
+  }
+
+  for at, student in office.students {
+    invariant every done in office.students[..at] {
+      every kept: Text {
+        if done.major is some(major) and has_spelling(reserved, kept) {
+          not is_respelling(major, kept)
+        }
+      }
+    }
+
+    major = student.major else continue
+    spellings = reserved.get(plain_form(major)) else continue
+    for spelling, section in spellings {
+      if spelling != major {
+        refuse(:student(student.id), :respelled_major(major, spelling, section))
+      }
+    }
+  }
+}
+
+spec fn has_spelling(reserved: Map<Text, Map<Text, Text>>, major: Text) -> Bool {
+  reserved.get(major.trim_chars(" ").lower_ascii()) is some(spellings) and spellings.has(major)
+}
+
+fn plain_form(major: Str) -> Text { major.trim_chars(" ").lower_ascii() }
 
 fn refuse(source: Source, mistake: Mistake) -> never { fail InvalidRecords { source, mistake } }
 
