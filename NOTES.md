@@ -1,29 +1,34 @@
 # Notes
 
 ## Open questions about the spec
-None.
+1. Should a group start again if a request outside it trades its section away? It does today, since the student then has no current choice. So it may give them a worse section than the one that they traded, and take its `drop` if they have that class. Rule 11 is read as "for as long as I have it".
+2. Should a request in a group be granted a second time in that case? It isn't today, since each request is granted once. So someone who gets X, trades it away and then gets their fallback isn't moved back to X in that run, even if it's open. Rule 13 is read as being about the requests that haven't been granted.
 
 ## Rules that must always hold
 1. Nobody is let into a section that would then be over its capacity.
 2. Nobody is given a place that's reserved for another major.
 3. I never gain a time clash, and no change leaves me over my credit limit.
-4. I lose a class only if I offered to drop it, and only at the moment that I get the one I asked for.
+4. I lose a class only if I offered to drop it, and only at the moment that I get the one I asked for. A request in a group offers my current choice, if I have one, in place of its own `drop`.
 5. I get a lecture and its required lab together, or neither.
 6. An open place never goes to someone ranked behind me if I could have taken it.
 7. I'm never left waiting for a place that I could take, and the reason that I'm given is true.
 8. I'm never refused a lab because of a lecture that I wouldn't be taking.
 9. I'm never given a lab when one of my lectures would then have another of its labs in my schedule.
 10. Records in which a student's major and a reserved one differ only in case or outer spaces never get a report.
+11. Once I have one of a group's sections, that group only ever exchanges it for a better one. It never gives me a second, or takes my drop again.
+12. Moving up takes my fallback only as it gives me the better choice.
+13. I'm never left with a fallback while a better choice has an open place that I could take.
+14. Each request is granted once, waiting, or no longer needed, and only one of these.
 
 ## Other rules
 - There's one rank across all waitlists. The lowest is served first, and a tie goes to the request that's listed first.
 - Records that already break a rule, as after an instructor's override, are let stand, and nobody is removed. An overfull section admits nobody until it's back within its capacity, even in a one-for-one swap. Where outsiders sit in reserved places, only majors within their quota get in. A circle never brings anyone into a section where it would take more than one departure to make room. An old clash or a missing lab may stay. A student who is over their credit limit gets only a request that brings them within it.
 - Each request is a separate wish, and has to suit the student by itself. So two that fit only together, such as moving one class from 9 to 10 and another from 10 to 9, both wait, even if both have room.
-- A grant is final. Someone who offers one class for a first choice and for a fallback, and gets the fallback, isn't moved up if the first opens later in the run. Nor are they moved to a better lab that opens after their grant.
+- Only a group moves a student up. Someone who offers one class in two plain requests, and gets the second, isn't moved if the first opens later in the run. Nobody is moved to a better lab that opens after their grant.
 - Open places are filled before any circle is sought, and again after each one. So a student who offers one class in two requests gets an open place in preference to a better-ranked swap.
-- A class that's offered in several requests pays for just one. The others then wait, since their drop is gone.
+- A class that's offered in several requests pays for just one. The others then wait, since their drop is gone, unless they're in a group that has a current choice.
 - A request may drop a class that the student doesn't have yet. It applies once another request has brought that class in.
-- A request that's listed twice counts twice. If the student gets the class and then trades it away, the second can bring it back.
+- A plain request that's listed twice counts twice. If the student gets the class and then trades it away, the second can bring it back.
 - A place isn't held for someone who can't take it at that moment, even if a later step would have freed them to.
 - Circles are sought in rounds, each in order of rank, and small ones first. A circle that only becomes possible during a round may have to wait for the next.
 - A circle may pass someone who is higher on a waitlist, if they have nothing to give it.
@@ -38,5 +43,8 @@ None.
 - To change labs, ask for the new lab and drop the old one.
 - A new lab is refused beside another if they have the same `course`, or if a lecture that the student would have after the grant lists both. The lecture being added counts, and one being dropped doesn't. Either way, the reason given is that they're the same course. Someone who already has both labs may still be given a lecture that lists them.
 - A circle is made all at once, so a lecture that it gives a student counts against every lab that it gives them, whichever request is listed first.
+- A group's section counts as its current choice even if it came as the lab of a lecture that another request added.
+- A request's own mistakes are named before its conflict with an earlier one, and that before any mistake in a later request. If two requests conflict in two ways, their drops are named.
+- A group's drops are compared as they're written, so naming a lecture isn't the same as naming it and its lab.
 - A lab can't require a lab of its own.
 - Credits have at most two decimal places, and go up to 1,000,000. A meeting can't run past midnight, and every section lasts the whole term.
