@@ -337,3 +337,47 @@ test "spellings may differ where nothing is reserved, and a major may have nobod
     expect run_command("", input: input) == CommandResult { stdout: expected }
   })
 }
+
+test "a group whose requests drop different sections is refused" with scenarios {
+  input = `
+    {"sections": [
+      {"id": "A", "credits": 3, "capacity": 1}, {"id": "B", "credits": 3, "capacity": 1},
+      {"id": "X", "credits": 3, "capacity": 1}, {"id": "Y", "credits": 3, "capacity": 1},
+      {"id": "Z", "credits": 3, "capacity": 1}],
+     "students": [
+      {"id": "ann", "credit_limit": 18, "enrolled": ["A", "B"]}],
+     "requests": [
+      {"student": "ann", "add": "X", "rank": 1, "drop": ["A", "B"], "group": "g"},
+      {"student": "ann", "add": "Y", "rank": 2, "drop": ["B", "A"], "group": "g"},
+      {"student": "ann", "add": "Z", "rank": 3, "drop": ["A"], "group": "g"}]}
+    `
+
+  with_tool(() => {
+    expect run_command("", input: input) == CommandResult {
+      exit_code: 1,
+      stderr: "waitlist: request 3: it doesn't drop the same sections as request 1 in its group\n",
+    }
+  })
+}
+
+test "a section that's asked for both in a group and outside it is refused" with scenarios {
+  input = `
+    {"sections": [
+      {"id": "X", "credits": 3, "capacity": 1}, {"id": "Y", "credits": 3, "capacity": 1}],
+     "students": [
+      {"id": "ann", "credit_limit": 18, "enrolled": []},
+      {"id": "bo", "credit_limit": 18, "enrolled": []}],
+     "requests": [
+      {"student": "bo", "add": "Y", "rank": 1},
+      {"student": "ann", "add": "X", "rank": 2, "group": "g"},
+      {"student": "ann", "add": "Y", "rank": 3, "group": "g"},
+      {"student": "ann", "add": "Y", "rank": 4}]}
+    `
+
+  with_tool(() => {
+    expect run_command("", input: input) == CommandResult {
+      exit_code: 1,
+      stderr: "waitlist: request 4: request 3 adds Y too, and one of them is in a group\n",
+    }
+  })
+}

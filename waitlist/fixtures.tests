@@ -38,8 +38,15 @@ pub fn student(id: Str, enrolled: Str = "", major: Text? = none, limit: Credits 
   Student { id, major, credit_limit: limit, enrolled: names(enrolled) }
 }
 
-pub fn request(who: Str, add: Str, drop: Str = "", rank: Int = 1, labs: Str = "") -> Request {
-  Request { student: who, add, rank, drop: names(drop), labs: names(labs) }
+pub fn request(
+  who: Str,
+  add: Str,
+  drop: Str = "",
+  rank: Int = 1,
+  labs: Str = "",
+  group: Text? = none,
+) -> Request {
+  Request { student: who, add, rank, drop: names(drop), labs: names(labs), group }
 }
 
 // Each step in a line, such as "ann +x -y, bo +y -x".

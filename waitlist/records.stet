@@ -36,6 +36,8 @@ pub data Request {
   rank: Int,              // The lowest is served first. A tie goes to the one that's listed first.
   drop: List<Text> = [],  // Given up only if `add` is granted. A lecture takes its lab with it.
   labs: List<Text> = [],  // The labs that will do, best first. If it's empty, any will.
+  // A student's requests with the same group are alternatives, best first. A blank one is none.
+  group: Text? = none,
 }
 
 pub data Records { sections: List<Section>, students: List<Student>, requests: List<Request> }

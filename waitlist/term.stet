@@ -1,4 +1,5 @@
 // The records, once they've been checked, with each id replaced by a position in a list.
+import ./groups { Groups }
 import ./reading {
   are_linked, has_distinct_ids, has_same_reservations, is_same_request, is_same_section,
   is_same_student, stand_for,
@@ -34,6 +35,7 @@ pub data Request {
   drops: List<SectionId>,
   labs: List<SectionId>,  // The labs that will do, best first. It's empty if none is required.
   takes_any_lab: Bool,    // The student listed none, so `labs` has them all.
+  group: Text?,
 }
 
 // The requests are in the order that they're served, so a lower RequestId is a better rank.
@@ -73,6 +75,9 @@ pub type Mistake =
   | lab_has_labs(Text)
   | not_its_lab(Text)
   | drops_what_it_adds
+  | different_drops(earlier: Size)
+  | added_twice(earlier: Size, section: Text)
+  | lecture_and_lab(earlier: Size)
   | respelled_major(major: Text, spelling: Text, section: Text)
 
 pub data InvalidRecords { source: Source, mistake: Mistake }
@@ -94,6 +99,10 @@ pub InvalidRecords is Shown {
       :lab_has_labs(id) => "its lab {id} requires a lab too"
       :not_its_lab(id) => "{id} isn't a lab of the section that it adds"
       :drops_what_it_adds => "it drops the section that it adds"
+      :different_drops(earlier) =>
+        "it doesn't drop the same sections as request {earlier} in its group"
+      :added_twice(earlier, id) => "request {earlier} adds {id} too, and one of them is in a group"
+      :lecture_and_lab(earlier) => "it and request {earlier} put a lecture and its lab in one group"
       :respelled_major(major, spelling, id) =>
         "its major \"{major}\" is spelled \"{spelling}\" in section {id}"
     }
@@ -114,12 +123,18 @@ pub fn Term.of(office: Records) -> Term {
   link_labs(edit sections)
   students = office.students.map(student => names.read_student(student))
 
-  var requests = List<Request>()
+  var requests = List<Request>(), groups = Groups()
   for at, request in office.requests {
     invariant requests.size == at
     invariant every i, each in requests { each.number == i + 1 and is_same_request(office, each) }
 
-    requests.push(names.read_request(sections, request, at + 1))
+    next = names.read_request(sections, request, at + 1)
+    if groups.first_conflict(sections, requests, next) is some(mistake) {
+      refuse(:request(next.number), mistake)
+    }
+
+    groups.add(next)
+    requests.push(next)
   }
 
   check_spellings(office)  // Any other mistake is named first.
@@ -367,5 +382,6 @@ fn Names.read_request(
 
   takes_any_lab = listed.is_empty()
   labs = if takes_any_lab { offered } else { listed }
-  Request { number, rank: request.rank, student, section, drops, labs, takes_any_lab }
+  group = if request.group is some(name) and name.is_blank() { none } else { request.group }
+  Request { number, rank: request.rank, student, section, drops, labs, takes_any_lab, group }
 }
