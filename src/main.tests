@@ -381,3 +381,152 @@ test "a section that's asked for both in a group and outside it is refused" with
     }
   })
 }
+
+test "a student takes a fallback, and moves up when their first choice opens" with scenarios {
+  input = `
+    {"sections": [
+      {"id": "A", "credits": 3, "capacity": 1}, {"id": "X", "credits": 3, "capacity": 1},
+      {"id": "Y", "credits": 3, "capacity": 1}, {"id": "Z", "credits": 3, "capacity": 1}],
+     "students": [
+      {"id": "ann", "credit_limit": 18, "enrolled": ["A"]},
+      {"id": "bo", "credit_limit": 18, "enrolled": ["X"]},
+      {"id": "cy", "credit_limit": 18, "enrolled": []}],
+     "requests": [
+      {"student": "ann", "add": "X", "rank": 1, "drop": ["A"], "group": "elective"},
+      {"student": "ann", "add": "Y", "rank": 2, "drop": ["A"], "group": "elective"},
+      {"student": "bo", "add": "Z", "rank": 3, "drop": ["X"]},
+      {"student": "cy", "add": "Y", "rank": 4},
+      {"student": "cy", "add": "X", "rank": 5}]}
+    `
+
+  expected = """
+    Granted
+      #2 ann gets Y, drops A
+      #3 bo gets Z, drops X
+      #1 ann gets X, drops Y
+      #4 cy gets Y
+
+    Schedules
+      ann: X (3 credits)
+      bo: Z (3 credits)
+      cy: Y (3 credits)
+
+    Still waiting
+      #5 cy for X: X is full
+
+    """
+
+  with_tool(() => {
+    expect run_command("", input: input) == CommandResult { stdout: expected }
+  })
+}
+
+test "a student moves up by a circle" with scenarios {
+  input = `
+    {"sections": [
+      {"id": "X", "credits": 3, "capacity": 1}, {"id": "Y", "credits": 3, "capacity": 1}],
+     "students": [
+      {"id": "ann", "credit_limit": 18, "enrolled": []},
+      {"id": "bo", "credit_limit": 18, "enrolled": ["X"]}],
+     "requests": [
+      {"student": "ann", "add": "X", "rank": 1, "group": "g"},
+      {"student": "ann", "add": "Y", "rank": 2, "group": "g"},
+      {"student": "bo", "add": "Y", "rank": 3, "drop": ["X"]}]}
+    `
+
+  expected = """
+    Granted
+      #2 ann gets Y
+      A circle of 2, all at once:
+        #1 ann gets X, drops Y
+        #3 bo gets Y, drops X
+
+    Schedules
+      ann: X (3 credits)
+      bo: Y (3 credits)
+
+    Still waiting
+      none
+
+    """
+
+  with_tool(() => {
+    expect run_command("", input: input) == CommandResult { stdout: expected }
+  })
+}
+
+test "each request in a group keeps its own rank" with scenarios {
+  input = `
+    {"sections": [
+      {"id": "A", "credits": 3, "capacity": 1}, {"id": "X", "credits": 3, "capacity": 1},
+      {"id": "Y", "credits": 3, "capacity": 1}, {"id": "Z", "credits": 3, "capacity": 1}],
+     "students": [
+      {"id": "ann", "credit_limit": 18, "enrolled": ["A"]},
+      {"id": "bo", "credit_limit": 18, "enrolled": []}],
+     "requests": [
+      {"student": "ann", "add": "X", "rank": 9, "drop": ["A"], "group": "g"},
+      {"student": "ann", "add": "Y", "rank": 5, "drop": ["A"], "group": "g"},
+      {"student": "ann", "add": "Z", "rank": 1, "drop": ["A"], "group": "g"},
+      {"student": "bo", "add": "X", "rank": 7}]}
+    `
+
+  expected = """
+    Granted
+      #3 ann gets Z, drops A
+      #2 ann gets Y, drops Z
+      #4 bo gets X
+
+    Schedules
+      ann: Y (3 credits)
+      bo: X (3 credits)
+
+    Still waiting
+      #1 ann for X: X is full
+
+    """
+
+  with_tool(() => {
+    expect run_command("", input: input) == CommandResult { stdout: expected }
+  })
+}
+
+test "a move up frees the fallback's lab, time and credits" with scenarios {
+  input = `
+    {"sections": [
+      {"id": "A", "credits": 3, "capacity": 1}, {"id": "B", "credits": 3, "capacity": 1},
+      {"id": "BIG", "credits": 5, "capacity": 1},
+      {"id": "CHEM", "credits": 3, "capacity": 1,
+       "meetings": [{"days": ["mon"], "start": "09:00", "end": "10:00"}], "labs": ["CHEM-L"]},
+      {"id": "CHEM-L", "credits": 1, "capacity": 1},
+      {"id": "PHYS", "credits": 4, "capacity": 1,
+       "meetings": [{"days": ["mon"], "start": "09:00", "end": "10:00"}]},
+      {"id": "Z", "credits": 3, "capacity": 1}],
+     "students": [
+      {"id": "ann", "credit_limit": 7, "enrolled": ["A", "B"]},
+      {"id": "bo", "credit_limit": 18, "enrolled": ["PHYS"]}],
+     "requests": [
+      {"student": "ann", "add": "BIG", "rank": 1, "drop": ["A"], "group": "science"},
+      {"student": "ann", "add": "PHYS", "rank": 2, "drop": ["A"], "group": "science"},
+      {"student": "ann", "add": "CHEM", "rank": 3, "drop": ["A"], "group": "science"},
+      {"student": "bo", "add": "Z", "rank": 4, "drop": ["PHYS"]}]}
+    `
+
+  expected = """
+    Granted
+      #3 ann gets CHEM and CHEM-L, drops A
+      #4 bo gets Z, drops PHYS
+      #2 ann gets PHYS, drops CHEM and CHEM-L
+
+    Schedules
+      ann: B, PHYS (7 credits)
+      bo: Z (3 credits)
+
+    Still waiting
+      #1 ann for BIG: it would make 8 credits, and the limit is 7
+
+    """
+
+  with_tool(() => {
+    expect run_command("", input: input) == CommandResult { stdout: expected }
+  })
+}

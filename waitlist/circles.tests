@@ -121,3 +121,29 @@ test "a circle doesn't give a student a lab, and a lecture that lists it with on
 
   expect steps.size == if sci_labs == "bio-l" { 1 } else { 0 }
 }
+
+test "a student can move up by one circle after another" {
+  expect swap_all(
+    single_seats("w x y"),
+    [student("ann", "w"), student("bo", "y"), student("cy", "x")],
+    [
+      request("ann", "x", "w", rank: 2, group: "g"),
+      request("ann", "y", "w", group: "g"),
+      request("bo", "w", "y"),
+      request("cy", "y", "x"),
+    ],
+  ) == ["ann +y -w, bo +w -y", "cy +y -x, ann +x -y"]
+}
+
+test "someone who takes an open fallback can no longer trade the class that they dropped" {
+  expect swap_all(
+    single_seats("w x y"),
+    [student("ann", "w"), student("bo", "x"), student("cy")],
+    [
+      request("ann", "x", "w", group: "g"),
+      request("ann", "y", "w", group: "g"),
+      request("cy", "w"),
+      request("bo", "w", "x"),
+    ],
+  ) == ["ann +y -w", "cy +w"]
+}

@@ -4,6 +4,11 @@ import ./term { Mistake, Request, Section, SectionId, StudentId }
 // A request, by its number in the records.
 pub data Entry { number: Size, group: Text? }
 
+// The section that a student has from a group, and the number of the request that lists it.
+pub data CurrentChoice { number: Size, section: SectionId }
+
+pub fn CurrentChoice.is_as_good_as(self, request: Request) -> Bool { @number <= request.number }
+
 // An index of the requests that have been read, so that none is compared with all of the others.
 pub type Groups {
   // If this request is in a group, then it's the student's only one for the section.
@@ -50,6 +55,19 @@ pub fn Groups.first_conflict(
 
   (_, mistake) = try conflicts.min_by(((number, _)) => number)
   mistake
+}
+
+// The best section of this request's group that's in the schedule, if it has a group.
+pub fn Groups.current_choice(self, request: Request, schedule: [SectionId]) -> CurrentChoice? {
+  var best: CurrentChoice? = none
+  if request.group is none { return best }
+  for section in schedule {
+    number = @member(request, section) else continue
+    if best is some(other) and other.number < number { continue }
+    best = CurrentChoice { number, section }
+  }
+
+  best
 }
 
 // The number of the request in this one's group that adds the section.

@@ -121,15 +121,18 @@ pub fn Move.plan(term: Term, schedule: [SectionId], choice: Choice) -> Move fail
 
   request = term.requests[choice.request]
   if schedule.has(request.section) { fail :already_enrolled(request.section) }
-  if request.drops.first_where(id => not schedule.has(id)) is some(gone) {
-    fail :drop_not_held(gone)
-  }
+  current = term.groups.current_choice(request, schedule)
+  if current is some(held) and held.is_as_good_as(request) { fail :already_enrolled(held.section) }
+
+  // A move up drops the current choice, in place of the request's own drops.
+  named: [SectionId] = if current is some(held) { [held.section] } else { request.drops }
+  if named.first_where(id => not schedule.has(id)) is some(gone) { fail :drop_not_held(gone) }
 
   var adds: List<SectionId> = [request.section]
   if choice.lab is some(lab) and not schedule.has(lab) { adds.push(lab) }
 
   drops =
-    schedule.filter(id => choice.lab != id and is_given_up(term.sections, schedule, request, id))
+    schedule.filter(id => choice.lab != id and is_given_up(term.sections, schedule, named, id))
   prove every id: SectionId {
     drops.count_of(id) == if drops.has(id) { schedule.count_of(id) } else { 0 }
   }
@@ -157,11 +160,11 @@ fn without(schedule: [SectionId], drops: [SectionId]) -> List<SectionId> {
 fn is_given_up(
   sections: [Section],
   schedule: [SectionId],
-  request: Request,
+  named: [SectionId],
   id: SectionId,
 ) -> Bool {
   lectures = sections[id].lectures
-  request.drops.has(id)
-    or (lectures.any(lecture => request.drops.has(lecture))
-      and lectures.all(lecture => request.drops.has(lecture) or not schedule.has(lecture)))
+  named.has(id)
+    or (lectures.any(lecture => named.has(lecture))
+      and lectures.all(lecture => named.has(lecture) or not schedule.has(lecture)))
 }

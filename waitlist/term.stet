@@ -43,6 +43,7 @@ pub type Term {
   pub readonly sections: List<Section>,
   pub readonly students: List<Student>,
   pub readonly requests: List<Request>,
+  pub readonly groups: Groups,
   pub readonly office: ProofOnly<Records>,  // What it was read from.
 }
   // It says what the records do.
@@ -139,7 +140,7 @@ pub fn Term.of(office: Records) -> Term {
 
   check_spellings(office)  // Any other mistake is named first.
   requests.sort_by(request => request.rank)
-  Term { sections, students, requests, office: proof_only(office) }
+  Term { sections, students, requests, groups, office: proof_only(office) }
 }
 
 pub fn Term.names(self, ids: [SectionId]) -> List<Text> {

@@ -5,7 +5,7 @@ import ./term { Section, SectionId }
 
 // Why a change doesn't suit the student who asked for it.
 pub type Conflict =
-  | already_enrolled(SectionId)
+  | already_enrolled(SectionId)  // In the section, or in a better one of its group.
   | drop_not_held(SectionId)
   | same_course(added: SectionId, other: SectionId)
   | clash(added: SectionId, other: SectionId)

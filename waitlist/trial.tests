@@ -50,3 +50,15 @@ test "one student's moves go together unless they clash or share a drop" {
     and not trial.add(board, only(5))
   expect trial.add(board, only(4))
 }
+
+test "two requests of one group never go together, in either order" {
+  (enrolled, drop) = each(("", ""), ("w", "w"), ("z", ""), ("w z", "w"))
+  board = Board.of(Term.of(Records {
+    sections: ["w", "x", "y", "z"].map(id => section(id, 1)),
+    students: [student("ann", enrolled)],
+    requests: ["x", "y", "z"].map(id => request("ann", id, drop, group: "g")),
+  }))
+
+  expect works(board, [only(0)]) and works(board, [only(1)])
+  expect not works(board, [only(0), only(1)]) and not works(board, [only(1), only(0)])
+}
