@@ -1,7 +1,7 @@
 // A report as text, for people to read.
 import printf
 import waitlist { Report }
-import waitlist/reports { Grant, Schedule, Step, Waiting }
+import waitlist/reports { Grant, NotNeeded, Schedule, Step, Waiting }
 
 pub fn of(report: Report) -> Text {
   var blocks: List<Text> = [
@@ -9,6 +9,10 @@ pub fn of(report: Report) -> Text {
     block("Schedules", report.schedules.map(schedule_line)),
     block("Still waiting", report.waiting.map(waiting_line)),
   ]
+
+  if not report.not_needed.is_empty() {
+    blocks.push(block("No longer needed", report.not_needed.map(not_needed_line)))
+  }
 
   if not report.overfull.is_empty() {
     blocks.push(block("Over capacity in the records, and still so", report.overfull))
@@ -48,4 +52,8 @@ fn waiting_line(waiting: Waiting) -> Text {
   reasons = waiting.reasons.map(reason => reason.text())
   note = if waiting.is_undecided { " (a higher --search-limit may find a circle)" } else { "" }
   "#{waiting.request} {waiting.student} for {waiting.section}: {reasons.join("; ")}{note}"
+}
+
+fn not_needed_line(entry: NotNeeded) -> Text {
+  "#{entry.request} {entry.student} for {entry.section}: has {entry.held}"
 }

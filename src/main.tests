@@ -44,7 +44,8 @@ test "the report can be JSON" with scenarios {
       + `"schedules":[{"student":"ann","sections":["ART"],"credits":1.00},`
       + `{"student":"bo","sections":[],"credits":0.00}],`
       + `"waiting":[{"request":1,"student":"bo","section":"ART",`
-      + `"reasons":[{"reason":"full","section":"ART"}],"is_undecided":false}],"overfull":[]}`
+      + `"reasons":[{"reason":"full","section":"ART"}],"is_undecided":false}],"overfull":[],`
+      + `"not_needed":[]}`
 
   with_tool(() => {
     expect run_command("in --json") == CommandResult { stdout: "{expected}\n" }
@@ -528,5 +529,108 @@ test "a move up frees the fallback's lab, time and credits" with scenarios {
 
   with_tool(() => {
     expect run_command("", input: input) == CommandResult { stdout: expected }
+  })
+}
+
+test "groups and plain requests mix, and what's no longer needed has its own block" with scenarios {
+  input = `
+    {"sections": [
+      {"id": "P", "credits": 3, "capacity": 2}, {"id": "Q", "credits": 3, "capacity": 2},
+      {"id": "X", "credits": 3, "capacity": 1, "reserved": {"cs": 1}},
+      {"id": "Y", "credits": 3, "capacity": 1}, {"id": "Z", "credits": 3, "capacity": 1}],
+     "students": [
+      {"id": "ann", "credit_limit": 18, "enrolled": [], "major": "art"},
+      {"id": "bo", "credit_limit": 18, "enrolled": [], "major": "art"}],
+     "requests": [
+      {"student": "ann", "add": "X", "rank": 1, "group": "elective"},
+      {"student": "ann", "add": "Y", "rank": 2, "group": "elective"},
+      {"student": "ann", "add": "Z", "rank": 3, "group": "elective"},
+      {"student": "ann", "add": "P", "rank": 4, "group": "language"},
+      {"student": "ann", "add": "Q", "rank": 5, "group": "language"},
+      {"student": "bo", "add": "Z", "rank": 6, "group": "elective"},
+      {"student": "bo", "add": "P", "rank": 7, "group": ""},
+      {"student": "bo", "add": "Q", "rank": 8, "group": ""}]}
+    `
+
+  expected = """
+    Granted
+      #2 ann gets Y
+      #4 ann gets P
+      #6 bo gets Z
+      #7 bo gets P
+      #8 bo gets Q
+
+    Schedules
+      ann: Y, P (6 credits)
+      bo: Z, P, Q (9 credits)
+
+    Still waiting
+      #1 ann for X: the places left in X are reserved for other majors
+
+    No longer needed
+      #3 ann for Z: has Y
+      #5 ann for Q: has P
+
+    """
+
+  with_tool(() => {
+    expect run_command("", input: input) == CommandResult { stdout: expected }
+  })
+}
+
+test "a group goes on from the enrollments, and JSON lists what's no longer needed" with scenarios {
+  input = `
+    {"sections": [
+      {"id": "A", "credits": 3, "capacity": 2}, {"id": "X", "credits": 3, "capacity": 1},
+      {"id": "Y", "credits": 3, "capacity": 2}],
+     "students": [
+      {"id": "ann", "credit_limit": 18, "enrolled": ["Y"]},
+      {"id": "bo", "credit_limit": 18, "enrolled": ["Y"]}],
+     "requests": [
+      {"student": "ann", "add": "X", "rank": 1, "drop": ["A"], "group": "g"},
+      {"student": "ann", "add": "Y", "rank": 2, "drop": ["A"], "group": "g"},
+      {"student": "bo", "add": "X", "rank": 3, "drop": ["A"], "group": "g"},
+      {"student": "bo", "add": "Y", "rank": 4, "drop": ["A"], "group": "g"}]}
+    `
+
+  expected = `{"steps":[{"grants":[{"request":1,"student":"ann","added":["X"],"dropped":["Y"]}]}],`
+    + `"schedules":[{"student":"ann","sections":["X"],"credits":3.00},`
+    + `{"student":"bo","sections":["Y"],"credits":3.00}],`
+    + `"waiting":[{"request":3,"student":"bo","section":"X",`
+    + `"reasons":[{"reason":"full","section":"X"}],"is_undecided":false}],"overfull":[],`
+    + `"not_needed":[{"request":2,"student":"ann","section":"Y","held":"X"},`
+    + `{"request":4,"student":"bo","section":"Y","held":"Y"}]}`
+
+  with_tool(() => {
+    expect run_command("--json", input: input) == CommandResult { stdout: "{expected}\n" }
+  })
+}
+
+test "what's no longer needed is in order of rank, and before the overfull sections"
+    with scenarios {
+  input = `
+    {"sections": [
+      {"id": "X", "credits": 3, "capacity": 0}, {"id": "Y", "credits": 3, "capacity": 1}],
+     "students": [{"id": "ann", "credit_limit": 18, "enrolled": ["Y", "X"]}],
+     "requests": [
+      {"student": "ann", "add": "X", "rank": 2, "group": "g"},
+      {"student": "ann", "add": "Y", "rank": 1, "group": "g"}]}
+    `
+
+  expected = """
+    Still waiting
+      none
+
+    No longer needed
+      #2 ann for Y: has X
+      #1 ann for X: has X
+
+    Over capacity in the records, and still so
+      X
+
+    """
+
+  with_tool(() => {
+    expect run_command("", input: input).stdout.ends_with(expected)
   })
 }

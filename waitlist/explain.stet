@@ -5,7 +5,7 @@ import ./moves { Choice }
 import ./naming { same_class_sizes, same_credits, still_suits }
 import ./reading { stand_for }
 import ./records
-import ./reports { Load, Pair, Reason, Report, Schedule, Subject, Waiting }
+import ./reports { Load, NotNeeded, Pair, Reason, Report, Schedule, Subject, Waiting }
 import ./rules {
   accounts_for_every_request, credits_in, harms_no_schedule, lists_every_student,
   lists_the_overfull, suits,
@@ -22,6 +22,7 @@ pub fn report(board: Board, undecided: Set<RequestId>) -> Report {
 
   now = board.roll.now
   var schedules = List<Schedule>(), waiting = List<Waiting>(), overfull = List<Text>()
+  var not_needed = List<NotNeeded>()
   for id in 0..now.schedules.size { schedules.push(describe_schedule(now, id)) }
   for id in 0..now.term.requests.size {
     invariant every at, request in now.term.requests {
@@ -29,7 +30,11 @@ pub fn report(board: Board, undecided: Set<RequestId>) -> Report {
         == Int(at < id and not now.granted.has(at))
     }
 
-    if not now.granted.has(id) { waiting.push(explain_wait(now, id, undecided.has(id))) }
+    if now.granted.has(id) { continue }
+    match explain_not_needed(now, id) {
+      some(entry) => not_needed.push(entry)
+      none => waiting.push(explain_wait(now, id, undecided.has(id)))
+    }
   }
 
   proof same_class_sizes(now, board.roll.steps)
@@ -41,7 +46,7 @@ pub fn report(board: Board, undecided: Set<RequestId>) -> Report {
     if now.seats[id].taken > section.capacity { overfull.push(section.name) }
   }
 
-  Report { steps: board.roll.steps, schedules, waiting, overfull }
+  Report { steps: board.roll.steps, schedules, waiting, overfull, not_needed }
 }
 
 fn describe_schedule(now: Enrollment, id: StudentId) -> Schedule {
@@ -67,6 +72,20 @@ fn describe_schedule(now: Enrollment, id: StudentId) -> Schedule {
     student: student.name,
     sections,
     credits: timetable.total_credits(now.term.sections, held),
+  }
+}
+
+// It's none unless the student has a section of the request's group that's at least as good.
+fn explain_not_needed(now: Enrollment, id: RequestId) -> NotNeeded? {
+  request = now.term.requests[id]
+  held = try now.term.groups.current_choice(request, now.schedules[request.student])
+  if not held.is_as_good_as(request) { return none }
+
+  NotNeeded {
+    request: request.number,
+    student: now.term.students[request.student].name,
+    section: now.term.sections[request.section].name,
+    held: now.term.sections[held.section].name,
   }
 }
 

@@ -6,10 +6,11 @@ import json { Json }
 import ./records { CreditTotal }
 
 pub data Report {
-  steps: List<Step>,          // In the order that they were made. Each is safe to enter in turn.
-  schedules: List<Schedule>,  // Every student's, in the order of the records.
-  waiting: List<Waiting>,     // In order of rank.
-  overfull: List<Text>,       // Sections that came in over capacity, and still are.
+  steps: List<Step>,            // In the order that they were made. Each is safe to enter in turn.
+  schedules: List<Schedule>,    // Every student's, in the order of the records.
+  waiting: List<Waiting>,       // In order of rank.
+  overfull: List<Text>,         // Sections that came in over capacity, and still are.
+  not_needed: List<NotNeeded>,  // In order of rank.
 }
 
 // One request that took an open place, or a circle of them that have to be entered together.
@@ -28,6 +29,9 @@ pub data Waiting {
   reasons: List<Reason>,
   is_undecided: Bool,  // The search for a circle reached its limit, so there may be one.
 }
+
+// A request in a group that wasn't granted, and is no better than the student's final choice.
+pub data NotNeeded { request: Size, student: Text, section: Text, held: Text }
 
 pub type Reason =
   | full(Subject)

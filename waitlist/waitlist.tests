@@ -17,12 +17,13 @@ test "a report has the steps, every schedule and the sections that are still ove
       ],
       waiting: [],
       overfull: ["z"],
+      not_needed: [],
     }
 }
 
 test "empty records give an empty report" {
   expect clear(Records { sections: [], students: [], requests: [] })
-    == Report { steps: [], schedules: [], waiting: [], overfull: [] }
+    == Report { steps: [], schedules: [], waiting: [], overfull: [], not_needed: [] }
 }
 
 // Why ann's one request is still waiting.
