@@ -1,11 +1,11 @@
 // Replays the report for each made-up college on the model, and checks every rule along the way.
 import json
 import ./colleges {
-  college, college_with_overlapping_labs, college_with_ring, college_with_shared_labs,
-  college_with_tangle,
+  college, college_with_groups, college_with_overlapping_labs, college_with_ring,
+  college_with_shared_labs, college_with_tangle, with_groups,
 }
 import ./model { Campus, Offer }
-import ./reports { Grant, Reason, Report, Waiting }
+import ./reports { Grant, NotNeeded, Reason, Report, Waiting }
 import ./waitlist { Records, clear, default_search_limit }
 
 // At the default limit, no college this small leaves a request undecided.
@@ -28,11 +28,16 @@ fn audit_with_limit(office: Records, search_limit: Size) -> Report {
     expect alone == first_with_a_place(campus, waiting)
     if offers.size > 1 { check_circle(campus, waiting, offers) }
     check_labs(campus, offers)
+    for grant in step.grants { check_group(campus, grant) }
     campus = campus.after(offers) else panic("a step breaks a rule")
     waiting.retain(number => not offers.any(offer => offer.number == number))
   }
 
   expect first_with_a_place(campus, waiting).is_empty()
+  expect report.not_needed.map(each => Int(each.request))
+    == waiting.filter(number => not campus.is_needed(number))
+  for each in report.not_needed { check_not_needed(campus, each) }
+  waiting.retain(number => campus.is_needed(number))
   expect report.waiting.map(each => Int(each.request)) == waiting
   undecided = report.waiting.filter(each => each.is_undecided).map(each => Int(each.request))
   expect circles_among(campus, waiting).all(circle => circle.all(number => undecided.has(number)))
@@ -88,6 +93,24 @@ fn check_labs(campus: Campus, offers: [Offer]) {
       expect not works_instead(campus, offers, at, better)
     }
   }
+}
+
+// Someone who has a section of the grant's group only exchanges it, and its labs, for a better one.
+fn check_group(campus: Campus, grant: Grant) {
+  sections = campus.group_of(grant.request).map(number => campus.request(number).add)
+  if sections.is_empty() { return }
+  given = sections.filter(id => grant.added.has(id))
+  expect given.size == 1
+
+  at = sections.find_where(id => campus.schedules[grant.student].has(id)) else return
+  expect sections[..at].has(given[0]) and grant.dropped.has(sections[at])
+  expect grant.dropped.all(id => id == sections[at] or campus.section(sections[at]).labs.has(id))
+}
+
+fn check_not_needed(campus: Campus, entry: NotNeeded) {
+  request = campus.request(entry.request)
+  expect entry.student == request.student and entry.section == request.add
+  expect entry.held == campus.request(campus.held_in_group(entry.request)[0]).add
 }
 
 fn works_instead(campus: Campus, offers: [Offer], at: Size, other: Offer) -> Bool {
@@ -147,7 +170,8 @@ fn is_true(campus: Campus, offer: Offer, reason: Reason) -> Bool {
     :needs_lecture(it) =>
       campus.is_alone(it.section, after) and campus.section(it.section).labs.is_empty()
     :already_enrolled(it) => it.section == request.add and before.has(it.section)
-    :drop_not_held(it) => request.drop.has(it.section) and not before.has(it.section)
+    :drop_not_held(it) =>
+      campus.drop_of(offer.number).has(it.section) and not before.has(it.section)
   }
 }
 
@@ -240,6 +264,53 @@ test "any tangle of swaps is cleared by the rules" (seed: u64) {
   _ = audit(college_with_tangle(seed))
 }
 
+test "any college with groups is cleared by the rules" (seed: u64) {
+  _ = audit(college_with_groups(seed))
+}
+
+test "the other kinds of college are cleared by the rules when they have groups" (seed: u64) {
+  offices = [
+    college(seed),
+    college_with_ring(seed),
+    college_with_shared_labs(seed),
+    college_with_overlapping_labs(seed),
+  ]
+
+  for office in offices { _ = audit(with_groups(office, seed)) }
+}
+
+test "the made-up colleges move students up in every way" {
+  set_time_limit(120s)
+  var ways = List<Text>()
+  for seed in 0..1_000 {
+    office = college_with_groups(u64(seed))
+    var campus = Campus.of(office), granted = Set<Int>()
+    for step in audit(office).steps {
+      for grant in step.grants {
+        held = campus.held_in_group(grant.request)
+        earlier = campus.group_of(grant.request).count(number => granted.has(number))
+        granted.add(grant.request)
+        if held.is_empty() {
+          if earlier > 0 { ways.push("afresh") }
+          continue
+        }
+
+        ways.push(if step.grants.size == 1 { "alone" } else { "circle" })
+        ways.push(if earlier == 0 { "from-records" } else { "again" })
+        if held.size > 1 { ways.push("from-several") }
+        if grant.dropped.size > 1 { ways.push("with-lab") }
+      }
+
+      campus = campus.after(step.grants.map(grant => offer_for(campus, grant)))
+        else panic("it was audited")
+    }
+  }
+
+  for way in "alone circle from-records again from-several with-lab afresh".words() {
+    expect ways.count(each => each == way) >= 10
+  }
+}
+
 type LowLimit = Size where it <= 3
 
 test "the rules hold when the search gives up, and it marks every circle that it misses" (
@@ -248,6 +319,7 @@ test "the rules hold when the search gives up, and it marks every circle that it
 ) {
   _ = audit_with_limit(college_with_ring(seed), limit)
   _ = audit_with_limit(college_with_tangle(seed), limit)
+  _ = audit_with_limit(college_with_groups(seed), limit)
 }
 
 test "the made-up colleges make the search give up, with circles both granted and missed" {

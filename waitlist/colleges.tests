@@ -161,6 +161,70 @@ pub fn college_with_tangle(seed: u64) -> Records {
   Records { sections, students, requests }
 }
 
+// A nearly full college where most students list a few choices for one drop. Some have one of them
+// already, and some have a plain request too, which may trade it away.
+pub fn college_with_groups(seed: u64) -> Records {
+  var rng = random.new(seed)
+  subjects = names("chem bio w x y z")
+  var sections = (subjects + names("a b")).map(id => any_section(edit rng, id))
+  sections[0].labs = names("a b")
+  sections[1].labs = names("b")
+  for edit section in sections {
+    section.capacity = [0, 0, 1][rng.below(3)]
+    section.course = none
+    if rng.below(3) > 0 { section.meetings.clear() }
+  }
+
+  var students = List<Student>(), requests = List<Request>()
+  for id in names("ann bo cy di") {
+    var student = Student { id, major: majors[rng.below(3)], credit_limit: 9 }
+    var order = copy subjects
+    rng.shuffle(edit order)
+    enroll(edit rng, edit sections, edit student, order[0])
+    drop = copy order[..min(rng.below(4), 1)]
+    for at, add in order[1..2 + rng.below(3)] {
+      requests.push(Request { student: id, add, rank: rng.below(5), drop, group: "g" })
+      if at > 0 and rng.below(3) == 0 { enroll(edit rng, edit sections, edit student, add) }
+    }
+
+    if rng.below(3) == 0 {
+      offered = order[rng.below(3)]
+      requests.push(Request { student: id, add: order[5], rank: rng.below(5), drop: [offered] })
+    }
+
+    students.push(student)
+  }
+
+  for edit section in sections {
+    if rng.below(10) == 0 { reserve_some(edit rng, edit section) }
+  }
+
+  Records { sections, students, requests }
+}
+
+// Puts some of a college's requests in groups, each with one more section, which may be a lab.
+pub fn with_groups(take office: Records, seed: u64) -> Records {
+  var rng = random.new(seed +% 1)
+  for attempt in 0..4 {
+    if office.requests.is_empty() { break }
+    at = rng.below(office.requests.size)
+    var first = copy office.requests[at]
+    other = office.sections[rng.below(office.sections.size)]
+    asked = office.requests.filter(each => each.student == first.student).map(each => each.add)
+    are_partners = other.labs.has(first.add)
+      or office.sections.any(each => each.id == first.add and each.labs.has(other.id))
+    if first.group is not none or asked.count(id => id == first.add) > 1 { continue }
+    if asked.has(other.id) or first.drop.has(other.id) or are_partners { continue }
+
+    first.group = "g{attempt}"
+    office.requests[at] = first
+    second = Request { ..first, add: other.id, rank: rng.below(5), labs: [] }
+    office.requests.insert(at + rng.below(2), second)
+  }
+
+  office
+}
+
 // Puts a student in a section and one of its labs, adding a place to each.
 fn enroll(edit rng: Rng, edit sections: List<Section>, edit student: Student, id: Text) {
   if student.enrolled.has(id) { return }

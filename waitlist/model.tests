@@ -24,6 +24,32 @@ pub fn Campus.is_ahead(self, a: Int, b: Int) -> Bool {
   (@request(a).rank, a) < (@request(b).rank, b)
 }
 
+// The requests in this one's group, best first. There are none if it has no group.
+pub fn Campus.group_of(self, number: Int) -> List<Int> {
+  request = @request(number)
+  if (request.group else "").is_blank() { return [] }
+  List
+    .filled_by(@office.requests.size, at => at + 1)
+    .filter(
+      each => @request(each).student == request.student and @request(each).group == request.group
+    )
+}
+
+// Those of them whose sections the student has. The first is their current choice.
+pub fn Campus.held_in_group(self, number: Int) -> List<Int> {
+  @group_of(number).filter(each => @schedules[@request(each).student].has(@request(each).add))
+}
+
+pub fn Campus.is_needed(self, number: Int) -> Bool {
+  @held_in_group(number).all(held => number < held)
+}
+
+// What a request would drop if it were granted now, leaving aside labs that go with their lectures.
+pub fn Campus.drop_of(self, number: Int) -> List<Text> {
+  [current, ..] = @held_in_group(number) else return @request(number).drop
+  [@request(current).add]
+}
+
 pub fn Campus.offers(self, number: Int) -> List<Offer> {
   request = @request(number)
   labs = if request.labs.is_empty() { @section(request.add).labs } else { request.labs }
@@ -84,10 +110,10 @@ pub fn Campus.is_alone(self, id: Text, schedule: [Text]) -> Bool {
 pub fn Campus.proposed(self, offer: Offer) -> List<Text> {
   request = @request(offer.number)
   before = @schedules[request.student]
-  rest = before.filter(id => not request.drop.has(id))
-  var after = rest.filter(
-    id => not (@lectures_of(id).any(each => request.drop.has(each)) and @is_alone(id, rest))
-  )
+  drop = @drop_of(offer.number)
+  rest = before.filter(id => not drop.has(id))
+  var after =
+    rest.filter(id => not (@lectures_of(id).any(each => drop.has(each)) and @is_alone(id, rest)))
   after.push_unique(request.add)
   if offer.lab is some(lab) { after.push_unique(lab) }
   after
@@ -99,7 +125,8 @@ pub fn Campus.suits(self, offer: Offer) -> Bool {
   after = @proposed(offer)
   added = after.filter(id => not before.has(id))
   added.has(request.add)
-    and request.drop.all(id => before.has(id))
+    and @is_needed(offer.number)
+    and @drop_of(offer.number).all(id => before.has(id))
     and not added.any(a => after.any(b => @clash(a, b) or @is_repeat(a, b, after)))
     and not after.any(id => @is_alone(id, after) and not @is_alone(id, before))
     and @credits(after) <= @student(request.student).credit_limit
@@ -133,6 +160,7 @@ pub fn Campus.after(self, offers: [Offer]) -> Campus? {
   var next = copy self
   for offer in offers {
     if not @suits(offer) or not next.suits(offer) { return none }
+    if offers.count(each => @group_of(offer.number).has(each.number)) > 1 { return none }
     next.schedules[@request(offer.number).student] = next.proposed(offer)
   }
 
