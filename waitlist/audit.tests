@@ -21,7 +21,7 @@ fn audit_with_limit(office: Records, search_limit: Size) -> Report {
   var waiting = List.filled_by(office.requests.size, at => at + 1)
   waiting.sort_with((a, b) => campus.is_ahead(a, b))
   for step in report.steps {
-    offers = step.grants.map(grant => offer_for(campus, grant))
+    offers = offers_for(campus, step.grants)
 
     // A circle is only sought once no open place can be filled.
     alone = if offers.size == 1 { offers.map(offer => offer.number) } else { [] }
@@ -119,12 +119,20 @@ fn works_instead(campus: Campus, offers: [Offer], at: Size, other: Offer) -> Boo
   campus.go_together(changed) and campus.after(changed) is not none
 }
 
-// The offer that does exactly what the report says was done.
-fn offer_for(campus: Campus, grant: Grant) -> Offer {
-  expect grant.student == campus.request(grant.request).student
-  change = (Set.of(grant.added), Set.of(grant.dropped))
-  campus.offers(grant.request).first_where(offer => campus.change(offer) == change)
-    else panic("a grant isn't what was asked for")
+// The offers that do exactly what the report says was done, each by itself and in its turn.
+fn offers_for(campus: Campus, grants: [Grant]) -> List<Offer> {
+  var next = copy campus, offers = List<Offer>()
+  for grant in grants {
+    expect grant.student == campus.request(grant.request).student
+    change = (Set.of(grant.added), Set.of(grant.dropped))
+    offer = campus.offers(grant.request)
+        .first_where(each => campus.change(each) == change and next.change(each) == change)
+      else panic("a grant isn't what was asked for")
+    next.schedules[grant.student] = next.proposed(offer)
+    offers.push(offer)
+  }
+
+  offers
 }
 
 fn check_schedules(campus: Campus, report: Report) {
@@ -243,8 +251,7 @@ test "the made-up colleges give a lab beside one that only someone else's lectur
     office = college_with_overlapping_labs(u64(seed))
     var campus = Campus.of(office)
     for step in audit(office).steps {
-      campus = campus.after(step.grants.map(grant => offer_for(campus, grant)))
-        else panic("it was audited")
+      campus = campus.after(offers_for(campus, step.grants)) else panic("it was audited")
       for grant in step.grants {
         held = campus.schedules[grant.student]
         has_pair = office.sections.any(
@@ -279,6 +286,11 @@ test "the other kinds of college are cleared by the rules when they have groups"
   for office in offices { _ = audit(with_groups(office, seed)) }
 }
 
+// bo holds both of bio's labs, and an earlier grant in the circle takes one of them.
+test "a circle is audited with the lab that its student keeps" {
+  _ = audit(with_groups(college_with_overlapping_labs(6255), 6255))
+}
+
 test "the made-up colleges move students up in every way" {
   set_time_limit(120s)
   var ways = List<Text>()
@@ -301,8 +313,7 @@ test "the made-up colleges move students up in every way" {
         if grant.dropped.size > 1 { ways.push("with-lab") }
       }
 
-      campus = campus.after(step.grants.map(grant => offer_for(campus, grant)))
-        else panic("it was audited")
+      campus = campus.after(offers_for(campus, step.grants)) else panic("it was audited")
     }
   }
 
