@@ -25,6 +25,10 @@ class Campus:
         self.majors = defaultdict(Counter)  # For each section, its students of each major.
         for who, student in self.students.items():
             self.enter(who, frozenset(student["enrolled"]))
+        self.groups = defaultdict(list)  # The sections of each student's groups, best first.
+        for request in records["requests"]:
+            if request.get("group"):
+                self.groups[request["student"], request["group"]].append(request["add"])
 
     def enter(self, who, schedule):
         major = self.students[who].get("major")
@@ -41,9 +45,23 @@ class Campus:
     def is_overfull(self, id):
         return sum(self.majors[id].values()) > self.sections[id]["capacity"]
 
+    def group(self, request):
+        return self.groups[request["student"], request.get("group")]
+
+    def current_choice(self, request):
+        return next((id for id in self.group(request) if id in self.schedules[request["student"]]), None)
+
+    def is_needed(self, request):
+        held, group = self.current_choice(request), self.group(request)
+        return not held or group.index(request["add"]) < group.index(held)
+
+    def drop(self, request):
+        held = self.current_choice(request)
+        return {held} if held else set(request["drop"])
+
     def outcomes(self, request):
         """The schedule that the request would give with each lab, whether or not it's allowed."""
-        drop = set(request["drop"])
+        drop = self.drop(request)
         rest = self.schedules[request["student"]] - drop
         kept = {id for id in rest if self.lectures[id] & rest or not self.lectures[id] & drop}
         after = frozenset(kept | {request["add"]})
@@ -55,7 +73,7 @@ class Campus:
         before = self.schedules[request["student"]]
         if request["add"] in before:
             yield {"reason": "already_enrolled", "section": request["add"]}
-        for id in set(request["drop"]) - before:
+        for id in self.drop(request) - before:
             yield {"reason": "drop_not_held", "section": id}
         for id in after - before:
             course = self.sections[id].get("course")
@@ -123,7 +141,12 @@ def check(records, report):
     assert report["overfull"] == [id for id in campus.sections if campus.is_overfull(id)]
 
     in_order = sorted(requests, key=lambda number: requests[number]["rank"])
-    assert [each["request"] for each in report["waiting"]] == in_order
+    assert report["not_needed"] == [
+        {"request": number, "student": request["student"], "section": request["add"],
+         "held": campus.current_choice(request)}
+        for number in in_order if not campus.is_needed(request := requests[number])]
+    assert [each["request"] for each in report["waiting"]] == [
+        number for number in in_order if campus.is_needed(requests[number])]
     waiting = [(requests[each["request"]], each) for each in report["waiting"]]
     for request, entry in waiting:
         check_reasons(campus, request, entry)
@@ -133,10 +156,12 @@ def check(records, report):
 def check_step(campus, grants):
     """Each grant is what was asked for, drops and all, and then everyone has a place."""
     before = {request["student"]: campus.schedules[request["student"]] for request, _ in grants}
+    groups = [(request["student"], request["group"]) for request, _ in grants if request.get("group")]
+    assert len(set(groups)) == len(groups), grants
     for request, grant in grants:
         held = campus.schedules[request["student"]]
         after = held - set(grant["dropped"]) | set(grant["added"])
-        assert grant["student"] == request["student"], grant
+        assert grant["student"] == request["student"] and campus.is_needed(request), grant
         assert sorted(grant["added"] + grant["dropped"]) == sorted(held ^ after), grant
         assert after in campus.outcomes(request) and not any(campus.conflicts(request, after)), grant
         campus.enter(request["student"], after)

@@ -145,3 +145,8 @@ def large_course(student_count, lecture_count, lab_count, mover_count, seed=1):
             requests.append({"student": f"U{n}", "add": wanted["id"], "drop": [held["id"]], "rank": n,
                              "labs": [each["id"] for each in listed]})
     return {"sections": lectures + labs, "students": students, "requests": requests}
+
+
+def with_groups(records):
+    """Each student's requests become one group. They have to drop the same sections."""
+    return records | {"requests": [request | {"group": "elective"} for request in records["requests"]]}
