@@ -1,6 +1,7 @@
 // Every student's schedule, and the places that they take up. A move may overfill a section here,
 // as the first one in a circle has to. The Roll makes sure that none is left that way.
-import ./moves { Choice, Move, is_accepted, is_offered, is_sound }
+import ./groups { in_one_group }
+import ./moves { Choice, Move, drops_of, is_accepted, is_offered, is_sound }
 import ./seats { Seats }
 import ./term { Major, RequestId, SectionId, Student, StudentId, Term }
 import ./timetable { credits_of, gains_no_clash, gains_no_repeat, splits_no_pair }
@@ -19,12 +20,17 @@ pub spec fn major_count(
     .sum(at => if students[at].major == major { schedules[at].count_of(section) } else { 0 })
 }
 
-// One of the requests that this student was granted offered to drop the section.
+// One of the requests that this student was granted offered to drop the section, or a worse one
+// of its group that could have been their current choice.
 spec fn was_traded(term: Term, granted: Set<RequestId>, student: Int, id: SectionId) -> Bool {
   any number in granted {
     term.requests.get(number) is some(request)
       and request.student == student
-      and is_offered(term.sections, request, id)
+      and (is_offered(term.sections, request.drops, id) or any worse in term.requests {
+        in_one_group(request, worse)
+          and request.number < worse.number
+          and is_offered(term.sections, [worse.section], id)
+      })
   }
 }
 
@@ -37,7 +43,7 @@ spec fn loses_only_by_trade(before: Enrollment, now: Enrollment) -> Bool {
         not before.granted.has(number)
           and now.term.requests.get(number) is some(request)
           and request.student == at
-          and is_offered(now.term.sections, request, id)
+          and is_offered(now.term.sections, drops_of(now.term, had, request), id)
           and schedule.has(request.section)
       }
     }

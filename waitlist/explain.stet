@@ -1,6 +1,7 @@
 // Turns a cleared board into a report.
 import ./board { Board }
 import ./enrollment { Enrollment }
+import ./groups { current_choice }
 import ./moves { Choice }
 import ./naming { same_class_sizes, same_credits, still_suits }
 import ./reading { stand_for }
@@ -27,6 +28,7 @@ pub fn report(board: Board, undecided: Set<RequestId>) -> Report {
   for id in 0..now.term.requests.size {
     invariant every at, request in now.term.requests {
       waiting.count(each => each.request == request.number)
+          + not_needed.count(each => each.request == request.number)
         == Int(at < id and not now.granted.has(at))
     }
 
@@ -77,8 +79,10 @@ fn describe_schedule(now: Enrollment, id: StudentId) -> Schedule {
 
 // It's none unless the student has a section of the request's group that's at least as good.
 fn explain_not_needed(now: Enrollment, id: RequestId) -> NotNeeded? {
+  claim if result is some(entry) { entry.request == now.term.requests[id].number }
+
   request = now.term.requests[id]
-  held = try now.term.groups.current_choice(request, now.schedules[request.student])
+  held = try current_choice(now.term, now.schedules[request.student], request)
   if not held.is_as_good_as(request) { return none }
 
   NotNeeded {

@@ -1,5 +1,5 @@
 // Groups of requests, of which a student wants just one, and the mistakes that they can have.
-import ./term { Mistake, Request, Section, SectionId, StudentId }
+import ./term { Mistake, Request, Section, SectionId, StudentId, Term }
 
 // A request, by its number in the records.
 pub data Entry { number: Size, group: Text? }
@@ -12,8 +12,47 @@ pub fn CurrentChoice.is_as_good_as(self, request: Request) -> Bool { @number <= 
 // An index of the requests that have been read, so that none is compared with all of the others.
 pub type Groups {
   // If this request is in a group, then it's the student's only one for the section.
-  first_to_add: Map<(StudentId, SectionId), Entry> = Map(),
+  pub readonly first_to_add: Map<(StudentId, SectionId), Entry> = Map(),
   first_in_group: Map<(StudentId, Text), Size> = Map(),
+}
+
+pub spec fn in_one_group(a: Request, b: Request) -> Bool {
+  a.student == b.student and a.group is not none and a.group == b.group
+}
+
+// Every entry is one of these requests', and each of them that's in a group has one.
+pub spec fn indexes(groups: Groups, requests: [Request]) -> Bool {
+  are_true = every key, entry in groups.first_to_add {
+    any request in requests {
+      request.student == key.0
+        and request.section == key.1
+        and request.number == entry.number
+        and request.group == entry.group
+    }
+  }
+
+  are_true and every request in requests {
+    groups.first_to_add.get((request.student, request.section)) is some(entry)
+      and if request.group is not none {
+        entry.number == request.number and entry.group == request.group
+      }
+  }
+}
+
+// The request that lists the best section of this one's group that's in the schedule.
+pub spec fn best_held(term: Term, schedule: [SectionId], request: Request) -> Request? {
+  term.requests.first_where(each => is_best_held(term, schedule, request, each))
+}
+
+pub spec fn is_best_held(
+  term: Term,
+  schedule: [SectionId],
+  request: Request,
+  best: Request,
+) -> Bool {
+  in_one_group(request, best) and schedule.has(best.section) and every other in term.requests {
+    if in_one_group(request, other) and schedule.has(other.section) { best.number <= other.number }
+  }
 }
 
 pub fn Groups.new() -> Groups { Groups {} }
@@ -58,11 +97,37 @@ pub fn Groups.first_conflict(
 }
 
 // The best section of this request's group that's in the schedule, if it has a group.
-pub fn Groups.current_choice(self, request: Request, schedule: [SectionId]) -> CurrentChoice? {
+pub fn current_choice(term: Term, schedule: [SectionId], request: Request) -> CurrentChoice? {
+  claim if result is none {
+    every other in term.requests {
+      not (in_one_group(request, other) and schedule.has(other.section))
+    }
+  }
+
+  claim if result is some(held) {
+    best_held(term, schedule, request) is some(best)
+      and best.number == held.number
+      and best.section == held.section
+  }
+
   var best: CurrentChoice? = none
   if request.group is none { return best }
-  for section in schedule {
-    number = @member(request, section) else continue
+  for at, section in schedule {
+    invariant if best is some(held) {
+      schedule.has(held.section) and any other in term.requests {
+        in_one_group(request, other)
+          and other.number == held.number
+          and other.section == held.section
+      }
+    }
+
+    invariant every other in term.requests {
+      if in_one_group(request, other) and schedule[..at].has(other.section) {
+        best is some(held) and held.number <= other.number
+      }
+    }
+
+    number = term.groups.member(request, section) else continue
     if best is some(other) and other.number < number { continue }
     best = CurrentChoice { number, section }
   }

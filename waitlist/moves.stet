@@ -1,4 +1,5 @@
 // What granting a request would do to the schedule of the student who made it.
+import ./groups { best_held, current_choice }
 import ./term { Request, RequestId, Section, SectionId, Term }
 import ./timetable {
   Conflict, credits_of, gains_no_clash, gains_no_repeat, gains_no_second_lab, splits_no_pair,
@@ -24,11 +25,16 @@ pub fn choices(term: Term, schedule: [SectionId], request: RequestId) -> List<Ch
   labs.map(lab => Choice { request, lab })
 }
 
-// The request offers to drop this section, or a lecture that it's a lab of.
-pub spec fn is_offered(sections: [Section], request: Request, id: SectionId) -> Bool {
-  request.drops.has(id)
-    or (sections.get(id) is some(lab)
-      and any lecture in lab.lectures { request.drops.has(lecture) })
+// A request drops its group's current choice if there is one, and otherwise what it names.
+pub spec fn drops_of(term: Term, schedule: [SectionId], request: Request) -> [SectionId] {
+  held = best_held(term, schedule, request) else return request.drops
+  [held.section]
+}
+
+// The drops have this section, or a lecture that it's a lab of.
+pub spec fn is_offered(sections: [Section], drops: [SectionId], id: SectionId) -> Bool {
+  drops.has(id)
+    or (sections.get(id) is some(lab) and any lecture in lab.lectures { drops.has(lecture) })
 }
 
 pub spec fn is_accepted(term: Term, choice: Choice) -> Bool {
@@ -37,21 +43,29 @@ pub spec fn is_accepted(term: Term, choice: Choice) -> Bool {
 }
 
 // The move adds the section and the lab that were chosen, and drops what its request says.
+// It's better than any current choice.
 pub spec fn follows_request(term: Term, schedule: [SectionId], move: Move) -> Bool {
   asked = term.requests.get(move.choice.request) else return false
   adds_the_choice = move.adds.has(asked.section) and move.adds.size <= 2 and every id in move.adds {
     not schedule.has(id) and (id == asked.section or move.choice.lab == id)
   }
 
+  named = drops_of(term, schedule, asked)
   drops_only_offers = every id in move.drops {
-    schedule.has(id) and is_offered(term.sections, asked, id)
+    schedule.has(id) and is_offered(term.sections, named, id)
   }
 
-  drops_all_named = every id in asked.drops {
+  drops_all_named = every id in named {
     schedule.has(id) and (move.drops.has(id) or move.choice.lab == id)
   }
 
-  adds_the_choice and drops_only_offers and drops_all_named
+  is_better = if best_held(term, schedule, asked) is some(held) {
+    asked.number < held.number
+  } else {
+    true
+  }
+
+  is_better and adds_the_choice and drops_only_offers and drops_all_named
 }
 
 // All that `Move.plan` shows about how a move changes this schedule.
@@ -83,14 +97,14 @@ pub fn Move.plan(term: Term, schedule: [SectionId], choice: Choice) -> Move fail
   // All that was named as a drop goes, unless it's the lab that was chosen. Nothing goes that
   // wasn't offered.
   claim if succeeds and term.requests.get(choice.request) is some(asked) {
-    every id in asked.drops {
+    every id in drops_of(term, schedule, asked) {
       not result.schedule.has(id) or id == asked.section or choice.lab == id
     }
   }
 
   claim if succeeds and term.requests.get(choice.request) is some(asked) {
     every id in schedule {
-      result.schedule.has(id) or is_offered(term.sections, asked, id)
+      result.schedule.has(id) or is_offered(term.sections, drops_of(term, schedule, asked), id)
     }
   }
 
@@ -121,12 +135,13 @@ pub fn Move.plan(term: Term, schedule: [SectionId], choice: Choice) -> Move fail
 
   request = term.requests[choice.request]
   if schedule.has(request.section) { fail :already_enrolled(request.section) }
-  current = term.groups.current_choice(request, schedule)
+  current = current_choice(term, schedule, request)
   if current is some(held) and held.is_as_good_as(request) { fail :already_enrolled(held.section) }
 
   // A move up drops the current choice, in place of the request's own drops.
   named: [SectionId] = if current is some(held) { [held.section] } else { request.drops }
   if named.first_where(id => not schedule.has(id)) is some(gone) { fail :drop_not_held(gone) }
+  prove named == drops_of(term, schedule, request)
 
   var adds: List<SectionId> = [request.section]
   if choice.lab is some(lab) and not schedule.has(lab) { adds.push(lab) }

@@ -1,15 +1,17 @@
 // The roll works with numbers, and the records and the report with ids. These lemmas carry each
 // rule from the one to the other.
 import ./enrollment { Enrollment, head_count }
-import ./moves { Move, follows_request, is_accepted, is_offered, is_sound }
+import ./groups { best_held, in_one_group, is_best_held }
+import ./moves { Move, drops_of, follows_request, is_accepted, is_offered, is_sound }
 import ./reading { stand_for }
 import ./reports { Grant, Step }
 import ./rules {
-  class_size, credits_in, has_room_for, have_places, is_allowed, is_alone, is_as_asked,
-  majors_in_class, no_second_lab, offers, schedule_after, suits, with_grant,
+  class_size, credits_in, current_choice_at, drop_of, share_a_group, has_room_for, have_places,
+  is_allowed, is_alone, is_as_asked, majors_in_class, no_second_lab, offers, schedule_after, suits,
+  with_grant,
 }
 import ./seats { has_place }
-import ./term { SectionId, Term }
+import ./term { Request, SectionId, Term }
 import ./timetable {
   credits_of, gains_no_clash, gains_no_repeat, gains_no_second_lab, has_partner, splits_no_pair,
 }
@@ -121,10 +123,41 @@ proof fn same_request(term: Term, held: [SectionId], named: [Text], move: Move, 
   spec asked = term.requests[move.choice.request]
   spec listed = term.office.requests[asked.number - 1]
   same_members(term, move.drops, grant.dropped)
-  same_members(term, asked.drops, listed.drop)
+  same_choice(term, held, named, move.choice.request)
+  spec drops = drops_of(term, held, asked)
+  spec drop = drop_of(term.office, named, listed)
+  same_members(term, drops, drop)
 
   prove every id, section in term.office.sections {
-    if is_offered(term.sections, asked, id) { offers(term.office, listed, section.id) }
+    if is_offered(term.sections, drops, id) { offers(term.office, drop, section.id) }
+  }
+}
+
+// Both find the same current choice, and so the same drops.
+pub proof fn same_choice(term: Term, held: [SectionId], named: [Text], id: Size) {
+  require stand_for(term.office, held, named), id < term.requests.size
+
+  spec asked = term.requests[id]
+  spec listed = term.office.requests[asked.number - 1]
+
+  claim match best_held(term, held, asked) {
+    some(best) => current_choice_at(term.office, named, listed) == best.number - 1
+    none => current_choice_at(term.office, named, listed) is none
+  }
+
+  claim stand_for(term.office, drops_of(term, held, asked), drop_of(term.office, named, listed))
+
+  same_members(term, held, named)
+  prove every other in term.requests {
+    in_one_group(asked, other) == share_a_group(listed, term.office.requests[other.number - 1])
+      and held.has(other.section) == named.has(term.office.requests[other.number - 1].add)
+  }
+
+  if current_choice_at(term.office, named, listed) is some(at) {
+    prove any other in term.requests { other.number == at + 1 }
+    prove every other in term.requests {
+      if other.number == at + 1 { is_best_held(term, held, asked, other) }
+    }
   }
 }
 

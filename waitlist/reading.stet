@@ -68,6 +68,8 @@ pub spec fn is_same_request(office: Records, request: Request) -> Bool {
     and request.rank == listed.rank
     and student.id == listed.student
     and section.id == listed.add
+    and request.group
+      == (if listed.group is some(name) and not name.is_blank() { listed.group } else { none })
     and stand_for(office, request.drops, listed.drop)
     and stand_for(
       office,

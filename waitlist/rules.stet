@@ -1,7 +1,7 @@
 // The words that `clear`'s claims are written in. They speak only of the office's records and of
 // ids, and call none of the code that they judge. A schedule is a list of section ids.
 import ./records { Records, Request, Section, Student }
-import ./reports { Grant, Report, Step }
+import ./reports { Grant, NotNeeded, Report, Step }
 import ./timetable { coincide }
 
 // The two differ, but only in the case of the letters A to Z or in spaces at either end.
@@ -123,10 +123,31 @@ pub spec fn schedule_after(student: Student, steps: [Step]) -> [Text] {
   with_grants(student, schedule_after(student, steps[..steps.size - 1]), last.grants)
 }
 
-// The request offers to drop this section, or a lecture that it's a lab of.
-pub spec fn offers(office: Records, request: Request, id: Text) -> Bool {
-  request.drop.has(id)
-    or any lecture in office.sections { request.drop.has(lecture.id) and lecture.labs.has(id) }
+pub spec fn share_a_group(a: Request, b: Request) -> Bool {
+  a.student == b.student and a.group is some(name) and not name.is_blank() and a.group == b.group
+}
+
+// Where the records list the best section of this request's group that's in the schedule.
+pub spec fn current_choice_at(office: Records, schedule: [Text], request: Request) -> Int? {
+  office.requests.find_where(each => share_a_group(request, each) and schedule.has(each.add))
+}
+
+// The request with this number is better than any section of its group that's in the schedule.
+pub spec fn is_needed(office: Records, schedule: [Text], number: Int) -> Bool {
+  request = office.requests.get(number - 1) else return false
+  at = current_choice_at(office, schedule, request) else return true
+  number - 1 < at
+}
+
+// A request drops its group's current choice if there is one, and otherwise what it names.
+pub spec fn drop_of(office: Records, schedule: [Text], request: Request) -> [Text] {
+  at = current_choice_at(office, schedule, request) else return request.drop
+  [office.requests[at].add]
+}
+
+// The drop has this section, or a lecture that it's a lab of.
+pub spec fn offers(office: Records, drop: [Text], id: Text) -> Bool {
+  drop.has(id) or any lecture in office.sections { drop.has(lecture.id) and lecture.labs.has(id) }
 }
 
 pub spec fn accepts_lab(office: Records, request: Request, id: Text) -> Bool {
@@ -136,7 +157,7 @@ pub spec fn accepts_lab(office: Records, request: Request, id: Text) -> Bool {
 
 // The grant gives its request's student the section that they asked for, and at most one lab that
 // they'd accept. It takes nothing that they didn't offer. It takes all that they named, unless it's
-// a lab that they can keep.
+// a lab that they can keep. If they have a current choice, it's a move up, and names only that.
 pub spec fn is_as_asked(office: Records, before: [Text], grant: Grant) -> Bool {
   request = office.requests.get(grant.request - 1) else return false
   adds_what_was_asked = grant.added.has(request.add)
@@ -145,12 +166,17 @@ pub spec fn is_as_asked(office: Records, before: [Text], grant: Grant) -> Bool {
       not before.has(id) and (id == request.add or accepts_lab(office, request, id))
     }
 
-  drops_only_offers = every id in grant.dropped { before.has(id) and offers(office, request, id) }
-  drops_all_named = every id in request.drop {
+  drop = drop_of(office, before, request)
+  drops_only_offers = every id in grant.dropped { before.has(id) and offers(office, drop, id) }
+  drops_all_named = every id in drop {
     before.has(id) and (grant.dropped.has(id) or accepts_lab(office, request, id))
   }
 
-  grant.student == request.student and adds_what_was_asked and drops_only_offers and drops_all_named
+  grant.student == request.student
+    and is_needed(office, before, grant.request)
+    and adds_what_was_asked
+    and drops_only_offers
+    and drops_all_named
 }
 
 // Entered after the steps that are done, each of these grants in turn is as asked, suits its
@@ -251,10 +277,13 @@ pub spec fn times_granted(steps: [Step], number: Int) -> Int {
   steps.sum(step => step.grants.count(grant => grant.request == number))
 }
 
-// Each request is either granted once, or listed once as waiting.
+// Each request is granted once, listed once as waiting, or listed once as no longer needed.
 pub spec fn accounts_for_every_request(office: Records, report: Report) -> Bool {
   every number in 1..=office.requests.size {
-    times_granted(report.steps, number) + report.waiting.count(each => each.request == number) == 1
+    times_granted(report.steps, number)
+        + report.waiting.count(each => each.request == number)
+        + report.not_needed.count(each => each.request == number)
+      == 1
   }
 }
 

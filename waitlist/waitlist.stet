@@ -49,6 +49,7 @@ pub fn clear(office: Records, search_limit: Size = default_search_limit) -> Repo
 
   // Those rules also hold for each grant in turn, which does just what its request asked. So a
   // class is lost, whenever it was gained, only in the grant that gives what it was offered for.
+  // If its group has a current choice, the request is better, and offers that in place of its drop.
   // No grant gives a lab if one of the student's lectures would then have another of its labs.
   claim if succeeds {
     every at, step in result.steps { are_allowed(office, result.steps[..at], step.grants) }
