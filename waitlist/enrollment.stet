@@ -3,7 +3,7 @@
 import ./groups { in_one_group }
 import ./moves { Choice, Move, drops_of, is_accepted, is_offered, is_sound }
 import ./seats { Seats }
-import ./term { Major, RequestId, SectionId, Student, StudentId, Term }
+import ./term { Major, Request, RequestId, SectionId, Student, StudentId, Term }
 import ./timetable { credits_of, gains_no_clash, gains_no_repeat, splits_no_pair }
 
 pub spec fn head_count(schedules: [List<SectionId>], section: SectionId) -> Int {
@@ -20,17 +20,21 @@ pub spec fn major_count(
     .sum(at => if students[at].major == major { schedules[at].count_of(section) } else { 0 })
 }
 
-// One of the requests that this student was granted offered to drop the section, or a worse one
-// of its group that could have been their current choice.
+// The request offers this section, or would if a worse one of its group were the current choice.
+spec fn may_offer(term: Term, request: Request, id: SectionId) -> Bool {
+  is_offered(term.sections, request.drops, id) or any worse in term.requests {
+    in_one_group(request, worse)
+      and request.number < worse.number
+      and is_offered(term.sections, [worse.section], id)
+  }
+}
+
+// One of the requests that this student was granted could have offered the section.
 spec fn was_traded(term: Term, granted: Set<RequestId>, student: Int, id: SectionId) -> Bool {
   any number in granted {
     term.requests.get(number) is some(request)
       and request.student == student
-      and (is_offered(term.sections, request.drops, id) or any worse in term.requests {
-        in_one_group(request, worse)
-          and request.number < worse.number
-          and is_offered(term.sections, [worse.section], id)
-      })
+      and may_offer(term, request, id)
   }
 }
 
@@ -189,6 +193,10 @@ pub fn Enrollment.apply(edit self, choice: Choice) -> Move {
   move = @plan(choice) catch _ { panic("a request was chosen that doesn't suit its student") }
   student = @student_of(choice.request)
   prove every id in move.schedule { @schedules[student].has(id) or move.adds.has(id) }
+  prove every id in @schedules[student] {
+    move.schedule.has(id) or may_offer(@term, @term.requests[choice.request], id)
+  }
+
   major = @major_of(choice.request)
   count_in(edit @seats, move.adds, major, 1)
   count_in(edit @seats, move.drops, major, -1)

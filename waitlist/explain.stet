@@ -3,13 +3,13 @@ import ./board { Board }
 import ./enrollment { Enrollment }
 import ./groups { current_choice }
 import ./moves { Choice }
-import ./naming { same_class_sizes, same_credits, still_suits }
+import ./naming { same_choice, same_class_sizes, same_credits, still_suits }
 import ./reading { stand_for }
 import ./records
 import ./reports { Load, NotNeeded, Pair, Reason, Report, Schedule, Subject, Waiting }
 import ./rules {
   accounts_for_every_request, credits_in, harms_no_schedule, lists_every_student,
-  lists_the_overfull, suits,
+  lists_the_overfull, lists_what_is_needed, is_needed, is_outdone, schedule_after, suits,
 }
 import ./term { RequestId, SectionId, StudentId, Term }
 import ./timetable { Conflict }
@@ -20,6 +20,7 @@ pub fn report(board: Board, undecided: Set<RequestId>) -> Report {
   claim result.steps == board.roll.steps
   claim lists_every_student(office, result) and harms_no_schedule(office, result)
   claim accounts_for_every_request(office, result) and lists_the_overfull(office, result)
+  claim lists_what_is_needed(office, result)
 
   now = board.roll.now
   var schedules = List<Schedule>(), waiting = List<Waiting>(), overfull = List<Text>()
@@ -32,7 +33,28 @@ pub fn report(board: Board, undecided: Set<RequestId>) -> Report {
         == Int(at < id and not now.granted.has(at))
     }
 
+    invariant every entry in waiting {
+      office.requests.get(entry.request - 1) is some(request) and any student in office.students {
+        student.id == request.student
+          and is_needed(office, schedule_after(student, board.roll.steps), entry.request)
+      }
+    }
+
+    invariant every entry in not_needed {
+      any student in office.students {
+        student.id == entry.student
+          and is_outdone(office, schedule_after(student, board.roll.steps), entry)
+      }
+    }
+
     if now.granted.has(id) { continue }
+    spec who = now.term.requests[id].student
+    proof same_choice(
+      now.term,
+      now.schedules[who],
+      schedule_after(office.students[who], board.roll.steps),
+      id,
+    )
     match explain_not_needed(now, id) {
       some(entry) => not_needed.push(entry)
       none => waiting.push(explain_wait(now, id, undecided.has(id)))

@@ -1,5 +1,6 @@
 // Groups of requests, of which a student wants just one, and the mistakes that they can have.
-import ./term { Mistake, Request, Section, SectionId, StudentId, Term }
+import ./reading { are_linked }
+import ./term { InvalidRecords, Mistake, Request, Section, SectionId, StudentId, Term }
 
 // A request, by its number in the records.
 pub data Entry { number: Size, group: Text? }
@@ -13,7 +14,7 @@ pub fn CurrentChoice.is_as_good_as(self, request: Request) -> Bool { @number <= 
 pub type Groups {
   // If this request is in a group, then it's the student's only one for the section.
   pub readonly first_to_add: Map<(StudentId, SectionId), Entry> = Map(),
-  first_in_group: Map<(StudentId, Text), Size> = Map(),
+  pub readonly first_in_group: Map<(StudentId, Text), Size> = Map(),
 }
 
 pub spec fn in_one_group(a: Request, b: Request) -> Bool {
@@ -22,6 +23,10 @@ pub spec fn in_one_group(a: Request, b: Request) -> Bool {
 
 // Every entry is one of these requests', and each of them that's in a group has one.
 pub spec fn indexes(groups: Groups, requests: [Request]) -> Bool {
+  has_groups = every request in requests {
+    if request.group is some(name) { groups.first_in_group.has((request.student, name)) }
+  }
+
   are_true = every key, entry in groups.first_to_add {
     any request in requests {
       request.student == key.0
@@ -31,11 +36,22 @@ pub spec fn indexes(groups: Groups, requests: [Request]) -> Bool {
     }
   }
 
-  are_true and every request in requests {
+  has_groups and are_true and every request in requests {
     groups.first_to_add.get((request.student, request.section)) is some(entry)
       and if request.group is not none {
         entry.number == request.number and entry.group == request.group
       }
+  }
+}
+
+// No request could be granted with a lab that's another of its group's sections.
+pub spec fn keep_labs_apart(sections: [Section], requests: [Request]) -> Bool {
+  every a in requests {
+    every b in requests {
+      if a.number != b.number and in_one_group(a, b) {
+        sections.get(a.section) is some(section) and not section.labs.has(b.section)
+      }
+    }
   }
 }
 
@@ -57,8 +73,18 @@ pub spec fn is_best_held(
 
 pub fn Groups.new() -> Groups { Groups {} }
 
-// The request must come next in the records, and have no conflict.
-pub fn Groups.add(edit self, request: Request) {
+// Adds the request that follows the `earlier` ones, or refuses it if it conflicts with any.
+pub fn Groups.add(edit self, sections: [Section], earlier: [Request], request: Request) {
+  proved require indexes(self, earlier) and keep_labs_apart(sections, earlier)
+  proved require are_linked(sections) and every each in earlier { each.section < sections.size }
+
+  claim if succeeds { indexes(self, earlier + [request]) }
+  claim if succeeds { keep_labs_apart(sections, earlier + [request]) }
+
+  if @first_conflict(sections, earlier, request) is some(mistake) {
+    fail InvalidRecords { source: :request(request.number), mistake }
+  }
+
   entry = Entry { number: request.number, group: request.group }
   _ = @first_to_add.get_or_insert((request.student, request.section), entry)
   if request.group is some(name) {
@@ -67,13 +93,24 @@ pub fn Groups.add(edit self, request: Request) {
 }
 
 // What's wrong between this request and the first of the `earlier` ones that it conflicts with.
-// Those are the ones that have been added.
-pub fn Groups.first_conflict(
+fn Groups.first_conflict(
   self,
   sections: [Section],
   earlier: [Request],
   request: Request,
 ) -> Mistake? {
+  claim if result is none and @first_to_add.get((request.student, request.section)) is some(other) {
+    other.group is none and request.group is none
+  }
+
+  claim if result is none and indexes(self, earlier) {
+    sections.get(request.section) is some(added) and every other in earlier {
+      if in_one_group(request, other) {
+        not added.labs.has(other.section) and not added.lectures.has(other.section)
+      }
+    }
+  }
+
   var conflicts = List<(Size, Mistake)>()
   section = sections[request.section]
   if request.group is some(name) and @first_in_group.get((request.student, name)) is some(first) {
@@ -81,7 +118,12 @@ pub fn Groups.first_conflict(
       conflicts.push((first, :different_drops(first)))
     }
 
-    for partner in section.labs + section.lectures {
+    partners = section.labs + section.lectures
+    for at, partner in partners {
+      invariant if conflicts.is_empty() {
+        every done in partners[..at] { @member(request, done) is none }
+      }
+
       other = @member(request, partner) else continue
       conflicts.push((other, :lecture_and_lab(other)))
     }

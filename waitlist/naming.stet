@@ -6,9 +6,9 @@ import ./moves { Move, drops_of, follows_request, is_accepted, is_offered, is_so
 import ./reading { stand_for }
 import ./reports { Grant, Step }
 import ./rules {
-  class_size, credits_in, current_choice_at, drop_of, share_a_group, has_room_for, have_places,
-  is_allowed, is_alone, is_as_asked, majors_in_class, no_second_lab, offers, schedule_after, suits,
-  with_grant,
+  accepts_lab, class_size, credits_in, current_choice_at, drop_of, share_a_group, only_trades_up,
+  is_needed, has_room_for, have_places, is_allowed, is_alone, is_as_asked, majors_in_class,
+  no_second_lab, offers, schedule_after, suits, with_grant,
 }
 import ./seats { has_place }
 import ./term { Request, SectionId, Term }
@@ -112,6 +112,26 @@ pub proof fn same_change(term: Term, held: [SectionId], named: [Text], move: Mov
   still_suits(term, who, held, move.schedule, named, with_grant(named, grant))
   still_no_second_lab(term, held, move.schedule, named, with_grant(named, grant))
   same_request(term, held, named, move, grant)
+  trades_up(term, named, move.choice.request, grant)
+}
+
+// A group has no lecture with its lab, so a grant that's as asked can't add or keep a second
+// section.
+proof fn trades_up(term: Term, named: [Text], id: Size, grant: Grant) {
+  require id < term.requests.size, grant.request == term.requests[id].number
+  require is_as_asked(term.office, named, grant)
+
+  claim only_trades_up(term.office, named, grant)
+
+  spec office = term.office
+  spec listed = office.requests[grant.request - 1]
+  prove every at, other in office.requests {
+    if at != grant.request - 1 and share_a_group(listed, other) {
+      not accepts_lab(office, listed, other.add)
+    }
+  } by {
+    prove any each in term.requests { each.number == at + 1 }
+  }
 }
 
 proof fn same_request(term: Term, held: [SectionId], named: [Text], move: Move, grant: Grant) {

@@ -71,6 +71,7 @@ pub spec fn is_same_request(office: Records, request: Request) -> Bool {
     and request.group
       == (if listed.group is some(name) and not name.is_blank() { listed.group } else { none })
     and stand_for(office, request.drops, listed.drop)
+    and (every lab in listed.labs { section.labs.has(lab) })
     and stand_for(
       office,
       request.labs,

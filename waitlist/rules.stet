@@ -179,8 +179,26 @@ pub spec fn is_as_asked(office: Records, before: [Text], grant: Grant) -> Bool {
     and drops_all_named
 }
 
+// The grant gives one section of its group and no other. If the student had any, then it's better
+// than all of those, and they lose just one of them, and nothing else but its labs.
+pub spec fn only_trades_up(office: Records, before: [Text], grant: Grant) -> Bool {
+  request = office.requests.get(grant.request - 1) else return false
+  is_exchange = any fallback in office.requests {
+    share_a_group(request, fallback)
+      and grant.dropped.has(fallback.add)
+      and every id in grant.dropped { offers(office, [fallback.add], id) }
+  }
+
+  every at, other in office.requests {
+    if share_a_group(request, other) {
+      grant.added.has(other.add) == (other.add == request.add)
+        and if before.has(other.add) { grant.request - 1 < at and is_exchange }
+    }
+  }
+}
+
 // Entered after the steps that are done, each of these grants in turn is as asked, suits its
-// student and gives none of their lectures a second lab.
+// student, gives none of their lectures a second lab and only trades up within its group.
 pub spec fn are_allowed(office: Records, done: [Step], grants: [Grant]) -> Bool {
   every at, grant in grants {
     any student in office.students {
@@ -200,6 +218,7 @@ pub spec fn is_allowed(office: Records, student: Student, before: [Text], grant:
   is_as_asked(office, before, grant)
     and suits(office, student, before, after)
     and no_second_lab(office, before, after)
+    and only_trades_up(office, before, grant)
 }
 
 // How many students are in a section once these steps have been entered.
@@ -284,6 +303,33 @@ pub spec fn accounts_for_every_request(office: Records, report: Report) -> Bool 
         + report.waiting.count(each => each.request == number)
         + report.not_needed.count(each => each.request == number)
       == 1
+  }
+}
+
+// The entry's request is no better than its group's current choice, which it names.
+pub spec fn is_outdone(office: Records, schedule: [Text], entry: NotNeeded) -> Bool {
+  request = office.requests.get(entry.request - 1) else return false
+  at = current_choice_at(office, schedule, request) else return false
+  at <= entry.request - 1
+    and entry.student == request.student
+    and entry.section == request.add
+    and entry.held == office.requests[at].add
+}
+
+// Going by the final schedules, each request that waits is still needed, and the others aren't.
+pub spec fn lists_what_is_needed(office: Records, report: Report) -> Bool {
+  waiting_are = every entry in report.waiting {
+    office.requests.get(entry.request - 1) is some(request) and any student in office.students {
+      student.id == request.student
+        and is_needed(office, schedule_after(student, report.steps), entry.request)
+    }
+  }
+
+  waiting_are and every entry in report.not_needed {
+    any student in office.students {
+      student.id == entry.student
+        and is_outdone(office, schedule_after(student, report.steps), entry)
+    }
   }
 }
 

@@ -1,5 +1,5 @@
 // The records, once they've been checked, with each id replaced by a position in a list.
-import ./groups { Groups, indexes }
+import ./groups { Groups, indexes, keep_labs_apart }
 import ./reading {
   are_linked, has_distinct_ids, has_same_reservations, is_same_request, is_same_section,
   is_same_student, stand_for,
@@ -63,7 +63,7 @@ pub type Term {
   claim every i, a in @requests {
     every j, b in @requests { i == j or a.number != b.number }
   }
-  claim indexes(@groups, @requests)
+  claim indexes(@groups, @requests) and keep_labs_apart(@sections, @requests)
 
 // The part of the records that has a mistake. Requests are counted from 1.
 pub type Source = section(Text) | student(Text) | request(Size)
@@ -129,14 +129,10 @@ pub fn Term.of(office: Records) -> Term {
   for at, request in office.requests {
     invariant requests.size == at
     invariant every i, each in requests { each.number == i + 1 and is_same_request(office, each) }
-    invariant indexes(groups, requests)
+    invariant indexes(groups, requests) and keep_labs_apart(sections, requests)
 
     next = names.read_request(sections, request, at + 1)
-    if groups.first_conflict(sections, requests, next) is some(mistake) {
-      refuse(:request(next.number), mistake)
-    }
-
-    groups.add(next)
+    groups.add(sections, requests, next)
     requests.push(next)
   }
 

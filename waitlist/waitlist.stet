@@ -14,7 +14,7 @@ import ./records
 import ./reports
 import ./rules {
   accounts_for_every_request, are_allowed, harms_no_schedule, have_places, lists_every_student,
-  lists_the_overfull, overfills_nothing, spells_majors_one_way,
+  lists_the_overfull, lists_what_is_needed, overfills_nothing, spells_majors_one_way,
 }
 import ./term { Term }
 
@@ -51,6 +51,7 @@ pub fn clear(office: Records, search_limit: Size = default_search_limit) -> Repo
   // class is lost, whenever it was gained, only in the grant that gives what it was offered for.
   // If its group has a current choice, the request is better, and offers that in place of its drop.
   // No grant gives a lab if one of the student's lectures would then have another of its labs.
+  // A group never gives a second of its sections, and only exchanges one for a better one.
   claim if succeeds {
     every at, step in result.steps { are_allowed(office, result.steps[..at], step.grants) }
   }
@@ -69,6 +70,9 @@ pub fn clear(office: Records, search_limit: Size = default_search_limit) -> Repo
 
   // No request is forgotten, or granted twice.
   claim if succeeds { accounts_for_every_request(office, result) }
+
+  // A request is no longer needed just when its student ends up with a choice that's as good.
+  claim if succeeds { lists_what_is_needed(office, result) }
 
   // There's no report if a student's major and a reserved one differ only in case or outer spaces.
   claim if succeeds { spells_majors_one_way(office) }
