@@ -72,6 +72,7 @@ One JSON object has three lists, as in examples/spring.json. Fields in brackets 
 | | `rank` | The lowest is served first, and a tie goes to the one that's listed first. |
 | | [`drop`] | Sections to give up only if `add` is granted. A lecture takes its lab with it. |
 | | [`labs`] | The labs that will do, best first. Without it, any will. |
+| | [`group`] | One student's requests with exactly the same group are alternatives. Blank means none. |
 
 **Spell each major in one way.** It's a mistake if a student's major differs from one in any section's
 `reserved` only in the case of the letters A to Z, in spaces at either end, or in both. That's so even
@@ -83,6 +84,52 @@ The command names the first such student, and the first such section for them:
 Majors are otherwise compared exactly. Places may be reserved for a major that nobody has, and
 spellings may differ where no reservation is concerned. So other misspellings, such as `CompSci` for
 `CS`, aren't noticed, and that student can't take the reserved places.
+
+## This class, or else that one
+A group lists a student's choices, best first in the order of the records. Each keeps its own rank.
+In examples/groups.json, ann would give up GYM for FILM, or else for POETRY, or else for LATIN:
+
+```json
+{"student": "ann", "add": "FILM", "drop": ["GYM"], "rank": 1, "group": "elective"},
+{"student": "ann", "add": "POETRY", "drop": ["GYM"], "rank": 1, "group": "elective"},
+{"student": "ann", "add": "LATIN", "drop": ["GYM"], "rank": 1, "group": "elective"},
+{"student": "bo", "add": "POETRY", "drop": ["FILM"], "rank": 2}
+```
+
+```text
+Granted
+  #2 ann gets POETRY, drops GYM
+  A circle of 2, all at once:
+    #1 ann gets FILM, drops POETRY
+    #4 bo gets POETRY, drops FILM
+
+Schedules
+  ann: FILM (3 credits)
+  bo: POETRY (3 credits)
+
+Still waiting
+  none
+
+No longer needed
+  #3 ann for LATIN: has FILM
+```
+
+A student's **current choice** is the best of the group's sections that's in their schedule, however
+it got there, so the same groups can be run again on tomorrow's enrollments. With none, each request
+works as a plain one. With one, each better request stays on its waitlist, and drops the current choice
+in place of its own `drop`. The others can't be granted, and if that's so at the end they're no longer
+needed (`not_needed` in JSON). A circle grants one request of a group at most.
+
+**A fallback can cost a swap.** Open places are filled before circles are sought, so a student takes an
+open fallback. They can then trade it, but no longer the class that they dropped. Had bo wanted GYM for
+FILM, and had someone else taken the GYM place that ann left, she would have stayed in POETRY.
+
+It's a mistake if a group's requests don't name the same sections in `drop`, if a group has both a
+lecture and one of its labs, or if two of a student's requests add one section and either is in a group.
+
+Groups keep more requests in play, so the search has more to do. With each student's choices as a group,
+the crowded university of 10,000 has 1,862 grants and 42 undecided requests, and takes two or three
+times as long.
 
 NOTES.md has the finer rules.
 
@@ -118,11 +165,15 @@ any search limit, and compare the report with the records in the words of waitli
   accepts.
 - A student loses a class only in a grant whose request offered it, or its lecture. That includes a
   class gained earlier in the run. All that the request names goes, except perhaps a lab that it
-  accepts.
+  accepts. If its group has a current choice, the request names that and nothing else.
+- A grant gives just one of its group's sections. If the student has any of them, it gives a better
+  one, and takes the best that they had and nothing else but its labs.
 
 These are proved of the report too:
 - Its schedules are just what its steps make of those in the records, and their credits are true.
-- Each request is either granted once, or listed once as waiting.
+- Each request is granted once, listed once as waiting, or listed once as no longer needed.
+- One that wasn't granted is no longer needed just when its student ends up with a choice that's at
+  least as good, and the entry names the best that they have.
 - It lists a section as overfull just when it is.
 - There's none if a student's major and a reserved one differ only in the case of A to Z or in outer
   spaces.
@@ -132,6 +183,7 @@ JSON and printing are only tested. They say nothing of a call that refuses the r
 never ends, and a program that granted nothing would satisfy them.
 
 **Checked at run time, with no proof:** no request is reported as waiting while it has an open place.
+That includes a better choice for someone who has a fallback.
 
 **Only tested:**
 - Other bad records are refused, the right mistake is named, and good records always get a report.
@@ -140,10 +192,12 @@ never ends, and a program that granted nothing would satisfy them.
   check on one change of schedule, but not of the search or the report that use it.
 - A circle doesn't give a student a lab in one grant, and in a later one a lecture that lists it with
   another of their labs.
+- A circle grants one request of a group at most.
 - Circles are fair, and a request has no circle unless it's marked as undecided. The exception is a
   circle in which one student's requests fit their schedule only together, or only in a certain order,
   since each request is a separate wish.
 - Each waiting request names the right student and section, and its reasons are true.
+- The requests that wait, and those that are no longer needed, are in order of rank.
 
 waitlist/audit.tests replays the reports for thousands of small made-up colleges on a separate plain
 model, which tries every set of requests. It does that at the default search limit, and at limits so
