@@ -8,8 +8,8 @@ import ./reading { stand_for }
 import ./records
 import ./reports { Load, NotNeeded, Pair, Reason, Report, Schedule, Subject, Waiting }
 import ./rules {
-  accounts_for_every_request, credits_in, harms_no_schedule, lists_every_student,
-  lists_the_overfull, lists_what_is_needed, is_needed, is_outdone, schedule_after, suits,
+  accounts_for_every_request, credits_in, harms_no_schedule, is_needed, is_outdone,
+  lists_every_student, lists_the_overfull, lists_what_is_needed, schedule_after, suits,
 }
 import ./term { RequestId, SectionId, StudentId, Term }
 import ./timetable { Conflict }

@@ -6,9 +6,9 @@ import ./moves { Move, drops_of, follows_request, is_accepted, is_offered, is_so
 import ./reading { stand_for }
 import ./reports { Grant, Step }
 import ./rules {
-  accepts_lab, class_size, credits_in, current_choice_at, drop_of, share_a_group, only_trades_up,
-  is_needed, has_room_for, have_places, is_allowed, is_alone, is_as_asked, majors_in_class,
-  no_second_lab, offers, schedule_after, suits, with_grant,
+  accepts_lab, class_size, credits_in, current_choice_at, drop_of, has_room_for, have_places,
+  is_allowed, is_alone, is_as_asked, majors_in_class, no_second_lab, offers, only_trades_up,
+  schedule_after, share_a_group, suits, with_grant,
 }
 import ./seats { has_place }
 import ./term { Request, SectionId, Term }
