@@ -1,8 +1,7 @@
 # Notes
 
 ## Open questions about the spec
-1. Should a group start again if a request outside it trades its section away? It does today, since the student then has no current choice. So it may give them a worse section than the one that they traded, and take its `drop` if they have that class. Rule 11 is read as "for as long as I have it".
-2. Should a request in a group be granted a second time in that case? It isn't today, since each request is granted once. So someone who gets X, trades it away and then gets their fallback isn't moved back to X in that run, even if it's open. Rule 13 is read as being about the requests that haven't been granted.
+1. Is the request for a student's current choice "finished with" while they wait for a better one? It's taken not to be, so it's carried over to tomorrow. It's all that ties their fallback to the group, so without it they'd be given a second section, pay the group's `drop` again, or never move up, against rules 11 to 13 and 18. The cost is that it's listed as no longer needed each day. And the records can't say that it was once granted, so if the student trades that section away on a later day, it can be granted again.
 
 ## Rules that must always hold
 1. Nobody is let into a section that would then be over its capacity.
@@ -15,10 +14,14 @@
 8. I'm never refused a lab because of a lecture that I wouldn't be taking.
 9. I'm never given a lab when one of my lectures would then have another of its labs in my schedule.
 10. Records in which a student's major and a reserved one differ only in case or outer spaces never get a report.
-11. Once I have one of a group's sections, that group only ever exchanges it for a better one. It never gives me a second, or takes my drop again.
+11. For as long as I have one of a group's sections, that group only ever exchanges it for a better one. It never gives me a second, or takes my drop again.
 12. Moving up takes my fallback only as it gives me the better choice.
-13. I'm never left with a fallback while a better choice has an open place that I could take.
+13. I'm never left with a fallback while a better choice has an open place that I could take, unless that choice was already granted in the run.
 14. Each request is granted once, waiting, or no longer needed, and only one of these.
+15. If a request outside a group trades away the last of its sections that I have, the group starts again. It may then give me a worse section than the one that I traded, and take its `drop` if I have that class.
+16. A request in a group isn't granted a second time in a run. If I get X, trade it away and then get my fallback, I'm not moved back to X, even if it's open.
+17. Tomorrow's records are always accepted, and give me just the schedule that today's report does.
+18. If I'm still waiting, I keep my place in line.
 
 ## Other rules
 - There's one rank across all waitlists. The lowest is served first, and a tie goes to the request that's listed first.
@@ -46,5 +49,8 @@
 - A group's section counts as its current choice even if it came as the lab of a lecture that another request added.
 - A request's own mistakes are named before its conflict with an earlier one, and that before any mistake in a later request. If two requests conflict in two ways, their drops are named.
 - A group's drops are compared as they're written, so naming a lecture isn't the same as naming it and its lab.
+- A request that was granted or is no longer needed is left out of tomorrow's records, unless it's for the student's current choice and another in its group still waits. So a worse choice that was left out doesn't come back if the group starts again on a later day.
+- If the student has several of that group's sections, and also waits for something outside the group, the requests for all of them are carried over. The other request might trade the current choice away, and the next best would then take its place.
+- In tomorrow's records, a blank `course`, `major` or `group` is written as it was given, and a null one is left out. A time that has a fraction of a second keeps it.
 - A lab can't require a lab of its own.
 - Credits have at most two decimal places, and go up to 1,000,000. A meeting can't run past midnight, and every section lasts the whole term.
