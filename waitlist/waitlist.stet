@@ -8,6 +8,7 @@
 pub module
 
 import ./board { Board }
+import ./carryover
 import ./circles
 import ./explain
 import ./records
@@ -81,4 +82,11 @@ pub fn clear(office: Records, search_limit: Size = default_search_limit) -> Repo
   board.fill_open_places()
   undecided = circles.grant_all(edit board, search_limit)
   explain.report(board, undecided)
+}
+
+// Clears the waitlists just as `clear` does, and returns the records for the next run. Everyone is
+// enrolled in their new schedule, and the requests that are finished with are left out.
+pub fn tomorrow(office: Records, search_limit: Size = default_search_limit) -> Records
+    fails InvalidRecords {
+  carryover.next_records(office, clear(office, search_limit))
 }
