@@ -1,5 +1,5 @@
-import ./fixtures { request, section, student }
-import ./waitlist { InvalidRecords, tomorrow }
+import ./fixtures { names, request, section, student }
+import ./waitlist { InvalidRecords, clear, tomorrow }
 
 test "students get their new schedules, and what still waits is kept in the order of the records" {
   sections = [section("x", 1), section("y", 1), section("z", 1)]
@@ -41,4 +41,84 @@ test "records with a mistake have no tomorrow" {
 test "empty records stay empty" {
   office = Records { sections: [], students: [], requests: [] }
   expect tomorrow(office) == office
+}
+
+// ann is the only student, and only the `open` sections have a place for her.
+fn college_for_ann(enrolled: Str, open: Str, requests: List<Request>) -> Records {
+  Records {
+    sections: names("gym w x y z").map(id => section(id, Int(names("{enrolled} {open}").has(id)))),
+    students: [student("ann", enrolled)],
+    requests,
+  }
+}
+
+// ann would have x, or else y, or else z.
+fn choices(drop: Str = "") -> List<Request> {
+  names("x y z").map(id => request("ann", id, drop, group: "g"))
+}
+
+fn carried(office: Records) -> List<Text> { tomorrow(office).requests.map(each => each.add) }
+
+// ann's schedule after the next run, if these sections have gained a place overnight.
+fn next_day(office: Records, opened: Str) -> List<Text> {
+  var next = tomorrow(office)
+  for edit each in next.sections {
+    if names(opened).has(each.id) { each.capacity += 1 }
+  }
+
+  clear(next).schedules[0].sections
+}
+
+test "a fallback's request stays while a better choice waits, so the student can still move up" {
+  drop = each("", "gym")
+  (enrolled, open) = each(("gym", "y z"), ("y", ""), ("gym y", ""))
+  office = college_for_ann(enrolled, open, choices(drop))
+  today = clear(office).schedules[0].sections
+  expect today.has("y")
+  expect tomorrow(office).requests == choices(drop)[..2]
+  expect next_day(office, "") == today
+  expect next_day(office, "x") == today.filter(id => id != "y") + ["x"]
+}
+
+test "a group is left out once its student has their first choice" {
+  (enrolled, open) = each(("", "x y z"), ("x", ""), ("z", "x"), ("x y", ""))
+  expect carried(college_for_ann(enrolled, open, choices() + [request("ann", "w")])) == ["w"]
+}
+
+test "a group with no current choice is carried over whole" {
+  expect carried(college_for_ann("gym", "", choices("gym"))) == ["x", "y", "z"]
+}
+
+test "a choice that was granted and then given up isn't carried over" {
+  var requests = choices()
+  requests[2].rank = 0
+  expect clear(college_for_ann("", "y z", requests)).steps.size == 2
+  expect carried(college_for_ann("", "y z", requests)) == ["x", "y"]
+}
+
+test "a group that's traded away starts again, but no request is granted a second time" {
+  office = college_for_ann("", "w y z", choices() + [request("ann", "w", "y", rank: 2)])
+  expect clear(office).schedules[0].sections == ["w", "z"]
+  expect carried(office) == ["x", "z"]
+  expect next_day(office, "") == ["w", "z"]
+}
+
+test "a second section of the group stays in it only if the first might be traded away" {
+  expect carried(college_for_ann("gym y z", "", choices("gym"))) == ["x", "y"]
+
+  office = college_for_ann("gym y z", "", [request("ann", "w", "y", rank: 0)] + choices("gym"))
+  expect carried(office) == ["w", "x", "y", "z"]
+  expect next_day(office, "w x").has("gym")
+}
+
+test "a request isn't kept for a blank group, another group or another student's" {
+  (who, waits_in, granted_in) =
+    each(("ann", "", ""), ("ann", " ", " "), ("ann", "g", "G"), ("bo", "g", "g"))
+  office = Records {
+    sections: [section("x", 0), section("y", 1)],
+    students: [student("ann"), student("bo")],
+    requests: [request(who, "x", group: waits_in), request("ann", "y", group: granted_in)],
+  }
+
+  expect carried(office) == ["x"]
 }
