@@ -1,0 +1,119 @@
+// Runs each made-up college for two days, and checks that nobody loses anything overnight.
+import json
+import random
+import ./colleges {
+  college, college_with_groups, college_with_overlapping_labs, college_with_ring,
+  college_with_shared_labs, college_with_tangle, with_groups,
+}
+import ./model { Campus }
+import ./reports { Reason }
+import ./waitlist { Records, Report, Request, clear, default_search_limit, tomorrow }
+
+fn check_two_days(office: Records, search_limit: Size, seed: u64) {
+  today = clear(office, search_limit)
+  next = Records.from_json(json.encode(tomorrow(office, search_limit)))
+  campus = Campus {
+    office,
+    schedules: Map.of(today.schedules, each => (each.student, each.sections)),
+  }
+
+  expect next.sections == office.sections
+  expect next.students.map(each => (each.id, each.enrolled))
+    == today.schedules.map(each => (each.student, each.sections))
+  expect next.requests
+    == requests_where(office, number => is_waiting(today, number) or is_kept(campus, today, number))
+
+  // If nothing changes overnight, neither does anyone's schedule, place in line or reason.
+  again = clear(next, search_limit)
+  if not today.waiting.any(each => each.is_undecided) {
+    expect again.steps.is_empty() and again.schedules == today.schedules
+    expect line_of(next, again) == line_of(office, today)
+  }
+
+  // If places open, it's as if every section that's held had stayed in its waiting group.
+  generous = Records {
+    ..next,
+    requests: requests_where(
+      office,
+      number => is_waiting(today, number) or is_held_in_a_waiting_group(campus, today, number),
+    ),
+  }
+
+  expect clear(with_more_places(next, seed)).schedules
+    == clear(with_more_places(generous, seed)).schedules
+}
+
+fn requests_where(office: Records, is_wanted: fn(Int) -> Bool) -> List<Request> {
+  List
+    .filled_by(office.requests.size, at => at + 1)
+    .filter(is_wanted)
+    .map(number => office.requests[number - 1])
+}
+
+fn is_waiting(report: Report, number: Int) -> Bool {
+  report.waiting.any(each => each.request == number)
+}
+
+fn is_held_in_a_waiting_group(campus: Campus, report: Report, number: Int) -> Bool {
+  campus.held_in_group(number).has(number)
+    and campus.group_of(number).any(other => is_waiting(report, other))
+}
+
+// The request is carried over though it isn't waiting, as NOTES.md has it.
+fn is_kept(campus: Campus, report: Report, number: Int) -> Bool {
+  waits_outside = report.waiting.any(
+    each => each.student == campus.request(number).student
+      and not campus.group_of(number).has(each.request)
+  )
+
+  is_held_in_a_waiting_group(campus, report, number)
+    and (campus.held_in_group(number)[0] == number or waits_outside)
+}
+
+fn line_of(office: Records, report: Report) -> List<(Request, List<Reason>)> {
+  report.waiting.map(each => (office.requests[each.request - 1], each.reasons))
+}
+
+fn with_more_places(take office: Records, seed: u64) -> Records {
+  var rng = random.new(seed +% 2)
+  for edit section in office.sections { section.capacity += rng.below(2) }
+  office
+}
+
+fn colleges_for(seed: u64) -> List<Records> {
+  offices: List<Records> = [
+    college(seed),
+    college_with_ring(seed),
+    college_with_shared_labs(seed),
+    college_with_overlapping_labs(seed),
+    college_with_tangle(seed),
+  ]
+
+  offices + offices.map(office => with_groups(office, seed)) + [college_with_groups(seed)]
+}
+
+test "nobody in any college loses anything overnight" (seed: u64) {
+  for office in colleges_for(seed) {
+    for limit in [0, default_search_limit] { check_two_days(office, limit, seed) }
+  }
+}
+
+test "the made-up colleges carry fallbacks over, and move their students up the next day" {
+  set_time_limit(120s)
+  var kept_one = 0, kept_more = 0, moved_up = 0
+  for seed in 0..1_000 {
+    office = college_with_groups(u64(seed))
+    check_two_days(office, default_search_limit, u64(seed))
+    next = tomorrow(office)
+    campus = Campus.of(next)
+    for entry in clear(next).not_needed {
+      if entry.section == entry.held { kept_one += 1 } else { kept_more += 1 }
+    }
+
+    for step in clear(with_more_places(next, u64(seed))).steps {
+      moved_up += step.grants.count(grant => not campus.held_in_group(grant.request).is_empty())
+    }
+  }
+
+  expect kept_one >= 10 and kept_more >= 10 and moved_up >= 10
+}
