@@ -1,0 +1,63 @@
+#!/usr/bin/env python3
+"""Writes tomorrow's records for large inputs, compares them with today's report, and clears them."""
+import json
+import os
+import subprocess
+import sys
+import time
+
+sys.dont_write_bytecode = True
+from replay import Campus, clear
+from university import crowded_university, university, with_groups
+
+
+def tomorrow(records, options):
+    started = time.time()
+    run = subprocess.run([os.environ["PROGRAM"], "--tomorrow", *options], input=json.dumps(records).encode(),
+                         stdout=subprocess.PIPE, check=True, timeout=120)
+    print(f"  tomorrow's records ({time.time() - started:.1f} s)")
+    written = json.loads(run.stdout)
+    for section in written["sections"]:  # The replay takes times without their seconds.
+        for meeting in section["meetings"]:
+            meeting |= {key: meeting[key].removesuffix(":00") for key in ["start", "end"]}
+    return written
+
+
+def two_days(name, records, options=(), most_undecided=0):
+    """Returns both days' reports. No student here has two sections of a group."""
+    today = clear(name, records, options, most_undecided)
+    written = tomorrow(records, options)
+    assert written["sections"] == [{"meetings": [], "reserved": {}, "labs": []} | each
+                                   for each in records["sections"]]
+    assert written["students"] == [student | {"enrolled": schedule["sections"]}
+                                   for student, schedule in zip(records["students"], today["schedules"])]
+
+    campus = Campus(records | {"students": written["students"]})
+    requests = dict(enumerate(records["requests"], start=1))
+    waiting = {each["request"] for each in today["waiting"]}
+    fallbacks = {(requests[number]["student"], campus.current_choice(requests[number])) for number in waiting}
+    assert written["requests"] == [{"drop": [], "labs": []} | request for number, request in requests.items()
+                                   if number in waiting or (request["student"], request["add"]) in fallbacks]
+    return today, clear("  the next day", written, options, most_undecided)
+
+
+def assert_nothing_changes(today, next_day):
+    assert not next_day["steps"] and next_day["schedules"] == today["schedules"]
+    assert [each | {"request": 0} for each in next_day["waiting"]] == [
+        each | {"request": 0} for each in today["waiting"]]
+
+
+assert_nothing_changes(*two_days("a large university", university(50_000, 50_000, 5_000)))
+
+# The limit changes who gets what here, and leaves some requests undecided.
+crowded = with_groups(crowded_university(10_000, 300))
+_, next_day = two_days("a crowded university with groups", crowded, ["--search-limit", "100"], 220)
+assert len(next_day["not_needed"]) > 100
+
+# The student has only the last of their choices, and waits for all of the others.
+count = 2_000
+assert_nothing_changes(*two_days("one long group", {
+    "sections": [{"id": f"S{n}", "credits": 3, "capacity": int(n == count - 1)} for n in range(count)],
+    "students": [{"id": "U", "credit_limit": 3, "enrolled": []}],
+    "requests": [{"student": "U", "add": f"S{n}", "drop": [], "rank": 1, "group": "g"} for n in range(count)],
+}))
