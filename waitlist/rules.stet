@@ -340,3 +340,66 @@ pub spec fn lists_the_overfull(office: Records, report: Report) -> Bool {
       == (class_size(office.students, report.steps, section.id) > section.capacity)
   }
 }
+
+// The next records have the same sections, and the same students in the report's schedules.
+pub spec fn enrolls_as_reported(office: Records, report: Report, next: Records) -> Bool {
+  identical(next.sections, office.sections)
+    and next.students.size == office.students.size
+    and every at, student in next.students {
+      report.schedules.get(at) is some(schedule)
+        and schedule.student == student.id
+        and schedule.sections == student.enrolled
+        and student.id == office.students[at].id
+        and student.major == office.students[at].major
+        and student.credit_limit == office.students[at].credit_limit
+    }
+}
+
+// The report lists the request at this position as waiting.
+pub spec fn is_waiting(report: Report, at: Int) -> Bool {
+  any entry in report.waiting { entry.request == at + 1 }
+}
+
+// The student has this request's section, and another in its group waits. It's their current
+// choice, or else they also wait for something outside the group.
+pub spec fn is_fallback(office: Records, report: Report, at: Int) -> Bool {
+  request = office.requests.get(at) else return false
+  waits_inside = any i, other in office.requests {
+    is_waiting(report, i) and share_a_group(request, other)
+  }
+
+  waits_outside = any i, other in office.requests {
+    is_waiting(report, i) and other.student == request.student and other.group != request.group
+  }
+
+  waits_inside and any schedule in report.schedules {
+    schedule.student == request.student
+      and schedule.sections.has(request.add)
+      and (current_choice_at(office, schedule.sections, request) == at or waits_outside)
+  }
+}
+
+// The positions of those among the first `count` requests that aren't finished with.
+pub spec fn carried_positions(office: Records, report: Report, count: Int) -> [Int] {
+  range_list(0, count).filter(at => is_waiting(report, at) or is_fallback(office, report, at))
+}
+
+// The next records have just the waiting requests and their fallbacks, unchanged and in order.
+pub spec fn carries_over_requests(office: Records, report: Report, next: Records) -> Bool {
+  kept = carried_positions(office, report, office.requests.size)
+  next.requests.size == kept.size
+    and every i, request in next.requests { office.requests.get(kept[i]) == request }
+}
+
+// Each waiting request is in the next records, and would cost its student the same classes there.
+pub spec fn keeps_every_offer(office: Records, report: Report, next: Records) -> Bool {
+  every at, request in office.requests {
+    if is_waiting(report, at) {
+      next.requests.has(request) and every student in next.students {
+        if student.id == request.student {
+          drop_of(next, student.enrolled, request) == drop_of(office, student.enrolled, request)
+        }
+      }
+    }
+  }
+}

@@ -11,11 +11,13 @@ import ./board { Board }
 import ./carryover
 import ./circles
 import ./explain
+import ./reading { has_distinct_ids }
 import ./records
 import ./reports
 import ./rules {
-  accounts_for_every_request, are_allowed, harms_no_schedule, have_places, lists_every_student,
-  lists_the_overfull, lists_what_is_needed, overfills_nothing, spells_majors_one_way,
+  carries_over_requests, enrolls_as_reported, keeps_every_offer, accounts_for_every_request,
+  are_allowed, harms_no_schedule, have_places, lists_every_student, lists_the_overfull,
+  lists_what_is_needed, overfills_nothing, spells_majors_one_way,
 }
 import ./term { Term }
 
@@ -78,6 +80,9 @@ pub fn clear(office: Records, search_limit: Size = default_search_limit) -> Repo
   // There's no report if a student's major and a reserved one differ only in case or outer spaces.
   claim if succeeds { spells_majors_one_way(office) }
 
+  // Nor is there one if two sections or two students have the same id.
+  claim if succeeds { has_distinct_ids(office) }
+
   var board = Board.of(Term.of(office))
   board.fill_open_places()
   undecided = circles.grant_all(edit board, search_limit)
@@ -88,5 +93,21 @@ pub fn clear(office: Records, search_limit: Size = default_search_limit) -> Repo
 // enrolled in their new schedule, and the requests that are finished with are left out.
 pub fn tomorrow(office: Records, search_limit: Size = default_search_limit) -> Records
     fails InvalidRecords {
+  // The sections and the students are unchanged, but for the schedules that the report gives.
+  claim if succeeds {
+    enrolls_as_reported(office, clear(office, search_limit), result)
+  }
+
+  // The requests that wait are carried over, unchanged and in order, and only their fallbacks
+  // besides.
+  claim if succeeds {
+    carries_over_requests(office, clear(office, search_limit), result)
+  }
+
+  // Nobody who waits is forgotten, or finds that their request would now drop something else.
+  claim if succeeds {
+    keeps_every_offer(office, clear(office, search_limit), result)
+  }
+
   carryover.next_records(office, clear(office, search_limit))
 }
