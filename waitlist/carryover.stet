@@ -3,8 +3,8 @@ import ./reading { has_distinct_ids }
 import ./records { Records, Request, Student }
 import ./reports { Report, Schedule }
 import ./rules {
-  carried_positions, drop_of, carries_over_requests, current_choice_at, enrolls_as_reported,
-  is_fallback, is_waiting, keeps_every_offer, lists_every_student, share_a_group,
+  carried_positions, carries_over_requests, current_choice_at, drop_of, enrolls_as_reported,
+  is_fallback, is_waiting, keeps_every_offer, lists_every_student,
 }
 
 pub fn next_records(office: Records, report: Report) -> Records {

@@ -1,5 +1,5 @@
-// The words that `clear`'s claims are written in. They speak only of the office's records and of
-// ids, and call none of the code that they judge. A schedule is a list of section ids.
+// The words that the library's claims are written in. They speak only of the office's records and
+// of ids, and call none of the code that they judge. A schedule is a list of section ids.
 import ./records { Records, Request, Section, Student }
 import ./reports { Grant, NotNeeded, Report, Step }
 import ./timetable { coincide }

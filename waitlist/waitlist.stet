@@ -15,8 +15,8 @@ import ./reading { has_distinct_ids }
 import ./records
 import ./reports
 import ./rules {
-  carries_over_requests, enrolls_as_reported, keeps_every_offer, accounts_for_every_request,
-  are_allowed, harms_no_schedule, have_places, lists_every_student, lists_the_overfull,
+  accounts_for_every_request, are_allowed, carries_over_requests, enrolls_as_reported,
+  harms_no_schedule, have_places, keeps_every_offer, lists_every_student, lists_the_overfull,
   lists_what_is_needed, overfills_nothing, spells_majors_one_way,
 }
 import ./term { Term }
@@ -90,7 +90,8 @@ pub fn clear(office: Records, search_limit: Size = default_search_limit) -> Repo
 }
 
 // Clears the waitlists just as `clear` does, and returns the records for the next run. Everyone is
-// enrolled in their new schedule, and the requests that are finished with are left out.
+// enrolled in their new schedule, and the requests that are finished with are left out. A
+// fallback's request isn't finished with while a better choice in its group waits.
 pub fn tomorrow(office: Records, search_limit: Size = default_search_limit) -> Records
     fails InvalidRecords {
   // The sections and the students are unchanged, but for the schedules that the report gives.
