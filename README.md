@@ -131,6 +131,67 @@ Groups keep more requests in play, so the search has more to do. With each stude
 the crowded university of 10,000 has 1,862 grants and 42 undecided requests, and takes two or three
 times as long.
 
+## Tomorrow's records
+`--tomorrow` clears the waitlists just as the same command would without it, and prints the records
+for the next run in place of the report. They're one line of JSON, with or without `--json`. Each
+student is enrolled in their new schedule. Every request that's still waiting is carried over unchanged,
+whatever its reason, and those that are finished with are left out.
+
+On Monday, ann settles for POETRY, and bo takes the place that she leaves in GYM:
+
+    tmp/main examples/monday.json
+    tmp/main examples/monday.json --tomorrow > tmp/tuesday.json
+
+```text
+Granted
+  #2 ann gets POETRY, drops GYM
+  #3 bo gets GYM
+
+Schedules
+  ann: POETRY (3 credits)
+  bo: GYM (3 credits)
+
+Still waiting
+  #1 ann for FILM: FILM is full
+  #4 bo for POETRY: POETRY is full
+```
+
+tmp/tuesday.json has the new enrollments, and these requests:
+
+```json
+{"student":"ann","add":"FILM","rank":1,"drop":["GYM"],"labs":[],"group":"elective"},
+{"student":"ann","add":"POETRY","rank":1,"drop":["GYM"],"labs":[],"group":"elective"},
+{"student":"bo","add":"POETRY","rank":3,"drop":[],"labs":[]}
+```
+
+On Tuesday, the office raises FILM's capacity to 1 in that file, and runs it. Requests are numbered
+by their new positions, and Wednesday's records have none left.
+
+    tmp/main tmp/tuesday.json
+    tmp/main tmp/tuesday.json --tomorrow > tmp/wednesday.json
+
+```text
+Granted
+  #1 ann gets FILM, drops POETRY
+  #3 bo gets POETRY
+
+Schedules
+  ann: FILM (3 credits)
+  bo: GYM, POETRY (6 credits)
+
+Still waiting
+  none
+
+No longer needed
+  #2 ann for POETRY: has FILM
+```
+
+**A fallback's request stays while a better choice waits,** as ann's for POETRY did. It's listed as no
+longer needed, but don't delete it, since it's what makes POETRY the class that she gives up for FILM.
+
+Give a day's two commands the same `--search-limit`, or their schedules may differ. Write to a new
+file, since the shell empties the one after `>` before the command reads anything.
+
 NOTES.md has the finer rules.
 
 ## The library
@@ -147,6 +208,9 @@ fn main() {
   }
 }
 ```
+
+`waitlist.tomorrow(office)` returns the next run's `Records`, and `json.encode` writes them as the
+command does. Like `clear`, it takes a search limit too.
 
 ## What's proved, and what isn't
 The search only proposes steps. Every one goes through waitlist/roll.stet, which checks it at run
@@ -178,9 +242,15 @@ These are proved of the report too:
 - There's none if a student's major and a reserved one differ only in the case of A to Z or in outer
   spaces.
 
-**Where the proofs stop.** They begin at a `Records` value and end at a `Report` value, so reading
-JSON and printing are only tested. They say nothing of a call that refuses the records, panics or
-never ends, and a program that granted nothing would satisfy them.
+These are proved of `waitlist.tomorrow`, beside the report for the same records and search limit:
+- Sections are unchanged, and so are students, except that each has just the report's schedule.
+- Every waiting request is carried over unchanged, in the order of the records. The only others are
+  the fallbacks' requests that NOTES.md describes.
+- A waiting request offers the same classes in tomorrow's records as it did at the end of today's run.
+
+**Where the proofs stop.** They begin at a `Records` value and end at a `Report` or the next
+`Records`, so reading and writing JSON and printing are only tested. They say nothing of a call that
+refuses the records, panics or never ends, and a program that granted nothing would satisfy them.
 
 **Checked at run time, with no proof:** no request is reported as waiting while it has an open place.
 That includes a better choice for someone who has a fallback.
@@ -198,9 +268,13 @@ That includes a better choice for someone who has a fallback.
   since each request is a separate wish.
 - Each waiting request names the right student and section, and its reasons are true.
 - The requests that wait, and those that are no longer needed, are in order of rank.
+- Tomorrow's records are accepted. If they're run as they are, and no request was undecided, nothing is
+  granted, and the same requests wait in the same order for the same reasons.
 
 waitlist/audit.tests replays the reports for thousands of small made-up colleges on a separate plain
 model, which tries every set of requests. It does that at the default search limit, and at limits so
 low that the search gives up. The scripts in test/ and slow/ replay every step for the largest
 inputs, and check the reasons and that no open place or two-way swap is missed. At that size nothing
 checks longer circles, fairness, the choice of lab, or who gets an open place first.
+
+waitlist/two_days.tests and test/large_tomorrow.py run small and large records for two days.
