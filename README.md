@@ -221,39 +221,47 @@ any search limit, and compare the report with the records in the words of waitli
   a place that's reserved for another major.
 - No section ends up over its capacity, unless it came in that way and hasn't grown.
 - No student gains a time clash, and everyone whose schedule changes is within their credit limit.
-- Nobody is given a second section of one course, apart from a lecture and its own lab.
+- Nobody is given a second section of one course, apart from a lecture and its own lab. Courses are
+  compared exactly, so `CS101` and `cs101` count as two.
 - No grant gives a student a lab if one of their lectures would then have another of its labs in
   their schedule.
 - Nobody is left with a lecture and no lab, or a lab and no lecture, unless they came in that way.
 - A grant gives its student the section that the request asked for, and at most one lab that it
   accepts.
-- A student loses a class only in a grant whose request offered it, or its lecture. That includes a
-  class gained earlier in the run. All that the request names goes, except perhaps a lab that it
-  accepts. If its group has a current choice, the request names that and nothing else.
-- A grant gives just one of its group's sections. If the student has any of them, it gives a better
-  one, and takes the best that they had and nothing else but its labs.
+- A student loses a class only at the moment that they get what they offered it for. That includes a
+  class gained earlier in the run. Offering a lecture offers its lab too.
+- A grant takes every class in its request's `drop`, or the group's current choice if there is one.
+  Only a lab that the request accepts for its new lecture may stay.
+- A request in a group gives just one of the group's sections. If the student has a current choice,
+  it gives a better one, and takes only the current choice and its lab.
 
 These are proved of the report too:
 - Its schedules are just what its steps make of those in the records, and their credits are true.
 - Each request is granted once, listed once as waiting, or listed once as no longer needed.
-- One that wasn't granted is no longer needed just when its student ends up with a choice that's at
-  least as good, and the entry names the best that they have.
-- It lists a section as overfull just when it is.
-- There's none if a student's major and a reserved one differ only in the case of A to Z or in outer
-  spaces.
+- A request that wasn't granted is listed as no longer needed if, and only if, its student ends up
+  with a choice that's at least as good. The entry names the best that they have.
+- The report lists all the sections that are over capacity, and no section that isn't.
+- There's no report if a student's major and a reserved one differ only in the case of A to Z or in
+  outer spaces.
 
 These are proved of `waitlist.tomorrow`, beside the report for the same records and search limit:
 - Sections are unchanged, and so are students, except that each has just the report's schedule.
 - Every waiting request is carried over unchanged, in the order of the records. The only others are
-  the fallbacks' requests that NOTES.md describes.
-- A waiting request offers the same classes in tomorrow's records as it did at the end of today's run.
+  requests for fallbacks that their students now have, as NOTES.md describes.
+- A waiting request starts tomorrow's run offering the same classes as it did at the end of today's.
 
 **Where the proofs stop.** They begin at a `Records` value and end at a `Report` or the next
 `Records`, so reading and writing JSON and printing are only tested. They say nothing of a call that
 refuses the records, panics or never ends, and a program that granted nothing would satisfy them.
 
-**Checked at run time, with no proof:** no request is reported as waiting while it has an open place.
-That includes a better choice for someone who has a fallback.
+**The rules on grants and groups are proved for one run, and not from day to day.** A fallback's request
+that's carried over can be granted again if the student gives that class up. A worse choice that's left
+out no longer counts as one of the group's, so a student who later gets it isn't moved up from it, and
+can lose their place in line for a better one. REVIEWS.md has an example of each.
+
+**Checked at run time, with no proof:** no request is reported as waiting while it suits its student and
+has an open place. That includes a better choice for someone who has a fallback. The check shares its
+code with the clearing, so it wouldn't notice a request that was wrongly judged not to suit.
 
 **Only tested:**
 - Other bad records are refused, the right mistake is named, and good records always get a report.
@@ -263,9 +271,11 @@ That includes a better choice for someone who has a fallback.
 - A circle doesn't give a student a lab in one grant, and in a later one a lecture that lists it with
   another of their labs.
 - A circle grants one request of a group at most.
-- Circles are fair, and a request has no circle unless it's marked as undecided. The exception is a
-  circle in which one student's requests fit their schedule only together, or only in a certain order,
-  since each request is a separate wish.
+- Circles are fair. Nobody is in one that works without them, or could be replaced there by a
+  better-ranked request for the same section.
+- No circle is missed for a waiting request, unless it's marked as undecided. Two kinds don't count.
+  In one, a student's requests fit their schedule only together, or only in a certain order. In the
+  other, more than one student would have to leave a section to let one in, as when it's overfull.
 - Each waiting request names the right student and section, and its reasons are true.
 - The requests that wait, and those that are no longer needed, are in order of rank.
 - Tomorrow's records are accepted. If they're run as they are, and no request was undecided, nothing is
