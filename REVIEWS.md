@@ -72,3 +72,104 @@ Each of these was seen. The program does as README.md, NOTES.md or a ticket says
    11 and another from 11 to 10 waits, though both have room.
 6. **Writing tomorrow's records over today's loses both.** `tmp/main f.json --tomorrow > f.json` leaves
    f.json empty. The shell does that, and README.md warns of it, but it's an easy slip in a daily job.
+
+## 2027-01-07, again, at 92884f4
+Two more bugs were found, both in circles whose lectures share labs. The one above is still there.
+
+### What was tried
+The first review had small colleges, so this one had middling ones, and looked at whole circles.
+- 15,000 colleges of 20 to 150 students, at search limits from 0 to 10,000, with 98,570 circles. Open
+  places went in order of rank, and no one member of a circle could be replaced. No circle of up to
+  eight had a spare member, and a bounded search for missed circles of up to five found none unmarked.
+- 3,000 colleges over five days of `--tomorrow`, with new places and withdrawals between them. Each
+  day's records were accepted, and if run unchanged kept their schedules, waiting order and reasons.
+- 3,000 colleges with their sections and students shuffled and their ranks scaled, which changed
+  nothing. Putting a renamed copy in the same file changed the schedules once, in the way of bug 2.
+- 26 large inputs, such as a circle of 20,000, a chain of 50,000 vacancies, groups of up to 20 and
+  88,000 requests with labs and reservations. The slowest took 17 s.
+- About 20 odd command lines and files, including a byte-order mark, UTF-16 and closed streams.
+
+### Bug 1: a circle moves students out of labs that they could all have kept
+Three students want each other's lectures. None asks for another lab.
+
+```json
+{"sections": [
+  {"id": "A", "credits": 3, "capacity": 1, "labs": ["L1", "L2"]},
+  {"id": "B", "credits": 3, "capacity": 1, "labs": ["L1", "L2"]},
+  {"id": "C", "credits": 3, "capacity": 1, "labs": ["L1", "L2"]},
+  {"id": "L1", "credits": 1, "capacity": 2},
+  {"id": "L2", "credits": 1, "capacity": 1}],
+ "students": [
+  {"id": "ann", "credit_limit": 18, "enrolled": ["A", "L1"]},
+  {"id": "bo", "credit_limit": 18, "enrolled": ["B", "L2"]},
+  {"id": "cy", "credit_limit": 18, "enrolled": ["C", "L1"]}],
+ "requests": [
+  {"student": "ann", "add": "B", "drop": ["A"], "rank": 1},
+  {"student": "bo", "add": "C", "drop": ["B"], "rank": 2},
+  {"student": "cy", "add": "A", "drop": ["C"], "rank": 3}]}
+```
+
+**The right answer** is that only the lectures change. NOTES.md says that someone who lists no labs
+keeps theirs "unless it clashes, the new lecture doesn't list it or their circle needs it". This circle
+doesn't need it: if bo lists `"labs": ["L2"]`, the program makes it with no change of lab.
+
+**The program** prints `#2 bo gets C and L1, drops B and L2` and `#3 cy gets A and L2, drops C and L1`.
+
+- If bo lists `["L2", "L1"]` and cy lists `["L1", "L2"]`, both get their second choice, though both
+  could have their first. README.md says that "a student gets the best lab that they can have".
+- It happens in a circle of two as well. Put bo's request in a group, and add A as his fallback, with
+  the same drop and rank. He swaps with ann, and then swaps both lecture and lab with cy.
+- It isn't rare where lectures share a few labs. In about 1,700 of the 64,140 circles above that had
+  a choice of lab, some members could have had better labs, and nobody a worse one. It wasn't seen in
+  the three inputs from test/university.py that were checked for it.
+
+### Bug 2: a circle goes to ranks 8 and 9, when one of the same size would serve ranks 2 and 3
+ann can get B through bo and cy, or through di and ed. Both pairs ask for C and A, and offer B and C.
+
+```json
+{"sections": [
+  {"id": "A", "credits": 3, "capacity": 1, "labs": ["L1", "L2", "L3", "L4"]},
+  {"id": "B", "credits": 3, "capacity": 2, "labs": ["L1", "L2", "L3", "L4"]},
+  {"id": "C", "credits": 3, "capacity": 2, "labs": ["L1", "L2", "L3", "L4"]},
+  {"id": "L1", "credits": 1, "capacity": 2},
+  {"id": "L2", "credits": 1, "capacity": 1},
+  {"id": "L3", "credits": 1, "capacity": 1},
+  {"id": "L4", "credits": 1, "capacity": 1}],
+ "students": [
+  {"id": "ann", "credit_limit": 18, "enrolled": ["A", "L1"]},
+  {"id": "bo", "credit_limit": 18, "enrolled": ["B", "L2"]},
+  {"id": "cy", "credit_limit": 18, "enrolled": ["C", "L3"]},
+  {"id": "di", "credit_limit": 18, "enrolled": ["B", "L4"]},
+  {"id": "ed", "credit_limit": 18, "enrolled": ["C", "L1"]}],
+ "requests": [
+  {"student": "ann", "add": "B", "drop": ["A"], "rank": 1},
+  {"student": "bo", "add": "C", "drop": ["B"], "labs": ["L3"], "rank": 2},
+  {"student": "cy", "add": "A", "drop": ["C"], "labs": ["L2"], "rank": 3},
+  {"student": "di", "add": "C", "drop": ["B"], "labs": ["L1"], "rank": 8},
+  {"student": "ed", "add": "A", "drop": ["C"], "labs": ["L4"], "rank": 9}]}
+```
+
+**The right answer** is the circle of #1, #2 and #3, which the program makes if #4 and #5 are removed.
+ann gets the same either way, and bo and cy are first in line for C and A. NOTES.md says that the lowest
+rank is served first, and lets a circle pass someone higher only "if they have nothing to give it".
+Its rule on replacing one member isn't broken, since bo and cy can only come in together.
+
+**The program** grants #1, #4 and #5. bo and cy wait, as "C is full" and "A is full", and neither is
+marked as undecided. di and ed win whichever pair has the better ranks.
+
+### For the owner to decide
+These were seen too, and are as README.md, NOTES.md or a ticket says.
+
+1. **Listing a fallback can cost a first choice that was open, with no circle involved.** A, B and C
+   share the lab L1, whose one place ann has with A. Her group is B at rank 3, or else ART at rank 1,
+   dropping A. bo asks for C at rank 2. B, C and ART are open. She gets ART, bo gets her lab, and she
+   waits for B. Without the fallback she gets B. README.md warns only that a fallback can cost a swap.
+2. **The lab that's picked for a student can cost them their next class.** ann asks for CHEM with any
+   lab, and for ART, both at rank 1. L1 and L2 are open, and only L1 clashes with ART. She's given L1,
+   and ART's last place goes to rank 9.
+3. **A student can keep a lab that they offered and don't need, while another waits for it.** ann has
+   BIO with L1 and CHEM with L2, and asks for SCI, dropping BIO and L1. If SCI lists `["L1", "L2"]`, she
+   keeps both labs, and bo waits for BIO as "L1 is full". If it lists `["L2", "L1"]`, he gets in.
+4. **The report's advice to raise `--search-limit` can cost minutes for nothing.** One course of 150
+   students took 0.1 s by default, and 113 s at 10,000,000, with 77 grants and nothing undecided both
+   times. README.md's crowded 10,000 took 65 s at 1,000,000, and its undecided rose from 3 to 22.
