@@ -875,3 +875,45 @@ test "blank names, odd ids and extreme numbers reach tomorrow unchanged" with sc
       == CommandResult { stdout: expected }
   })
 }
+
+test "a circle of lectures leaves everyone in the lab that they have" with scenarios {
+  (bo_labs, cy_labs) = each(("", ""), (`"L2", "L1"`, `"L1", "L2"`))
+  input = `
+    {"sections": [
+      {"id": "A", "credits": 3, "capacity": 1, "labs": ["L1", "L2"]},
+      {"id": "B", "credits": 3, "capacity": 1, "labs": ["L1", "L2"]},
+      {"id": "C", "credits": 3, "capacity": 1, "labs": ["L1", "L2"]},
+      {"id": "L1", "credits": 1, "capacity": 2}, {"id": "L2", "credits": 1, "capacity": 1}],
+     "students": [
+      {"id": "ann", "credit_limit": 18, "enrolled": ["A", "L1"]},
+      {"id": "bo", "credit_limit": 18, "enrolled": ["B", "L2"]},
+      {"id": "cy", "credit_limit": 18, "enrolled": ["C", "L1"]}],
+     "requests": [
+      {"student": "ann", "add": "B", "drop": ["A"], "rank": 1},
+      {"student": "bo", "add": "C", "drop": ["B"], "rank": 2, "labs": [BO_LABS]},
+      {"student": "cy", "add": "A", "drop": ["C"], "rank": 3, "labs": [CY_LABS]}]}
+    `
+    .replace("BO_LABS", bo_labs)
+    .replace("CY_LABS", cy_labs)
+
+  expected = """
+    Granted
+      A circle of 3, all at once:
+        #1 ann gets B, drops A
+        #2 bo gets C, drops B
+        #3 cy gets A, drops C
+
+    Schedules
+      ann: L1, B (4 credits)
+      bo: L2, C (4 credits)
+      cy: L1, A (4 credits)
+
+    Still waiting
+      none
+
+    """
+
+  with_tool(() => {
+    expect run_command("", input: input) == CommandResult { stdout: expected }
+  })
+}
