@@ -2,7 +2,7 @@
 import json
 import ./colleges {
   college, college_with_groups, college_with_overlapping_labs, college_with_ring,
-  college_with_shared_labs, college_with_tangle, with_groups,
+  college_with_rotation, college_with_shared_labs, college_with_tangle, with_groups,
 }
 import ./model { Campus, Offer }
 import ./reports { Grant, NotNeeded, Reason, Report, Waiting }
@@ -86,13 +86,26 @@ fn check_circle(campus: Campus, waiting: [Int], offers: [Offer]) {
   }
 }
 
-// Nobody in the step could have had a lab that they like better.
+// The step wouldn't work with labs that are better for someone in it, and worse for nobody.
 fn check_labs(campus: Campus, offers: [Offer]) {
-  for at, offer in offers {
-    for better in campus.better_offers(offer) {
-      expect not works_instead(campus, offers, at, better)
-    }
+  as_good = offers.map(
+    offer => campus.offers(offer.number).filter(each => not campus.better_offers(each).has(offer))
+  )
+
+  for other in one_of_each(as_good) {
+    is_better = offers.any(offer => campus.better_offers(offer).any(each => other.has(each)))
+    expect not (is_better and works(campus, other))
   }
+}
+
+// Every way to pick one offer from each list.
+fn one_of_each(lists: [List<Offer>]) -> List<List<Offer>> {
+  [first, ..] = lists else return [[]]
+  one_of_each(lists[1..]).flat_map(rest => first.map(offer => [offer] + rest))
+}
+
+fn works(campus: Campus, offers: [Offer]) -> Bool {
+  campus.go_together(offers) and campus.after(offers) is not none
 }
 
 // Someone who has a section of the grant's group only exchanges it, and its labs, for a better one.
@@ -116,7 +129,7 @@ fn check_not_needed(campus: Campus, entry: NotNeeded) {
 fn works_instead(campus: Campus, offers: [Offer], at: Size, other: Offer) -> Bool {
   var changed = copy offers
   changed[at] = other
-  campus.go_together(changed) and campus.after(changed) is not none
+  works(campus, changed)
 }
 
 // The offers that do exactly what the report says was done, each by itself and in its turn.
@@ -238,6 +251,27 @@ test "the made-up colleges give later choices of lab, and trade classes that wer
   }
 
   expect later_choices >= 10 and later_choices_in_circles >= 10 and traded_on >= 10
+}
+
+test "any rotation of lectures is cleared by the rules" (seed: u64) {
+  _ = audit(college_with_rotation(seed))
+}
+
+test "the made-up rotations have circles in which labs are kept, and ones in which they change" {
+  set_time_limit(120s)
+  var all_kept = 0, some_changed = 0
+  for seed in 0..1_000 {
+    for step in audit(college_with_rotation(u64(seed))).steps {
+      if step.grants.size < 3 { continue }
+      if step.grants.all(grant => grant.added.size == 1) {
+        all_kept += 1
+      } else {
+        some_changed += 1
+      }
+    }
+  }
+
+  expect all_kept >= 10 and some_changed >= 10
 }
 
 test "any college whose lectures' labs overlap is cleared by the rules" (seed: u64) {

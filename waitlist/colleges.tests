@@ -98,6 +98,44 @@ pub fn college_with_shared_labs(seed: u64) -> Records {
   Records { sections, students, requests }
 }
 
+// A college where each student wants the next of some full lectures, whose labs are shared and
+// nearly full. So one student's lab depends on the others'.
+pub fn college_with_rotation(seed: u64) -> Records {
+  var rng = random.new(seed), labs = names("a b c d")
+  labs.truncate(2 + rng.below(3))
+  lectures = copy names("p q r s t")[..3 + rng.below(3)]
+  var sections = (lectures + labs).map(id => Section { id, credits: 1, capacity: 0 })
+  for edit section in sections {
+    if labs.has(section.id) {
+      section.capacity = Int(rng.below(8) == 0)
+    } else {
+      rng.shuffle(edit labs)
+      section.labs = copy labs[Int(rng.below(4) == 0)..]
+    }
+  }
+
+  var students = List<Student>(), requests = List<Request>()
+  for at, held in lectures {
+    var student = Student { id: "in-{held}", major: majors[rng.below(3)], credit_limit: 15 }
+    enroll(edit rng, edit sections, edit student, held)
+    wanted = sections[(at + 1) % lectures.size]
+    var request = Request { student: student.id, add: wanted.id, rank: rng.below(5), drop: [held] }
+    if rng.below(2) == 0 {
+      request.labs = wanted.labs
+      rng.shuffle(edit request.labs)
+    }
+
+    students.push(student)
+    requests.push(request)
+  }
+
+  for edit section in sections {
+    if labs.has(section.id) and rng.below(6) == 0 { reserve_some(edit rng, edit section) }
+  }
+
+  Records { sections, students, requests }
+}
+
 // A college where each lecture lists one or two of the same few labs, so whether two labs go
 // together depends on which lectures a student has.
 pub fn college_with_overlapping_labs(seed: u64) -> Records {
