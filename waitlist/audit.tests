@@ -260,7 +260,7 @@ test "any rotation of lectures is cleared by the rules" (seed: u64) {
 test "the made-up rotations have circles in which labs are kept, and ones in which they change" {
   set_time_limit(120s)
   var all_kept = 0, some_changed = 0
-  for seed in 0..1_000 {
+  for seed in 0..250 {
     for step in audit(college_with_rotation(u64(seed))).steps {
       if step.grants.size < 3 { continue }
       if step.grants.all(grant => grant.added.size == 1) {

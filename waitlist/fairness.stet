@@ -2,6 +2,7 @@
 import ./board { Board }
 import ./reach { Giver }
 import ./search { Search }
+import ./substitution { Substitute, with_substitutes }
 import ./term { SectionId }
 import ./trial { Pick, move_of, picks_for, works }
 
@@ -10,11 +11,13 @@ import ./trial { Pick, move_of, picks_for, works }
 const least_limit = 10_000
 
 // Returns a circle in which everyone is needed, and nobody could be replaced by a request that's
-// ahead of theirs for the same section.
+// ahead of theirs for the same section. Nobody could have a better lab unless another had a worse.
 pub fn make_fair(board: Board, take picks: List<Pick>, max_dead_ends: Size) -> List<Pick> {
   limit = max(max_dead_ends, least_limit)
   loop {
-    better = smaller_circle(board, picks, limit) else with_better_member(board, picks)
+    better = smaller_circle(board, picks, limit)
+      else with_better_member(board, picks)
+      else with_better_labs(board, picks, limit)
     picks = better else return picks
   }
 }
@@ -64,4 +67,22 @@ fn with_better_member(board: Board, picks: [Pick]) -> List<Pick>? {
   }
 
   none
+}
+
+// The circle with labs that are better for some of its members, and worse for none.
+fn with_better_labs(board: Board, picks: [Pick], max_dead_ends: Size) -> List<Pick>? {
+  substitutes = picks.map(
+    member => picks_for(board, member.request)
+      .filter(pick => pick != member and lab_rank(board, pick) <= lab_rank(board, member))
+      .map(pick => Substitute { pick, is_better: lab_rank(board, pick) < lab_rank(board, member) })
+  )
+
+  with_substitutes(board, picks, substitutes, max_dead_ends)
+}
+
+// The lower, the better. Someone who lists no labs only prefers those that they have.
+fn lab_rank(board: Board, pick: Pick) -> Int {
+  if not board.roll.now.term.requests[pick.request].takes_any_lab { return pick.option }
+  move = move_of(board, pick)
+  Int(move.choice.lab is some(lab) and move.adds.has(lab))
 }

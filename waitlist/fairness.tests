@@ -1,4 +1,4 @@
-import ./fixtures { request, section, student }
+import ./fixtures { names, request, section, student }
 import ./records { Records }
 import ./term { Term }
 
@@ -26,4 +26,46 @@ test "someone who only takes a place that's left over isn't part of the circle" 
 
 test "of two students who offer the same swap, the better-ranked one gets it" {
   expect fair([3, 2]) == [1, 3]
+}
+
+// ann, bo and cy rotate three lectures, and the labs a, b and c have one place each. They start in
+// `held` and list `listed`. Returns the labs that they get, from a circle that gave them `given`.
+fn fair_labs(held: Str, listed: [Str], given: Str) -> Text {
+  who = names("ann bo cy")
+  lectures = names("x y z")
+  board = Board.of(Term.of(Records {
+    sections: lectures.map(id => section(id, 1, labs: "a b c"))
+      + names("a b c").map(id => section(id, 1)),
+    students: List.filled_by(3, at => student(who[at], "{lectures[at]} {names(held)[at]}")),
+    requests: List.filled_by(
+      3,
+      at => request(who[at], lectures[(at + 1) % 3], lectures[at], labs: listed[at]),
+    ),
+  }))
+
+  picks = List.filled_by(3, at => {
+    picks_for(board, at).first_where(pick => lab_of(board, pick) == names(given)[at])
+      else panic("they wouldn't take that lab")
+  })
+
+  expect works(board, picks)
+  make_fair(board, picks, 100).map(pick => lab_of(board, pick)).join(" ")
+}
+
+fn lab_of(board: Board, pick: Pick) -> Text {
+  board.roll.now.term.sections[move_of(board, pick).choice.lab else panic("it has no lab")].name
+}
+
+test "labs go round a circle if that suits everyone better" {
+  expect fair_labs("a b c", ["", "", ""], each("b c a", "c a b", "a c b")) == "a b c"
+  expect fair_labs("a b c", ["c b", "a c", "b a"], "b c a") == "c a b"
+}
+
+test "someone who lists no labs gives up a new one for another, so that a member does better" {
+  expect fair_labs("a b c", ["a b", "c", ""], "b c a") == "a c b"
+}
+
+test "nobody gets a worse lab so that another member can have a better one" {
+  expect fair_labs("a b c", ["b a", "b a", "c"], "a b c") == "a b c"
+  expect fair_labs("a b c", ["b a", "", "c"], "a b c") == "a b c"
 }

@@ -88,7 +88,7 @@ fn Trial.count_in(edit self, board: Board, section: SectionId, major: Major, stu
 
 // Whether a move still suits its student after their earlier ones, and still does the same thing.
 // A second request of one group never does, since the first changes the current choice.
-fn can_follow(board: Board, earlier: [Pick], pick: Pick) -> Bool {
+pub fn can_follow(board: Board, earlier: [Pick], pick: Pick) -> Bool {
   if earlier.is_empty() { return true }
   if earlier.any(each => each.request == pick.request) { return false }
 
