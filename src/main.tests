@@ -917,3 +917,50 @@ test "a circle of lectures leaves everyone in the lab that they have" with scena
     expect run_command("", input: input) == CommandResult { stdout: expected }
   })
 }
+
+test "a circle goes to the better-ranked pair, though neither could come in alone" with scenarios {
+  input = `
+    {"sections": [
+      {"id": "A", "credits": 3, "capacity": 1, "labs": ["L1", "L2", "L3", "L4"]},
+      {"id": "B", "credits": 3, "capacity": 2, "labs": ["L1", "L2", "L3", "L4"]},
+      {"id": "C", "credits": 3, "capacity": 2, "labs": ["L1", "L2", "L3", "L4"]},
+      {"id": "L1", "credits": 1, "capacity": 2}, {"id": "L2", "credits": 1, "capacity": 1},
+      {"id": "L3", "credits": 1, "capacity": 1}, {"id": "L4", "credits": 1, "capacity": 1}],
+     "students": [
+      {"id": "ann", "credit_limit": 18, "enrolled": ["A", "L1"]},
+      {"id": "bo", "credit_limit": 18, "enrolled": ["B", "L2"]},
+      {"id": "cy", "credit_limit": 18, "enrolled": ["C", "L3"]},
+      {"id": "di", "credit_limit": 18, "enrolled": ["B", "L4"]},
+      {"id": "ed", "credit_limit": 18, "enrolled": ["C", "L1"]}],
+     "requests": [
+      {"student": "ann", "add": "B", "drop": ["A"], "rank": 1},
+      {"student": "bo", "add": "C", "drop": ["B"], "labs": ["L3"], "rank": 2},
+      {"student": "cy", "add": "A", "drop": ["C"], "labs": ["L2"], "rank": 3},
+      {"student": "di", "add": "C", "drop": ["B"], "labs": ["L1"], "rank": 8},
+      {"student": "ed", "add": "A", "drop": ["C"], "labs": ["L4"], "rank": 9}]}
+    `
+
+  expected = """
+    Granted
+      A circle of 3, all at once:
+        #1 ann gets B, drops A
+        #2 bo gets C and L3, drops B and L2
+        #3 cy gets A and L2, drops C and L3
+
+    Schedules
+      ann: L1, B (4 credits)
+      bo: C, L3 (4 credits)
+      cy: A, L2 (4 credits)
+      di: B, L4 (4 credits)
+      ed: C, L1 (4 credits)
+
+    Still waiting
+      #4 di for C: C is full
+      #5 ed for A: A is full
+
+    """
+
+  with_tool(() => {
+    expect run_command("", input: input) == CommandResult { stdout: expected }
+  })
+}
