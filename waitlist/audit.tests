@@ -2,7 +2,8 @@
 import json
 import ./colleges {
   college, college_with_groups, college_with_overlapping_labs, college_with_ring,
-  college_with_rotation, college_with_shared_labs, college_with_tangle, with_groups,
+  college_with_rotation, college_with_shared_labs, college_with_tangle, college_with_teams,
+  with_groups,
 }
 import ./model { Campus, Offer }
 import ./reports { Grant, NotNeeded, Reason, Report, Waiting }
@@ -26,7 +27,8 @@ fn audit_with_limit(office: Records, search_limit: Size) -> Report {
     // A circle is only sought once no open place can be filled.
     alone = if offers.size == 1 { offers.map(offer => offer.number) } else { [] }
     expect alone == first_with_a_place(campus, waiting)
-    if offers.size > 1 { check_circle(campus, waiting, offers) }
+    if offers.size > 1 { check_circle(campus, offers) }
+    check_ranks(campus, waiting, offers)
     check_labs(campus, offers)
     for grant in step.grants { check_group(campus, grant) }
     campus = campus.after(offers) else panic("a step breaks a rule")
@@ -72,18 +74,28 @@ fn grantable_sets(campus: Campus, offers: [Offer], chosen: [Offer]) -> List<Set<
     + grantable_sets(campus, offers.filter(each => each.number != offer.number), chosen + [offer])
 }
 
-// No part of a circle works without the rest, and nobody in it took the turn of someone ahead.
-fn check_circle(campus: Campus, waiting: [Int], offers: [Offer]) {
+// No part of a circle works without the rest.
+fn check_circle(campus: Campus, offers: [Offer]) {
   numbers = offers.map(offer => offer.number)
-  for at, member in numbers {
+  for member in numbers {
     rest = numbers.filter(each => each != member).flat_map(number => campus.offers(number))
     expect grantable_sets(campus, rest, []).is_empty()
-    for rival in waiting {
-      if numbers.has(rival) or campus.is_ahead(member, rival) { continue }
-      if campus.request(rival).add != campus.request(member).add { continue }
-      for offer in campus.offers(rival) { expect not works_instead(campus, offers, at, offer) }
-    }
   }
+}
+
+// The step wouldn't work with any of its members replaced, each by a request that's ahead of theirs
+// for the same section.
+fn check_ranks(campus: Campus, waiting: [Int], offers: [Offer]) {
+  contenders = offers.map(offer => {
+    rivals = waiting.filter(
+      rival => campus.is_ahead(rival, offer.number)
+        and campus.request(rival).add == campus.request(offer.number).add
+    )
+
+    [offer] + rivals.flat_map(rival => campus.offers(rival))
+  })
+
+  for other in one_of_each(contenders) { expect other == offers or not works(campus, other) }
 }
 
 // The step wouldn't work with labs that are better for someone in it, and worse for nobody.
@@ -124,12 +136,6 @@ fn check_not_needed(campus: Campus, entry: NotNeeded) {
   request = campus.request(entry.request)
   expect entry.student == request.student and entry.section == request.add
   expect entry.held == campus.request(campus.held_in_group(entry.request)[0]).add
-}
-
-fn works_instead(campus: Campus, offers: [Offer], at: Size, other: Offer) -> Bool {
-  var changed = copy offers
-  changed[at] = other
-  works(campus, changed)
 }
 
 // The offers that do exactly what the report says was done, each by itself and in its turn.
@@ -272,6 +278,23 @@ test "the made-up rotations have circles in which labs are kept, and ones in whi
   }
 
   expect all_kept >= 10 and some_changed >= 10
+}
+
+test "any college where teams compete for a circle is cleared by the rules" (seed: u64) {
+  _ = audit(college_with_teams(seed))
+}
+
+test "the made-up teams win circles, and lose them" {
+  set_time_limit(120s)
+  var winners = List<Text>()
+  for seed in 0..250 {
+    for step in audit(college_with_teams(u64(seed))).steps {
+      teams = step.grants.filter_map(grant => grant.student.cut('-').1)
+      if teams.size > 1 and Set.of(teams).size == 1 { winners.push(teams[0]) }
+    }
+  }
+
+  for team in ["red", "blue"] { expect winners.count(each => each == team) >= 10 }
 }
 
 test "any college whose lectures' labs overlap is cleared by the rules" (seed: u64) {

@@ -136,6 +136,45 @@ pub fn college_with_rotation(seed: u64) -> Records {
   Records { sections, students, requests }
 }
 
+// A college where ann needs others to complete a rotation of lectures, and two teams could. Each
+// team's members mostly want one another's labs, so they can't be replaced one at a time.
+pub fn college_with_teams(seed: u64) -> Records {
+  var rng = random.new(seed)
+  lectures = copy names("p q r s")[..3 + rng.below(2)]
+  labs = names("a b c d e")
+  var sections = lectures.map(id => Section { id, credits: 1, capacity: 0, labs })
+    + labs.map(id => Section { id, credits: 1, capacity: Int(rng.below(12) == 0) })
+
+  var students: List<Student> = [Student { id: "ann", credit_limit: 15 }]
+  enroll(edit rng, edit sections, edit students[0], "p")
+  var requests: List<Request> = [Request { student: "ann", add: "q", rank: 0, drop: ["p"] }]
+  for team in names("red blue") {
+    var held = copy labs
+    rng.shuffle(edit held)
+    held.truncate(lectures.size - 1)
+    for at, lecture in lectures[1..] {
+      id = "{lecture}-{team}"
+      var student = Student { id, major: majors[rng.below(3)], credit_limit: 15 }
+      enroll(edit rng, edit sections, edit student, held[at])
+      student.enrolled.push(lecture)
+      sections[at + 1].capacity += 1
+      students.push(student)
+
+      add = lectures[(at + 2) % lectures.size]
+      var request = Request { student: id, add, rank: rng.below(5), drop: [lecture] }
+      request.labs = [held[(at + 1) % held.size]]
+      if rng.below(4) == 0 { request.labs.push_unique(any_of(edit rng, labs)) }
+      requests.push(request)
+    }
+  }
+
+  for edit section in sections {
+    if rng.below(12) == 0 { reserve_some(edit rng, edit section) }
+  }
+
+  Records { sections, students, requests }
+}
+
 // A college where each lecture lists one or two of the same few labs, so whether two labs go
 // together depends on which lectures a student has.
 pub fn college_with_overlapping_labs(seed: u64) -> Records {
