@@ -23,6 +23,7 @@
 17. Tomorrow's records are always accepted, and give me just the schedule that today's report does.
 18. If I'm still waiting, I keep my place in line.
 19. Within the limit on its checks, no circle would work with labs that are better for some member and worse for none. Someone who lists labs prefers them in that order. Someone who lists none prefers a lab that they have, and likes the others equally.
+20. Within that limit, no circle would work with several members replaced together, each by a request that's ahead of theirs for the same section, and the rest unchanged.
 
 ## Other rules
 - There's one rank across all waitlists. The lowest is served first, and a tie goes to the request that's listed first.

@@ -30,7 +30,7 @@ assert [len(step["grants"]) for step in report["steps"]] == [50_000]
 
 # Here the search gives up on some requests. README.md says how many to expect.
 crowded = crowded_university(10_000, 300)
-for options, most_undecided in [([], 10), (["--search-limit", "100"], 200),
+for options, most_undecided in [([], 70), (["--search-limit", "100"], 250),
                                 (["--search-limit", "0"], 1_200)]:
     report = clear("a crowded university", crowded, options, most_undecided)
     assert sum(len(step["grants"]) > 1 for step in report["steps"]) > 300

@@ -6,17 +6,19 @@ import ./substitution { Substitute, with_substitutes }
 import ./term { SectionId }
 import ./trial { Pick, move_of, picks_for, works }
 
-// Someone who lowers the search limit accepts fewer circles, and not unfair ones. This search is
-// only among one circle's members, so it can afford a high limit anyway.
+// Someone who lowers the search limit accepts fewer circles, and not unfair ones. These searches
+// are only among one circle's members and their rivals, so they can afford a high limit anyway.
 const least_limit = 10_000
 
-// Returns a circle in which everyone is needed, and nobody could be replaced by a request that's
-// ahead of theirs for the same section. Nobody could have a better lab unless another had a worse.
+// Returns a circle in which everyone is needed, and no members could be replaced by requests that
+// are ahead of theirs for the same sections. Nobody could have a better lab unless another had a
+// worse one. Only the check on one member at a time never gives up.
 pub fn make_fair(board: Board, take picks: List<Pick>, max_dead_ends: Size) -> List<Pick> {
   limit = max(max_dead_ends, least_limit)
   loop {
     better = smaller_circle(board, picks, limit)
       else with_better_member(board, picks)
+      else with_better_members(board, picks, limit)
       else with_better_labs(board, picks, limit)
     picks = better else return picks
   }
@@ -67,6 +69,24 @@ fn with_better_member(board: Board, picks: [Pick]) -> List<Pick>? {
   }
 
   none
+}
+
+// The circle with several members replaced, each by a better-ranked request for the same section.
+fn with_better_members(board: Board, picks: [Pick], max_dead_ends: Size) -> List<Pick>? {
+  requests = board.roll.now.term.requests
+  substitutes = picks.map(member => {
+    section = requests[member.request].section
+    var ahead = List<Substitute>()
+    for rival in board.waitlists[section] {
+      if rival == member.request { break }
+      if requests[rival].section != section { continue }
+      for pick in picks_for(board, rival) { ahead.push(Substitute { pick, is_better: true }) }
+    }
+
+    ahead
+  })
+
+  with_substitutes(board, picks, substitutes, max_dead_ends)
 }
 
 // The circle with labs that are better for some of its members, and worse for none.

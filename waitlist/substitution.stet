@@ -106,8 +106,18 @@ fn Substitution.improve(edit self, board: Board, start: Size, max_dead_ends: Siz
     flaws.retain(flaw => @lineup.has(board, flaw))
 
     // All of the flaws have to be mended, so the one with the fewest remedies fails soonest.
-    fewest = flaws.map(flaw => @remedies(board, flaw)).min_by(each => each.size) else return true
-    forks.push(Fork { untried: fewest.reversed(), flaws })
+    remedies = flaws.map(flaw => @remedies(board, flaw))
+    worst = remedies.find_min_by(each => each.size) else return true
+    if not remedies[worst].is_empty() {
+      forks.push(Fork { untried: remedies[worst].reversed(), flaws })
+    } else if flaws[worst] is :no_place(need) and substitute is some(failed) {
+      // A request with many labs would otherwise fail for want of this place once with each.
+      fork.untried.retain(
+        other => not (other.at == at
+          and other.substitute is some(each)
+          and do_the_same(board, need.section, failed.pick, each.pick))
+      )
+    }
   }
 
   false
