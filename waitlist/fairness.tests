@@ -69,3 +69,25 @@ test "nobody gets a worse lab so that another member can have a better one" {
   expect fair_labs("a b c", ["b a", "b a", "c"], "a b c") == "a b c"
   expect fair_labs("a b c", ["b a", "", "c"], "a b c") == "a b c"
 }
+
+test "a long circle gets its better labs, whether they go round pairs or all of it" {
+  count = 200
+  ring = each(2, count)
+  next_lab = List.filled_by(count, n => "L{n / ring * ring + (n + 1) % ring}")
+  board = Board.of(Term.of(Records {
+    sections: List.filled_by(count, n => {
+      var labs = names("L{n} L{(n + count - 1) % count}")
+      labs.push_unique(next_lab[(n + count - 1) % count])
+      section("S{n}", 1, labs: labs.join(" "))
+    }) + List.filled_by(count, n => section("L{n}", 1)),
+    students: List.filled_by(count, n => student("U{n}", "S{n} L{n}")),
+    requests: List.filled_by(
+      count,
+      n => request("U{n}", "S{(n + 1) % count}", "S{n}", labs: "{next_lab[n]} L{n}"),
+    ),
+  }))
+
+  picks = List.filled_by(count, id => Pick { request: id, option: 1 })
+  expect works(board, picks)
+  expect make_fair(board, picks, 100).map(pick => lab_of(board, pick)) == next_lab
+}
