@@ -122,3 +122,22 @@ test "a request isn't kept for a blank group, another group or another student's
 
   expect carried(office) == ["x"]
 }
+
+test "a student isn't put back in a fallback that they trade away or are withdrawn from" {
+  var next = tomorrow(Records {
+    sections: [section("x", 0), section("y", 1), section("z", 0)],
+    students: [student("ann"), student("bo")],
+    requests: [
+      request("ann", "x", group: "g"),
+      request("ann", "y", group: "g"),
+      request("ann", "z", "y", rank: 2),
+      request("bo", "y", rank: 3),
+    ],
+  })
+
+  expect next.students.map(each => each.enrolled) == [["y"], []]
+  is_withdrawn = each(false, true)
+  if is_withdrawn { next.students[0].enrolled.clear() } else { next.sections[2].capacity = 1 }
+  expect clear(next).schedules.map(each => each.sections)
+    == [names(if is_withdrawn { "" } else { "z" }), ["y"]]
+}
