@@ -302,6 +302,19 @@ pub fn with_groups(take office: Records, seed: u64) -> Records {
   office
 }
 
+// Several kinds of college, with and without groups.
+pub fn colleges_for(seed: u64) -> List<Records> {
+  offices: List<Records> = [
+    college(seed),
+    college_with_ring(seed),
+    college_with_shared_labs(seed),
+    college_with_overlapping_labs(seed),
+    college_with_tangle(seed),
+  ]
+
+  offices + offices.map(office => with_groups(office, seed)) + [college_with_groups(seed)]
+}
+
 // Puts a student in a section and one of its labs, adding a place to each.
 fn enroll(edit rng: Rng, edit sections: List<Section>, edit student: Student, id: Text) {
   if student.enrolled.has(id) { return }

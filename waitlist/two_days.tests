@@ -1,10 +1,7 @@
 // Runs each made-up college for two days, and checks that nobody loses anything overnight.
 import json
 import random
-import ./colleges {
-  college, college_with_groups, college_with_overlapping_labs, college_with_ring,
-  college_with_shared_labs, college_with_tangle, with_groups,
-}
+import ./colleges { college_with_groups, colleges_for }
 import ./model { Campus }
 import ./reports { Reason }
 import ./waitlist { Records, Report, Request, clear, default_search_limit, tomorrow }
@@ -78,18 +75,6 @@ fn with_more_places(take office: Records, seed: u64) -> Records {
   var rng = random.new(seed +% 2)
   for edit section in office.sections { section.capacity += rng.below(2) }
   office
-}
-
-fn colleges_for(seed: u64) -> List<Records> {
-  offices: List<Records> = [
-    college(seed),
-    college_with_ring(seed),
-    college_with_shared_labs(seed),
-    college_with_overlapping_labs(seed),
-    college_with_tangle(seed),
-  ]
-
-  offices + offices.map(office => with_groups(office, seed)) + [college_with_groups(seed)]
 }
 
 test "nobody in any college loses anything overnight" (seed: u64) {
