@@ -1,7 +1,7 @@
 # Notes
 
 ## Open questions about the spec
-1. Is the request for a student's current choice "finished with" while they wait for a better one? It's taken not to be, so it's carried over to tomorrow. It's all that ties their fallback to the group, so without it they'd be given a second section, pay the group's `drop` again, or never move up, against rules 11 to 13 and 18. The cost is that it's listed as no longer needed each day. And the records can't say that it was once granted, so if the student trades that section away on a later day, it can be granted again.
+None.
 
 ## Rules that must always hold
 1. Nobody is let into a section that would then be over its capacity.
@@ -16,10 +16,10 @@
 10. Records in which a student's major and a reserved one differ only in case or outer spaces never get a report.
 11. For as long as I have one of a group's sections, that group only ever exchanges it for a better one. It never gives me a second, or takes my drop again.
 12. Moving up takes my fallback only as it gives me the better choice.
-13. I'm never left with a fallback while a better choice has an open place that I could take, unless that choice was already granted in the run.
-14. Each request is granted once, waiting, or no longer needed, and only one of these.
+13. I'm never left with a fallback while a better choice has an open place that I could take, unless that choice was already granted, in the run or before it.
+14. Each request is granted once, waiting, or no longer needed, and only one of these. One that's marked as granted is none of them.
 15. If a request outside a group trades away the last of its sections that I have, the group starts again. It may then give me a worse section than the one that I traded, and take its `drop` if I have that class.
-16. A request in a group isn't granted a second time in a run. If I get X, trade it away and then get my fallback, I'm not moved back to X, even if it's open.
+16. A request is granted once at most, however many days it's carried over. If I get X, trade it away and then get my fallback, I'm not moved back to X, even if it's open.
 17. Tomorrow's records are always accepted, and give me just the schedule that today's report does.
 18. If I'm still waiting, I keep my place in line.
 19. Within the limit on its checks, no circle would work with labs that are better for some member and worse for none. Someone who lists labs prefers them in that order. Someone who lists none prefers a lab that they have, and likes the others equally.

@@ -964,3 +964,45 @@ test "a circle goes to the better-ranked pair, though neither could come in alon
     expect run_command("", input: input) == CommandResult { stdout: expected }
   })
 }
+
+// On Monday, ann was given Y.
+fn tuesday(places_in_z: Size) -> Text {
+  one_line(`
+    {"sections":[
+      {"id":"X","credits":3.00,"capacity":0,"meetings":[],"reserved":{},"labs":[]},
+      {"id":"Y","credits":3.00,"capacity":1,"meetings":[],"reserved":{},"labs":[]},
+      {"id":"W","credits":3.00,"capacity":0,"meetings":[],"reserved":{},"labs":[]},
+      {"id":"Z","credits":3.00,"capacity":PLACES,"meetings":[],"reserved":{},"labs":[]}],
+     "students":[
+      {"id":"ann","credit_limit":18.00,"enrolled":["Y"]},
+      {"id":"bo","credit_limit":18.00,"enrolled":[]}],
+     "requests":[
+      {"student":"ann","add":"X","rank":1,"drop":[],"labs":[],"group":"g"},
+      {"student":"ann","add":"Y","rank":1,"drop":[],"labs":[],"group":"g","granted":true},
+      {"student":"ann","add":"W","rank":1,"drop":[],"labs":[],"group":"g"},
+      {"student":"ann","add":"Z","rank":2,"drop":["Y"],"labs":[]},
+      {"student":"bo","add":"Y","rank":3,"drop":[],"labs":[]}]}
+    `)
+    .replace("PLACES", "{places_in_z}")
+}
+
+test "a request that's marked as granted isn't granted again, or listed" with scenarios {
+  expected = """
+    Granted
+      #4 ann gets Z, drops Y
+      #5 bo gets Y
+
+    Schedules
+      ann: Z (3 credits)
+      bo: Y (3 credits)
+
+    Still waiting
+      #1 ann for X: X is full
+      #3 ann for W: W is full
+
+    """
+
+  with_tool(() => {
+    expect run_command("", input: tuesday(1)) == CommandResult { stdout: expected }
+  })
+}

@@ -23,7 +23,7 @@ def tomorrow(records, options):
     return written
 
 
-def two_days(name, records, options=(), most_undecided=0):
+def two_days(name, records, options=(), most_undecided=0, least_marked=0):
     """Returns both days' reports. No student here has two sections of a group."""
     today = clear(name, records, options, most_undecided)
     written = tomorrow(records, options)
@@ -36,8 +36,12 @@ def two_days(name, records, options=(), most_undecided=0):
     requests = dict(enumerate(records["requests"], start=1))
     waiting = {each["request"] for each in today["waiting"]}
     fallbacks = {(requests[number]["student"], campus.current_choice(requests[number])) for number in waiting}
-    assert written["requests"] == [{"drop": [], "labs": []} | request for number, request in requests.items()
-                                   if number in waiting or (request["student"], request["add"]) in fallbacks]
+    granted = {grant["request"] for step in today["steps"] for grant in step["grants"]}
+    assert written["requests"] == [
+        {"drop": [], "labs": []} | request | ({"granted": True} if number in granted else {})
+        for number, request in requests.items()
+        if number in waiting or (request["student"], request["add"]) in fallbacks]
+    assert sum("granted" in request for request in written["requests"]) >= least_marked
     return today, clear("  the next day", written, options, most_undecided)
 
 
@@ -51,8 +55,7 @@ assert_nothing_changes(*two_days("a large university", university(50_000, 50_000
 
 # The limit changes who gets what here, and leaves some requests undecided.
 crowded = with_groups(crowded_university(10_000, 300))
-_, next_day = two_days("a crowded university with groups", crowded, ["--search-limit", "100"], 220)
-assert len(next_day["not_needed"]) > 100
+two_days("a crowded university with groups", crowded, ["--search-limit", "100"], 220, least_marked=101)
 
 # The student has only the last of their choices, and waits for all of the others.
 count = 2_000

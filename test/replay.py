@@ -130,7 +130,8 @@ def clear(name, records, options=(), most_undecided=0, timeout=120):
 
 def check(records, report):
     campus = Campus(records)
-    requests = dict(enumerate(records["requests"], start=1))
+    requests = {number: request for number, request in enumerate(records["requests"], start=1)
+                if not request.get("granted")}
     for step in report["steps"]:
         check_step(campus, [(requests.pop(each["request"]), each) for each in step["grants"]])
 

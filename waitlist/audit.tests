@@ -3,7 +3,7 @@ import json
 import ./colleges {
   college, college_with_groups, college_with_overlapping_labs, college_with_ring,
   college_with_rotation, college_with_shared_labs, college_with_tangle, college_with_teams,
-  with_groups,
+  colleges_for, with_groups, with_marks,
 }
 import ./model { Campus, Offer }
 import ./reports { Grant, NotNeeded, Reason, Report, Waiting }
@@ -20,9 +20,11 @@ fn audit_with_limit(office: Records, search_limit: Size) -> Report {
   report = clear(office, search_limit)
   var campus = Campus.of(office)
   var waiting = List.filled_by(office.requests.size, at => at + 1)
+  waiting.retain(number => campus.request(number).granted != true)
   waiting.sort_with((a, b) => campus.is_ahead(a, b))
   for step in report.steps {
     offers = offers_for(campus, step.grants)
+    expect offers.all(offer => waiting.has(offer.number))
 
     // A circle is only sought once no open place can be filled.
     alone = if offers.size == 1 { offers.map(offer => offer.number) } else { [] }
@@ -341,6 +343,10 @@ test "the other kinds of college are cleared by the rules when they have groups"
   ]
 
   for office in offices { _ = audit(with_groups(office, seed)) }
+}
+
+test "any college is cleared by the rules when some requests were granted before" (seed: u64) {
+  for office in colleges_for(seed) { _ = audit(with_marks(office, seed)) }
 }
 
 // bo holds both of bio's labs, and an earlier grant in the circle takes one of them.

@@ -4,7 +4,7 @@ import ./records { Records, Request, Student }
 import ./reports { Report, Schedule }
 import ./rules {
   carried_positions, carries_over_requests, current_choice_at, drop_of, enrolls_as_reported,
-  is_fallback, is_waiting, keeps_every_offer, lists_every_student,
+  is_carried_from, is_fallback, is_waiting, keeps_every_offer, lists_every_student,
 }
 
 pub fn next_records(office: Records, report: Report) -> Records {
@@ -21,14 +21,17 @@ pub fn next_records(office: Records, report: Report) -> Records {
 
   waiting = Set.of(report.waiting.map(entry => entry.request - 1))
   fallbacks = fallbacks_to_keep(office, report, waiting)
+  granted = Set.of(report.steps.flat_map(step => step.grants.map(grant => grant.request - 1)))
   var requests = List<Request>()
   for at, request in office.requests {
     spec kept = carried_positions(office, report, at)
 
     invariant requests.size == kept.size
-      and every i, each in requests { office.requests.get(kept[i]) == each }
+      and every i, each in requests { is_carried_from(office, report, kept[i], each) }
 
-    if waiting.has(at) or fallbacks.has(at) { requests.push(request) }
+    if not waiting.has(at) and not fallbacks.has(at) { continue }
+    is_marked = request.granted == true or granted.has(at)
+    requests.push(Request { ..request, granted: if is_marked { true } else { none } })
   }
 
   next = Records { sections: office.sections, students, requests }

@@ -75,7 +75,9 @@ test "a fallback's request stays while a better choice waits, so the student can
   office = college_for_ann(enrolled, open, choices(drop))
   today = clear(office).schedules[0].sections
   expect today.has("y")
-  expect tomorrow(office).requests == choices(drop)[..2]
+  var expected = copy choices(drop)[..2]
+  if open != "" { expected[1].granted = true }
+  expect tomorrow(office).requests == expected
   expect next_day(office, "") == today
   expect next_day(office, "x") == today.filter(id => id != "y") + ["x"]
 }
@@ -140,4 +142,34 @@ test "a student isn't put back in a fallback that they trade away or are withdra
   if is_withdrawn { next.students[0].enrolled.clear() } else { next.sections[2].capacity = 1 }
   expect clear(next).schedules.map(each => each.sections)
     == [names(if is_withdrawn { "" } else { "z" }), ["y"]]
+}
+
+test "a mark stays from day to day, and false is the same as none" {
+  var requests = choices()
+  requests[0].granted = false
+  requests[1].granted = true
+  next = tomorrow(tomorrow(college_for_ann("y", "", requests)))
+  expect next.requests.filter(each => each.granted is not none) == [requests[1]]
+}
+
+test "a marked request is in no list, but keeps its number and its place in its group" {
+  var requests = choices()
+  requests[1].granted = true
+  moved_up = clear(college_for_ann("y", "x", requests))
+  expect moved_up.steps.map(step => step.grants[0].dropped) == [["y"]]
+  expect moved_up.waiting.is_empty() and moved_up.not_needed.map(each => each.request) == [3]
+
+  passed_over = clear(college_for_ann("", "y z", requests))
+  expect passed_over.steps.map(step => step.grants[0].request) == [3]
+  expect passed_over.waiting.map(each => each.request) == [1] and passed_over.not_needed.is_empty()
+}
+
+test "a marked request outside a group is left out, but is checked for mistakes" {
+  marked = Request { ..request("ann", "w"), granted: true }
+  expect tomorrow(college_for_ann("", "w", [marked])) == college_for_ann("", "w", [])
+  mistaken = college_for_ann("", "w", [Request { ..marked, drop: ["w"] }])
+  expect tomorrow(mistaken) fails InvalidRecords {
+    source: :request(1),
+    mistake: :drops_what_it_adds,
+  }
 }

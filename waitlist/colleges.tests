@@ -302,6 +302,14 @@ pub fn with_groups(take office: Records, seed: u64) -> Records {
   office
 }
 
+// Marks some of a college's requests as granted, whatever their students have, and some as not.
+pub fn with_marks(take office: Records, seed: u64) -> Records {
+  var rng = random.new(seed +% 4)
+  marks: List<Bool?> = [true, false, none, none]
+  for edit request in office.requests { request.granted = marks[rng.below(marks.size)] }
+  office
+}
+
 // Several kinds of college, with and without groups.
 pub fn colleges_for(seed: u64) -> List<Records> {
   offices: List<Records> = [

@@ -29,10 +29,11 @@ spec fn may_offer(term: Term, request: Request, id: SectionId) -> Bool {
   }
 }
 
-// One of the requests that this student was granted could have offered the section.
+// One of the requests that this student was granted in this run could have offered the section.
 spec fn was_traded(term: Term, granted: Set<RequestId>, student: Int, id: SectionId) -> Bool {
   any number in granted {
     term.requests.get(number) is some(request)
+      and not request.was_granted
       and request.student == student
       and may_offer(term, request, id)
   }
@@ -64,9 +65,12 @@ pub type Enrollment {
   pub readonly term: Term,
   pub readonly schedules: List<List<SectionId>>,
   pub readonly seats: List<Seats>,
-  pub readonly granted: Set<RequestId>,
+  pub readonly granted: Set<RequestId>,  // In this run, or before it.
 }
   claim @schedules.size == @term.students.size and @seats.size == @term.sections.size
+  claim every id, request in @term.requests {
+    if request.was_granted { @granted.has(id) }
+  }
   // Since the records were read, no student has gained a clash.
   claim every at, student in @term.students {
     gains_no_clash(@term.sections, student.enrolled, @schedules[at])
@@ -105,7 +109,8 @@ pub type Enrollment {
   }
 
 pub fn Enrollment.of(take term: Term) -> Enrollment {
-  claim identical(result.term, old term) and result.granted.is_empty()
+  claim identical(result.term, old term)
+  claim every id, request in result.term.requests { result.granted.has(id) == request.was_granted }
   claim every at, student in result.term.students { result.schedules[at] == student.enrolled }
 
   var seats = term.sections.map(Seats.empty), schedules = List<List<SectionId>>()
@@ -114,7 +119,12 @@ pub fn Enrollment.of(take term: Term) -> Enrollment {
     schedules.push(student.enrolled)
   }
 
-  Enrollment { term, schedules, seats, granted: Set() }
+  var granted = Set<RequestId>()
+  for id, request in term.requests {
+    if request.was_granted { granted.add(id) }
+  }
+
+  Enrollment { term, schedules, seats, granted }
 }
 
 fn count_in(edit seats: List<Seats>, ids: [SectionId], major: Major, students: Int) {

@@ -66,6 +66,7 @@ pub spec fn is_same_request(office: Records, request: Request) -> Bool {
     and office.students.get(request.student) is some(student)
     and office.sections.get(request.section) is some(section)
     and request.rank == listed.rank
+    and request.was_granted == (listed.granted == true)
     and student.id == listed.student
     and section.id == listed.add
     and request.group

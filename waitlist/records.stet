@@ -38,6 +38,9 @@ pub data Request {
   labs: List<Text> = [],  // The labs that will do, best first. If it's empty, any will.
   // A student's requests with the same group are alternatives, best first. A blank one is none.
   group: Text? = none,
+  // True marks a request that was granted before this run. It's optional so that tomorrow's records
+  // can leave it out, and false means the same as none.
+  granted: Bool? = none,
 }
 
 pub data Records { sections: List<Section>, students: List<Student>, requests: List<Request> }

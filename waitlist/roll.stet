@@ -20,9 +20,9 @@ pub type Roll {
   claim every at, step in @steps { are_allowed(@now.term.office, @steps[..at], step.grants) }
   claim every at, step in @steps { have_places(@now.term.office, @steps[..at + 1], step.grants) }
   claim overfills_nothing(@now.term.office, @steps)
-  // They have each granted request once, and no others.
+  // They have each granted request once, unless it was granted before the run, and no others.
   claim every id, request in @now.term.requests {
-    times_granted(@steps, request.number) == Int(@now.granted.has(id))
+    times_granted(@steps, request.number) + Int(request.was_granted) == Int(@now.granted.has(id))
   }
   // A section that anyone has been let into is within its capacity.
   claim every at, student in @now.term.students {
@@ -60,7 +60,9 @@ pub fn Roll.grant(edit self, choices: [Choice]) -> List<Move> {
     invariant made.size == grants.size
       and every at, move in made { describes(@now.term, move, grants[at]) }
     invariant every id, request in @now.term.requests {
-      times_granted(@steps, request.number) + grants.count(each => each.request == request.number)
+      times_granted(@steps, request.number)
+          + grants.count(each => each.request == request.number)
+          + Int(request.was_granted)
         == Int(@now.granted.has(id))
     }
 

@@ -296,13 +296,14 @@ pub spec fn times_granted(steps: [Step], number: Int) -> Int {
   steps.sum(step => step.grants.count(grant => grant.request == number))
 }
 
-// Each request is granted once, listed once as waiting, or listed once as no longer needed.
+// Each request is granted once, listed once as waiting, or listed once as no longer needed. But one
+// that's marked as granted is none of these.
 pub spec fn accounts_for_every_request(office: Records, report: Report) -> Bool {
   every number in 1..=office.requests.size {
     times_granted(report.steps, number)
         + report.waiting.count(each => each.request == number)
         + report.not_needed.count(each => each.request == number)
-      == 1
+      == if office.requests[number - 1].granted == true { 0 } else { 1 }
   }
 }
 
@@ -384,18 +385,34 @@ pub spec fn carried_positions(office: Records, report: Report, count: Int) -> [I
   range_list(0, count).filter(at => is_waiting(report, at) or is_fallback(office, report, at))
 }
 
-// The next records have just the waiting requests and their fallbacks, unchanged and in order.
+// The request at this position has been granted, in the report or before it.
+pub spec fn has_been_granted(office: Records, report: Report, at: Int) -> Bool {
+  office.requests.get(at)?.granted == true or times_granted(report.steps, at + 1) > 0
+}
+
+// It's the request at this position, unchanged but for having a mark just if it has been granted.
+pub spec fn is_carried_from(office: Records, report: Report, at: Int, request: Request) -> Bool {
+  office.requests.get(at) is some(listed)
+    and request == Request { ..listed, granted: request.granted }
+    and if has_been_granted(office, report, at) {
+      request.granted == true
+    } else {
+      request.granted is none
+    }
+}
+
+// The next records have just the waiting requests and their fallbacks, in order.
 pub spec fn carries_over_requests(office: Records, report: Report, next: Records) -> Bool {
   kept = carried_positions(office, report, office.requests.size)
   next.requests.size == kept.size
-    and every i, request in next.requests { office.requests.get(kept[i]) == request }
+    and every i, request in next.requests { is_carried_from(office, report, kept[i], request) }
 }
 
 // Each waiting request is in the next records, and would cost its student the same classes there.
 pub spec fn keeps_every_offer(office: Records, report: Report, next: Records) -> Bool {
   every at, request in office.requests {
     if is_waiting(report, at) {
-      next.requests.has(request) and every student in next.students {
+      next.requests.has(Request { ..request, granted: none }) and every student in next.students {
         if student.id == request.student {
           drop_of(next, student.enrolled, request) == drop_of(office, student.enrolled, request)
         }

@@ -36,6 +36,7 @@ pub data Request {
   labs: List<SectionId>,  // The labs that will do, best first. It's empty if none is required.
   takes_any_lab: Bool,    // The student listed none, so `labs` has them all.
   group: Text?,
+  was_granted: Bool,  // Before this run.
 }
 
 // The requests are in the order that they're served, so a lower RequestId is a better rank.
@@ -382,5 +383,16 @@ fn Names.read_request(
   takes_any_lab = listed.is_empty()
   labs = if takes_any_lab { offered } else { listed }
   group = if request.group is some(name) and name.is_blank() { none } else { request.group }
-  Request { number, rank: request.rank, student, section, drops, labs, takes_any_lab, group }
+  was_granted = request.granted == true
+  Request {
+    number,
+    rank: request.rank,
+    student,
+    section,
+    drops,
+    labs,
+    takes_any_lab,
+    group,
+    was_granted,
+  }
 }

@@ -71,7 +71,7 @@ pub fn clear(office: Records, search_limit: Size = default_search_limit) -> Repo
     overfills_nothing(office, result.steps) and lists_the_overfull(office, result)
   }
 
-  // No request is forgotten, or granted twice.
+  // No request is forgotten, or granted twice. One that's marked as granted is in no list.
   claim if succeeds { accounts_for_every_request(office, result) }
 
   // A request is no longer needed just when its student ends up with a choice that's as good.
@@ -99,8 +99,8 @@ pub fn tomorrow(office: Records, search_limit: Size = default_search_limit) -> R
     enrolls_as_reported(office, clear(office, search_limit), result)
   }
 
-  // The requests that wait are carried over, unchanged and in order, and only their fallbacks
-  // besides.
+  // The requests that wait are carried over in order, and only their fallbacks besides. They're
+  // unchanged, except that just those that have been granted are marked.
   claim if succeeds {
     carries_over_requests(office, clear(office, search_limit), result)
   }
