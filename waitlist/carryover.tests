@@ -173,3 +173,25 @@ test "a marked request outside a group is left out, but is checked for mistakes"
     mistake: :drops_what_it_adds,
   }
 }
+
+test "a student who comes by a worse choice on a later day still moves up from it" {
+  var office = Records {
+    sections: [
+      section("A", 2, labs: "L1 L2 L3"),
+      section("B", 0, labs: "L1 L3"),
+      section("L1", 0),
+      section("L2", 1),
+      section("L3", 1),
+    ],
+    students: [student("ann", "A L2"), student("bo")],
+    requests: names("L1 L2 L3").map(id => request("ann", id, group: "lab"))
+      + [request("ann", "B", "A", rank: 2), request("bo", "A", rank: 9, labs: "L1")],
+  }
+
+  office = tomorrow(office)
+  office.sections[1].capacity = 1
+  office = tomorrow(office)
+  expect office.students[0].enrolled == ["B", "L3"]
+  office.sections[2].capacity = 1
+  expect clear(office).schedules.map(each => each.sections) == [["B", "L1"], []]
+}
