@@ -420,3 +420,16 @@ pub spec fn keeps_every_offer(office: Records, report: Report, next: Records) ->
     }
   }
 }
+
+// Every choice of a group in which a request waits is in the next records, at the same rank.
+pub spec fn forgets_no_choice(office: Records, report: Report, next: Records) -> Bool {
+  every at, request in office.requests {
+    every choice in office.requests {
+      if is_waiting(report, at) and share_a_group(request, choice) {
+        any kept in next.requests {
+          share_a_group(request, kept) and kept.add == choice.add and kept.rank == choice.rank
+        }
+      }
+    }
+  }
+}

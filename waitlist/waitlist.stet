@@ -16,8 +16,8 @@ import ./records
 import ./reports
 import ./rules {
   accounts_for_every_request, are_allowed, carries_over_requests, enrolls_as_reported,
-  harms_no_schedule, have_places, keeps_every_offer, lists_every_student, lists_the_overfull,
-  lists_what_is_needed, overfills_nothing, spells_majors_one_way,
+  forgets_no_choice, harms_no_schedule, have_places, keeps_every_offer, lists_every_student,
+  lists_the_overfull, lists_what_is_needed, overfills_nothing, spells_majors_one_way,
 }
 import ./term { Term }
 
@@ -108,6 +108,11 @@ pub fn tomorrow(office: Records, search_limit: Size = default_search_limit) -> R
   // Nobody who waits is forgotten, or finds that their request would now drop something else.
   claim if succeeds {
     keeps_every_offer(office, clear(office, search_limit), result)
+  }
+
+  // Nobody who waits in a group has lost any of its choices.
+  claim if succeeds {
+    forgets_no_choice(office, clear(office, search_limit), result)
   }
 
   carryover.next_records(office, clear(office, search_limit))

@@ -2,6 +2,7 @@
 import json
 import random { Rng }
 import ./colleges { college_with_groups, colleges_for }
+import ./model { Campus }
 import ./waitlist { Records, clear, tomorrow }
 
 // A request's number changes from day to day, so each gets a rank of its own to be known by.
@@ -19,17 +20,31 @@ fn change_overnight(edit rng: Rng, edit office: Records) {
   for edit student in office.students { student.enrolled.retain(_ => rng.below(8) > 0) }
 }
 
-// No request is granted twice.
+// The ranks of the requests that share a group with this one, best choice first.
+fn group_of(office: Records, rank: Int) -> List<Int> {
+  at = office.requests.find_where(each => each.rank == rank) else panic("a request was lost")
+  Campus.of(office).group_of(at + 1).map(number => office.requests[number - 1].rank)
+}
+
+// No request is granted twice, and whoever waits in a group has all of Monday's choices.
 fn check_week(college: Records, seed: u64) {
-  var office = with_distinct_ranks(college), rng = random.new(seed +% 3), granted = Set<Int>()
+  monday = with_distinct_ranks(college)
+  var office = copy monday, rng = random.new(seed +% 3), granted = Set<Int>()
   for _ in 0..5 {
-    for grant in clear(office).steps.flat_map(step => step.grants) {
+    report = clear(office)
+    for grant in report.steps.flat_map(step => step.grants) {
       rank = office.requests[grant.request - 1].rank
       expect not granted.has(rank)
       granted.add(rank)
     }
 
+    waiting = report.waiting.map(entry => office.requests[entry.request - 1].rank)
     office = Records.from_json(json.encode(tomorrow(office)))
+    for rank in waiting { expect group_of(office, rank) == group_of(monday, rank) }
+    for request in office.requests {
+      expect (request.granted == true) == granted.has(request.rank)
+    }
+
     change_overnight(edit rng, edit office)
   }
 }
