@@ -24,6 +24,7 @@ None.
 18. If I'm still waiting, I keep my place in line.
 19. Within the limit on its checks, no circle would work with labs that are better for some member and worse for none. Someone who lists labs prefers them in that order. Someone who lists none prefers a lab that they have, and likes the others equally.
 20. Within that limit, no circle would work with several members replaced together, each by a request that's ahead of theirs for the same section, and the rest unchanged.
+21. While I wait in a group, none of its choices is forgotten.
 
 ## Other rules
 - There's one rank across all waitlists. The lowest is served first, and a tie goes to the request that's listed first.
@@ -51,8 +52,9 @@ None.
 - A group's section counts as its current choice even if it came as the lab of a lecture that another request added.
 - A request's own mistakes are named before its conflict with an earlier one, and that before any mistake in a later request. If two requests conflict in two ways, their drops are named.
 - A group's drops are compared as they're written, so naming a lecture isn't the same as naming it and its lab.
-- A request that was granted or is no longer needed is left out of tomorrow's records, unless it's for the student's current choice and another in its group still waits. So a worse choice that was left out doesn't come back if the group starts again on a later day.
-- If the student has several of that group's sections, and also waits for something outside the group, the requests for all of them are carried over. The other request might trade the current choice away, and the next best would then take its place.
+- A group in which nothing waits is left out of tomorrow's records, so it doesn't start again if the student gives its section up on a later day.
+- A choice that a student has, but wasn't granted, gets no mark. So if they give it up while its group waits, it can be granted, once.
+- A `granted` that's false or null is no mark, and is left out of tomorrow's records.
 - In tomorrow's records, a blank `course`, `major` or `group` is written as it was given, and a null one is left out. A time that has a fraction of a second keeps it.
 - A lab can't require a lab of its own.
 - Credits have at most two decimal places, and go up to 1,000,000. A meeting can't run past midnight, and every section lasts the whole term.

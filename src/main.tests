@@ -1006,3 +1006,67 @@ test "a request that's marked as granted isn't granted again, or listed" with sc
     expect run_command("", input: tuesday(1)) == CommandResult { stdout: expected }
   })
 }
+
+test "tomorrow's records have all of a waiting group, and mark what was granted" with scenarios {
+  monday = `
+    {"sections": [
+      {"id": "X", "credits": 3, "capacity": 0}, {"id": "Y", "credits": 3, "capacity": 1},
+      {"id": "W", "credits": 3, "capacity": 0}, {"id": "Z", "credits": 3, "capacity": 0}],
+     "students": [
+      {"id": "ann", "credit_limit": 18, "enrolled": []},
+      {"id": "bo", "credit_limit": 18, "enrolled": []}],
+     "requests": [
+      {"student": "ann", "add": "X", "rank": 1, "group": "g"},
+      {"student": "ann", "add": "Y", "rank": 1, "group": "g"},
+      {"student": "ann", "add": "W", "rank": 1, "group": "g"},
+      {"student": "ann", "add": "Z", "rank": 2, "drop": ["Y"]},
+      {"student": "bo", "add": "Y", "rank": 3}]}
+    `
+
+  with_false = monday.replace(`"rank"`, `"granted": false, "rank"`)
+  with_null = with_false.replace("false", "null")
+  with_tool(() => {
+    expect run_command("--tomorrow", input: each(monday, with_false, with_null, tuesday(0)))
+      == CommandResult { stdout: tuesday(0) }
+  })
+}
+
+test "a choice that a student has, but wasn't granted, gets no mark" with scenarios {
+  input = `
+    {"sections": [
+      {"id": "A", "credits": 3, "capacity": 2, "labs": ["L1", "L2", "L3"]},
+      {"id": "B", "credits": 3, "capacity": 0, "labs": ["L1", "L3"]},
+      {"id": "L1", "credits": 1, "capacity": 0}, {"id": "L2", "credits": 1, "capacity": 1},
+      {"id": "L3", "credits": 1, "capacity": 1}],
+     "students": [
+      {"id": "ann", "credit_limit": 18, "enrolled": ["A", "L2"]}, {"id": "bo", "credit_limit": 18}],
+     "requests": [
+      {"student": "ann", "add": "L1", "rank": 1, "group": "lab"},
+      {"student": "ann", "add": "L2", "rank": 1, "group": "lab"},
+      {"student": "ann", "add": "L3", "rank": 1, "group": "lab"},
+      {"student": "ann", "add": "B", "drop": ["A"], "rank": 2},
+      {"student": "bo", "add": "A", "labs": ["L1"], "rank": 9}]}
+    `
+
+  expected = one_line(`
+    {"sections":[
+      {"id":"A","credits":3.00,"capacity":2,"meetings":[],"reserved":{},"labs":["L1","L2","L3"]},
+      {"id":"B","credits":3.00,"capacity":0,"meetings":[],"reserved":{},"labs":["L1","L3"]},
+      {"id":"L1","credits":1.00,"capacity":0,"meetings":[],"reserved":{},"labs":[]},
+      {"id":"L2","credits":1.00,"capacity":1,"meetings":[],"reserved":{},"labs":[]},
+      {"id":"L3","credits":1.00,"capacity":1,"meetings":[],"reserved":{},"labs":[]}],
+     "students":[
+      {"id":"ann","credit_limit":18.00,"enrolled":["A","L2"]},
+      {"id":"bo","credit_limit":18.00,"enrolled":[]}],
+     "requests":[
+      {"student":"ann","add":"L1","rank":1,"drop":[],"labs":[],"group":"lab"},
+      {"student":"ann","add":"L2","rank":1,"drop":[],"labs":[],"group":"lab"},
+      {"student":"ann","add":"L3","rank":1,"drop":[],"labs":[],"group":"lab"},
+      {"student":"ann","add":"B","rank":2,"drop":["A"],"labs":[]},
+      {"student":"bo","add":"A","rank":9,"drop":[],"labs":["L1"]}]}
+    `)
+
+  with_tool(() => {
+    expect run_command("--tomorrow", input: input) == CommandResult { stdout: expected }
+  })
+}

@@ -7,7 +7,7 @@ import sys
 import time
 
 sys.dont_write_bytecode = True
-from replay import Campus, clear
+from replay import clear
 from university import crowded_university, university, with_groups
 
 
@@ -24,7 +24,7 @@ def tomorrow(records, options):
 
 
 def two_days(name, records, options=(), most_undecided=0, least_marked=0):
-    """Returns both days' reports. No student here has two sections of a group."""
+    """Returns both days' reports."""
     today = clear(name, records, options, most_undecided)
     written = tomorrow(records, options)
     assert written["sections"] == [{"meetings": [], "reserved": {}, "labs": []} | each
@@ -32,15 +32,15 @@ def two_days(name, records, options=(), most_undecided=0, least_marked=0):
     assert written["students"] == [student | {"enrolled": schedule["sections"]}
                                    for student, schedule in zip(records["students"], today["schedules"])]
 
-    campus = Campus(records | {"students": written["students"]})
     requests = dict(enumerate(records["requests"], start=1))
     waiting = {each["request"] for each in today["waiting"]}
-    fallbacks = {(requests[number]["student"], campus.current_choice(requests[number])) for number in waiting}
+    groups = {(requests[number]["student"], requests[number]["group"])
+              for number in waiting if "group" in requests[number]}
     granted = {grant["request"] for step in today["steps"] for grant in step["grants"]}
     assert written["requests"] == [
         {"drop": [], "labs": []} | request | ({"granted": True} if number in granted else {})
         for number, request in requests.items()
-        if number in waiting or (request["student"], request["add"]) in fallbacks]
+        if number in waiting or (request["student"], request.get("group")) in groups]
     assert sum("granted" in request for request in written["requests"]) >= least_marked
     return today, clear("  the next day", written, options, most_undecided)
 

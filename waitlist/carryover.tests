@@ -75,7 +75,7 @@ test "a fallback's request stays while a better choice waits, so the student can
   office = college_for_ann(enrolled, open, choices(drop))
   today = clear(office).schedules[0].sections
   expect today.has("y")
-  var expected = copy choices(drop)[..2]
+  var expected = choices(drop)
   if open != "" { expected[1].granted = true }
   expect tomorrow(office).requests == expected
   expect next_day(office, "") == today
@@ -91,22 +91,24 @@ test "a group with no current choice is carried over whole" {
   expect carried(college_for_ann("gym", "", choices("gym"))) == ["x", "y", "z"]
 }
 
-test "a choice that was granted and then given up isn't carried over" {
+test "a choice that was granted and then given up is carried over with its mark" {
   var requests = choices()
   requests[2].rank = 0
   expect clear(college_for_ann("", "y z", requests)).steps.size == 2
-  expect carried(college_for_ann("", "y z", requests)) == ["x", "y"]
+  expect tomorrow(college_for_ann("", "y z", requests)).requests
+      .map(each => (each.add, each.granted))
+    == [("x", none), ("y", true), ("z", true)]
 }
 
 test "a group that's traded away starts again, but no request is granted a second time" {
   office = college_for_ann("", "w y z", choices() + [request("ann", "w", "y", rank: 2)])
   expect clear(office).schedules[0].sections == ["w", "z"]
-  expect carried(office) == ["x", "z"]
+  expect carried(office) == ["x", "y", "z"]
   expect next_day(office, "") == ["w", "z"]
 }
 
-test "a second section of the group stays in it only if the first might be traded away" {
-  expect carried(college_for_ann("gym y z", "", choices("gym"))) == ["x", "y"]
+test "a second section of the group stays in it, in case the first is traded away" {
+  expect carried(college_for_ann("gym y z", "", choices("gym"))) == ["x", "y", "z"]
 
   office = college_for_ann("gym y z", "", [request("ann", "w", "y", rank: 0)] + choices("gym"))
   expect carried(office) == ["w", "x", "y", "z"]
@@ -194,4 +196,11 @@ test "a student who comes by a worse choice on a later day still moves up from i
   expect office.students[0].enrolled == ["B", "L3"]
   office.sections[2].capacity = 1
   expect clear(office).schedules.map(each => each.sections) == [["B", "L1"], []]
+}
+
+test "a group stays whole while only worse choices wait, and goes once none does" {
+  var requests = choices()
+  requests[0].granted = true
+  expect tomorrow(college_for_ann("", "", requests)).requests == requests
+  expect carried(college_for_ann("", "y", requests)).is_empty()
 }

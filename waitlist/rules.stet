@@ -361,28 +361,16 @@ pub spec fn is_waiting(report: Report, at: Int) -> Bool {
   any entry in report.waiting { entry.request == at + 1 }
 }
 
-// The student has this request's section, and another in its group waits. It's their current
-// choice, or else they also wait for something outside the group.
-pub spec fn is_fallback(office: Records, report: Report, at: Int) -> Bool {
-  request = office.requests.get(at) else return false
-  waits_inside = any i, other in office.requests {
-    is_waiting(report, i) and share_a_group(request, other)
-  }
-
-  waits_outside = any i, other in office.requests {
-    is_waiting(report, i) and other.student == request.student and other.group != request.group
-  }
-
-  waits_inside and any schedule in report.schedules {
-    schedule.student == request.student
-      and schedule.sections.has(request.add)
-      and (current_choice_at(office, schedule.sections, request) == at or waits_outside)
-  }
+// The request at this position is in a group in which some request waits.
+pub spec fn is_in_waiting_group(office: Records, report: Report, at: Int) -> Bool {
+  office.requests.get(at) is some(request)
+    and any i, other in office.requests { is_waiting(report, i) and share_a_group(request, other) }
 }
 
 // The positions of those among the first `count` requests that aren't finished with.
 pub spec fn carried_positions(office: Records, report: Report, count: Int) -> [Int] {
-  range_list(0, count).filter(at => is_waiting(report, at) or is_fallback(office, report, at))
+  range_list(0, count)
+    .filter(at => is_waiting(report, at) or is_in_waiting_group(office, report, at))
 }
 
 // The request at this position has been granted, in the report or before it.
@@ -401,7 +389,7 @@ pub spec fn is_carried_from(office: Records, report: Report, at: Int, request: R
     }
 }
 
-// The next records have just the waiting requests and their fallbacks, in order.
+// The next records have just the waiting requests and the rest of their groups, in order.
 pub spec fn carries_over_requests(office: Records, report: Report, next: Records) -> Bool {
   kept = carried_positions(office, report, office.requests.size)
   next.requests.size == kept.size

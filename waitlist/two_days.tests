@@ -17,11 +17,7 @@ fn check_two_days(office: Records, search_limit: Size, seed: u64) {
   expect next.sections == office.sections
   expect next.students.map(each => (each.id, each.enrolled))
     == today.schedules.map(each => (each.student, each.sections))
-  expect next.requests == requests_where(
-    office,
-    today,
-    number => is_waiting(today, number) or is_kept(campus, today, number),
-  )
+  expect next.requests == requests_where(office, today, number => is_kept(campus, today, number))
 
   // If nothing changes overnight, neither does anyone's schedule, place in line or reason.
   again = clear(next, search_limit)
@@ -30,13 +26,13 @@ fn check_two_days(office: Records, search_limit: Size, seed: u64) {
     expect line_of(next, again) == line_of(office, today)
   }
 
-  // If places open, it's as if every section that's held had stayed in its waiting group.
+  // If places open, it's as if the plain requests that were granted had stayed, with their marks.
   generous = Records {
     ..next,
     requests: requests_where(
       office,
       today,
-      number => is_waiting(today, number) or is_held_in_a_waiting_group(campus, today, number),
+      number => is_kept(campus, today, number) or campus.group_of(number).is_empty(),
     ),
   }
 
@@ -61,20 +57,9 @@ fn is_waiting(report: Report, number: Int) -> Bool {
   report.waiting.any(each => each.request == number)
 }
 
-fn is_held_in_a_waiting_group(campus: Campus, report: Report, number: Int) -> Bool {
-  campus.held_in_group(number).has(number)
-    and campus.group_of(number).any(other => is_waiting(report, other))
-}
-
-// The request is carried over though it isn't waiting, as NOTES.md has it.
+// The request waits, or another in its group does.
 fn is_kept(campus: Campus, report: Report, number: Int) -> Bool {
-  waits_outside = report.waiting.any(
-    each => each.student == campus.request(number).student
-      and not campus.group_of(number).has(each.request)
-  )
-
-  is_held_in_a_waiting_group(campus, report, number)
-    and (campus.held_in_group(number)[0] == number or waits_outside)
+  ([number] + campus.group_of(number)).any(each => is_waiting(report, each))
 }
 
 fn line_of(office: Records, report: Report) -> List<(Request, List<Reason>)> {

@@ -90,8 +90,8 @@ pub fn clear(office: Records, search_limit: Size = default_search_limit) -> Repo
 }
 
 // Clears the waitlists just as `clear` does, and returns the records for the next run. Everyone is
-// enrolled in their new schedule, and the requests that are finished with are left out. A
-// fallback's request isn't finished with while a better choice in its group waits.
+// enrolled in their new schedule, and the requests that are finished with are left out. But
+// while any request of a group waits, all of them stay, and those that were granted are marked.
 pub fn tomorrow(office: Records, search_limit: Size = default_search_limit) -> Records
     fails InvalidRecords {
   // The sections and the students are unchanged, but for the schedules that the report gives.
@@ -99,8 +99,8 @@ pub fn tomorrow(office: Records, search_limit: Size = default_search_limit) -> R
     enrolls_as_reported(office, clear(office, search_limit), result)
   }
 
-  // The requests that wait are carried over in order, and only their fallbacks besides. They're
-  // unchanged, except that just those that have been granted are marked.
+  // The requests that wait are carried over in order, and only the rest of their groups besides.
+  // They're unchanged, except that just those that have been granted are marked.
   claim if succeeds {
     carries_over_requests(office, clear(office, search_limit), result)
   }
