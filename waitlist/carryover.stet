@@ -1,11 +1,11 @@
 // Turns today's records, and the report on them, into the records for the next run.
 import ./reading { has_distinct_ids }
 import ./records { Records, Request, Student }
-import ./reports { Report, Schedule }
+import ./reports { Report, Schedule, Step }
 import ./rules {
   accounts_for_every_request, carried_positions, carries_over_requests, current_choice_at, drop_of,
-  enrolls_as_reported, forgets_no_choice, is_carried_from, is_in_waiting_group, is_waiting,
-  keeps_every_offer, lists_every_student, share_a_group,
+  enrolls_as_reported, forgets_no_choice, has_been_granted, is_carried_from, is_in_waiting_group,
+  is_waiting, keeps_every_offer, lists_every_student, share_a_group, times_granted,
 }
 
 pub fn next_records(office: Records, report: Report) -> Records {
@@ -24,7 +24,7 @@ pub fn next_records(office: Records, report: Report) -> Records {
 
   waiting = Set.of(report.waiting.map(entry => entry.request - 1))
   groups = waiting_groups(office.requests, waiting)
-  granted = Set.of(report.steps.flat_map(step => step.grants.map(grant => grant.request - 1)))
+  granted = granted_positions(report.steps)
   var requests = List<Request>()
   for at, request in office.requests {
     spec kept = carried_positions(office, report, at)
@@ -32,12 +32,28 @@ pub fn next_records(office: Records, report: Report) -> Records {
     invariant requests.size == kept.size
       and every i, each in requests { is_carried_from(office, report, kept[i], each) }
 
+    prove groups.has((request.student, request.group)) == is_in_waiting_group(office, report, at)
+    prove waiting.has(at) == is_waiting(report, at)
     if not waiting.has(at) and not groups.has((request.student, request.group)) { continue }
     is_marked = request.granted == true or granted.has(at)
     requests.push(Request { ..request, granted: if is_marked { true } else { none } })
   }
 
   next = Records { sections: office.sections, students, requests }
+  prove every at, _ in office.requests {
+    if is_waiting(report, at) or is_in_waiting_group(office, report, at) {
+      any each in next.requests { is_carried_from(office, report, at, each) }
+    }
+  } by {
+    prove carried_positions(office, report, office.requests.size).has(at)
+  }
+
+  prove every at, _ in office.requests {
+    if is_waiting(report, at) { not has_been_granted(office, report, at) }
+  } by {
+    prove report.waiting.count(each => each.request == at + 1) > 0
+  }
+
   prove every at, request in office.requests {
     every schedule in report.schedules {
       if is_waiting(report, at) and schedule.student == request.student {
@@ -92,4 +108,19 @@ fn waiting_groups(requests: [Request], waiting: Set<Int>) -> Set<(Text, Text?)> 
   }
 
   groups
+}
+
+fn granted_positions(steps: [Step]) -> Set<Int> {
+  claim every at: Int { result.has(at) == (times_granted(steps, at + 1) > 0) }
+
+  var positions = Set<Int>()
+  for done, step in steps {
+    invariant every at: Int {
+      positions.has(at) == (times_granted(steps[..done], at + 1) > 0)
+    }
+
+    for grant in step.grants { positions.add(grant.request - 1) }
+  }
+
+  positions
 }
