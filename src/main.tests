@@ -1070,3 +1070,38 @@ test "a choice that a student has, but wasn't granted, gets no mark" with scenar
     expect run_command("--tomorrow", input: input) == CommandResult { stdout: expected }
   })
 }
+
+test "records that spell a course in two ways get no report" with scenarios {
+  input = `
+    {"sections": [
+      {"id": "A", "credits": 3, "capacity": 1, "course": "CS101"},
+      {"id": "B", "credits": 3, "capacity": 1, "course": "cs101 "}],
+     "students": [{"id": "ann", "credit_limit": 18, "enrolled": ["A"]}],
+     "requests": [{"student": "ann", "add": "B", "rank": 1}]}
+    `
+
+  with_tool(() => {
+    expect run_command(each("", "--tomorrow"), input: input) == CommandResult {
+      exit_code: 1,
+      stderr: `waitlist: section B: its course "cs101 " is spelled "CS101" in section A` + "\n",
+    }
+  })
+}
+
+test "records that spell one student's group in two ways get no report" with scenarios {
+  input = `
+    {"sections": [
+      {"id": "A", "credits": 3, "capacity": 1}, {"id": "B", "credits": 3, "capacity": 1}],
+     "students": [{"id": "ann", "credit_limit": 18, "enrolled": []}],
+     "requests": [
+      {"student": "ann", "add": "A", "rank": 1, "group": "Elective"},
+      {"student": "ann", "add": "B", "rank": 1, "group": "elective"}]}
+    `
+
+  with_tool(() => {
+    expect run_command(each("", "--tomorrow"), input: input) == CommandResult {
+      exit_code: 1,
+      stderr: `waitlist: request 2: its group "elective" is spelled "Elective" in request 1` + "\n",
+    }
+  })
+}
