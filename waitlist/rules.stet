@@ -20,6 +20,26 @@ pub spec fn spells_majors_one_way(office: Records) -> Bool {
   }
 }
 
+// Neither name is missing or blank, and each is another spelling of the other.
+pub spec fn is_spelled_twice(a: Text?, b: Text?) -> Bool {
+  a is some(x) and b is some(y) and not x.is_blank() and not y.is_blank() and is_respelling(x, y)
+}
+
+pub spec fn spells_courses_one_way(office: Records) -> Bool {
+  every a in office.sections {
+    every b in office.sections { not is_spelled_twice(a.course, b.course) }
+  }
+}
+
+// Two students may spell theirs differently.
+pub spec fn spells_groups_one_way(office: Records) -> Bool {
+  every a in office.requests {
+    every b in office.requests {
+      a.student != b.student or not is_spelled_twice(a.group, b.group)
+    }
+  }
+}
+
 // Someone who took both sections would have to be in two places at once.
 pub spec fn clash(a: Section, b: Section) -> Bool {
   a.id != b.id and any x in a.meetings {

@@ -129,6 +129,48 @@ test "any other mistake is named before a major's spelling" {
   expect complaint(office) == "request 1: it drops the section that it adds"
 }
 
+fn are_two_spellings(a: Text, b: Text) -> Bool {
+  a != b and not a.is_blank() and spellings.any(row => row.has(a) and row.has(b))
+}
+
+// Compares every pair of courses, and then every pair of groups.
+fn first_second_spelling(office: Records) -> Text {
+  for at, later in office.sections {
+    for earlier in office.sections[..at] {
+      (some(course), some(other)) = (later.course, earlier.course) else continue
+      if are_two_spellings(course, other) {
+        return "section {later.id}: its course \"{course}\" is spelled \"{other}\" in section {earlier.id}"
+      }
+    }
+  }
+
+  for at, later in office.requests {
+    for before, earlier in office.requests[..at] {
+      (some(group), some(other)) = (later.group, earlier.group) else continue
+      if later.student == earlier.student and are_two_spellings(group, other) {
+        return "request {at + 1}: its group \"{group}\" is spelled \"{other}\" in request {before + 1}"
+      }
+    }
+  }
+
+  "none"
+}
+
+test "records are refused just when a course, or one student's group, has two spellings" (
+  seed: u64,
+) {
+  var rng = random.new(seed), office = valid()
+  for n in 0..8 {
+    course: Text? = if rng.below(2) == 0 { any_spelling(edit rng) } else { none }
+    group: Text? = if rng.below(6) > 0 { any_spelling(edit rng) } else { none }
+    who = ["ann", "bo"][rng.below(2)]
+    office.sections.push(section("s{n}", 1, course: course))
+    office.requests.push(request(who, "s{n}", rank: rng.below(3), group: group))
+  }
+
+  expect complaint(office) == first_second_spelling(office)
+}
+
 const sample = `
   {
   "sections": [{"id": "art", "credits": 1.5, "capacity": 2, "reserved": {"cs": 1},

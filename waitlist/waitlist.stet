@@ -17,7 +17,8 @@ import ./reports
 import ./rules {
   accounts_for_every_request, are_allowed, carries_over_requests, enrolls_as_reported,
   forgets_no_choice, harms_no_schedule, have_places, keeps_every_offer, lists_every_student,
-  lists_the_overfull, lists_what_is_needed, overfills_nothing, spells_majors_one_way,
+  lists_the_overfull, lists_what_is_needed, overfills_nothing, spells_courses_one_way,
+  spells_groups_one_way, spells_majors_one_way,
 }
 import ./term { Term }
 
@@ -79,6 +80,11 @@ pub fn clear(office: Records, search_limit: Size = default_search_limit) -> Repo
 
   // There's no report if a student's major and a reserved one differ only in case or outer spaces.
   claim if succeeds { spells_majors_one_way(office) }
+
+  // Nor if two courses do, or two of one student's groups.
+  claim if succeeds {
+    spells_courses_one_way(office) and spells_groups_one_way(office)
+  }
 
   // Nor is there one if two sections or two students have the same id.
   claim if succeeds { has_distinct_ids(office) }
