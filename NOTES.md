@@ -13,7 +13,7 @@ None.
 7. I'm never left waiting for a place that I could take, and the reason that I'm given is true.
 8. I'm never refused a lab because of a lecture that I wouldn't be taking.
 9. I'm never given a lab when one of my lectures would then have another of its labs in my schedule.
-10. Records in which a student's major and a reserved one differ only in case or outer spaces never get a report.
+10. Records in which a student's major and a reserved one differ only in case or outer spaces never get a report. Nor do those in which two sections' courses do, or two of one student's groups.
 11. For as long as I have one of a group's sections, that group only ever exchanges it for a better one. It never gives me a second, or takes my drop again.
 12. Moving up takes my fallback only as it gives me the better choice.
 13. I'm never left with a fallback while a better choice has an open place that I could take, unless that choice was already granted, in the run or before it.
@@ -43,7 +43,7 @@ None.
 - A student can be in a circle more than once. Each of their requests has to suit their schedule by itself, and after each of the ones before it. A circle in which they fit only in a certain order may be missed, and not marked as undecided.
 - If a request doesn't suit its student and the section is also full, the reason given is the student's own.
 - A student has at most one major, so the records office chooses which of a double major counts.
-- A major that's spelled in two ways is named only if the records have no other mistake. If the section has several other spellings of it, the first is named. Only the space character counts as a space there, and not a tab or a no-break space.
+- A second spelling is named only if the records have no other mistake, with majors first, then courses, then groups. If a section has several other spellings of a major, the first is named. Only the space character counts as a space there, and not a tab or a no-break space.
 - A major fills its reserved places first, and then competes for the rest. Reserved places are never released to others.
 - A lab that several lectures share stays for as long as the student has one of them. Someone who moves between such lectures and lists no labs keeps the one that they have at that moment, even if `drop` names it, unless it clashes, the new lecture doesn't list it or their circle needs it. Someone who lists labs gets the first that they can have, even if they hold one that they list later.
 - To change labs, ask for the new lab and drop the old one.

@@ -117,7 +117,7 @@ test "a second section of the group stays in it, in case the first is traded awa
 
 test "a request isn't kept for a blank group, another group or another student's" {
   (who, waits_in, granted_in) =
-    each(("ann", "", ""), ("ann", " ", " "), ("ann", "g", "G"), ("bo", "g", "g"))
+    each(("ann", "", ""), ("ann", " ", " "), ("ann", "g", "h"), ("bo", "g", "g"))
   office = Records {
     sections: [section("x", 0), section("y", 1)],
     students: [student("ann"), student("bo")],

@@ -39,11 +39,11 @@ test "a group can't have both a lecture and its lab" {
   expect complaint([in_g("a"), in_g("b")]) == "none"
 }
 
-test "a blank group is none, and other names are compared exactly" {
+test "a blank group is none, and other names are different groups" {
   blank = each("", " ")
   expect complaint([request("ann", "x", "a", group: blank), request("ann", "x", group: blank)])
     == "none"
-  expect complaint([in_g("x", "a"), request("ann", "y", group: each("G", "g "))]) == "none"
+  expect complaint([in_g("x", "a"), request("ann", "y", group: each("gg", "g\t"))]) == "none"
 }
 
 test "mistakes are named in the order of the records, and a request's own come first" {

@@ -5,7 +5,10 @@ import ./reading {
   is_same_student, stand_for,
 }
 import ./records { Credits, Meeting, Records }
-import ./rules { is_respelling, spells_majors_one_way }
+import ./rules {
+  is_respelling, is_spelled_twice, spells_courses_one_way, spells_groups_one_way,
+  spells_majors_one_way,
+}
 
 pub type SectionId = Size
 pub type StudentId = Size
@@ -82,6 +85,8 @@ pub type Mistake =
   | added_twice(earlier: Size, section: Text)
   | lecture_and_lab(earlier: Size)
   | respelled_major(major: Text, spelling: Text, section: Text)
+  | respelled_course(course: Text, spelling: Text, section: Text)
+  | respelled_group(group: Text, spelling: Text, earlier: Size)
 
 pub data InvalidRecords { source: Source, mistake: Mistake }
 
@@ -108,6 +113,10 @@ pub InvalidRecords is Shown {
       :lecture_and_lab(earlier) => "it and request {earlier} put a lecture and its lab in one group"
       :respelled_major(major, spelling, id) =>
         "its major \"{major}\" is spelled \"{spelling}\" in section {id}"
+      :respelled_course(course, spelling, id) =>
+        "its course \"{course}\" is spelled \"{spelling}\" in section {id}"
+      :respelled_group(group, spelling, earlier) =>
+        "its group \"{group}\" is spelled \"{spelling}\" in request {earlier}"
     }
 
     "{source}: {mistake}"
@@ -119,6 +128,10 @@ pub fn Section.is_lab(self) -> Bool { not @lectures.is_empty() }
 pub fn Term.of(office: Records) -> Term {
   claim if succeeds {
     identical(result.office, office) and spells_majors_one_way(office)
+  }
+
+  claim if succeeds {
+    spells_courses_one_way(office) and spells_groups_one_way(office)
   }
 
   names = Names.of(office)
@@ -137,7 +150,10 @@ pub fn Term.of(office: Records) -> Term {
     requests.push(next)
   }
 
-  check_spellings(office)  // Any other mistake is named first.
+  // Any other mistake is named before a spelling.
+  check_majors(office)
+  check_courses(office)
+  check_groups(office)
   requests.sort_by(request => request.rank)
   Term { sections, students, requests, groups, office: proof_only(office) }
 }
@@ -208,7 +224,7 @@ fn number_majors(office: Records) -> Map<Text?, Major> {
 
 // The records can't say whether "cs" and "CS" are one major, so it's a mistake for a student to
 // have the one if a section has a reservation for the other.
-fn check_spellings(office: Records) {
+fn check_majors(office: Records) {
   claim if succeeds { spells_majors_one_way(office) }
 
   // For each major's plain form, its spellings in order, each with the first section that has it.
@@ -255,7 +271,54 @@ spec fn has_spelling(reserved: Map<Text, Map<Text, Text>>, major: Text) -> Bool 
   reserved.get(major.trim_chars(" ").lower_ascii()) is some(spellings) and spellings.has(major)
 }
 
-fn plain_form(major: Str) -> Text { major.trim_chars(" ").lower_ascii() }
+fn check_courses(office: Records) {
+  claim if succeeds { spells_courses_one_way(office) }
+
+  found = first_respelling(office.sections.map(section => ("", section.course))) else return
+  refuse(
+    :section(office.sections[found.at].id),
+    :respelled_course(found.name, found.spelling, office.sections[found.earlier].id),
+  )
+}
+
+fn check_groups(office: Records) {
+  claim if succeeds { spells_groups_one_way(office) }
+
+  found =
+    first_respelling(office.requests.map(request => (request.student, request.group))) else return
+  refuse(:request(found.at + 1), :respelled_group(found.name, found.spelling, found.earlier + 1))
+}
+
+// The `name` at one position has another `spelling` at an `earlier` one.
+data Respelling { at: Size, name: Text, earlier: Size, spelling: Text }
+
+// Each name comes with its owner, and is compared only with that owner's. Blank ones don't count.
+fn first_respelling(names: [(Text, Text?)]) -> Respelling? {
+  claim if result is none {
+    every a in names {
+      every b in names { a.0 != b.0 or not is_spelled_twice(a.1, b.1) }
+    }
+  }
+
+  // For each owner and plain form, where it first is, and how it's spelled there.
+  var first = Map<(Text, Text), (Size, Text)>()
+  for at, (owner, written) in names {
+    invariant every done in names[..at] {
+      if done.1 is some(name) and not name.is_blank() {
+        first.get((done.0, plain_form(name))) is some(entry) and entry.1 == name
+      }
+    }
+
+    name = written else continue
+    if name.is_blank() { continue }
+    (earlier, spelling) = first.get_or_insert((owner, plain_form(name)), (at, name))
+    if spelling != name { return Respelling { at, name, earlier, spelling } }
+  }
+
+  none
+}
+
+fn plain_form(name: Str) -> Text { name.trim_chars(" ").lower_ascii() }
 
 fn refuse(source: Source, mistake: Mistake) -> never { fail InvalidRecords { source, mistake } }
 

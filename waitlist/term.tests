@@ -129,6 +129,21 @@ test "any other mistake is named before a major's spelling" {
   expect complaint(office) == "request 1: it drops the section that it adds"
 }
 
+test "a major's spelling is named before a course's, and that before a group's" {
+  var office = with_requests([request("bo", "art", group: "g"), request("bo", "chem", group: "G")])
+  office.requests[1].granted = true
+  expect complaint(office) == `request 2: its group "G" is spelled "g" in request 1`
+
+  office.sections[0].course = "sci"
+  office.sections[1].course = "sci"
+  office.sections[3].course = " sci"
+  expect complaint(office) == `section art: its course " sci" is spelled "sci" in section chem`
+
+  office.sections[3].reserved["CS"] = 1
+  office.students[1].major = "cs"
+  expect complaint(office) == `student bo: its major "cs" is spelled "CS" in section art`
+}
+
 fn are_two_spellings(a: Text, b: Text) -> Bool {
   a != b and not a.is_blank() and spellings.any(row => row.has(a) and row.has(b))
 }
