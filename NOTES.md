@@ -1,7 +1,7 @@
 # Notes
 
 ## Open questions about the spec
-None.
+1. Should records that `--tomorrow` wrote before there were marks be mended? They can't say what was granted, so a fallback in them counts as never granted, and can be granted once more. The office can add `"granted":true` by hand.
 
 ## Rules that must always hold
 1. Nobody is let into a section that would then be over its capacity.
@@ -22,13 +22,13 @@ None.
 16. A request is granted once at most, however many days it's carried over. If I get X, trade it away and then get my fallback, I'm not moved back to X, even if it's open.
 17. Tomorrow's records are always accepted, and give me just the schedule that today's report does.
 18. If I'm still waiting, I keep my place in line.
-19. Within the limit on its checks, no circle would work with labs that are better for some member and worse for none. Someone who lists labs prefers them in that order. Someone who lists none prefers a lab that they have, and likes the others equally.
+19. Within the limit on a circle's checks, no circle would work with labs that are better for some member and worse for none. Someone who lists labs prefers them in that order. Someone who lists none prefers a lab that they have, and likes the others equally.
 20. Within that limit, no circle would work with several members replaced together, each by a request that's ahead of theirs for the same section, and the rest unchanged.
 21. While I wait in a group, none of its choices is forgotten.
 
 ## Other rules
 - There's one rank across all waitlists. The lowest is served first, and a tie goes to the request that's listed first.
-- Records that already break a rule, as after an instructor's override, are let stand, and nobody is removed. An overfull section admits nobody until it's back within its capacity, even in a one-for-one swap. Where outsiders sit in reserved places, only majors within their quota get in. A circle never brings anyone into a section where it would take more than one departure to make room. An old clash or a missing lab may stay. A student who is over their credit limit gets only a request that brings them within it.
+- Records that already break a rule, as after an instructor's override, are let stand, and nobody is removed. An overfull section admits nobody until it's back within its capacity, even in a one-for-one swap. Where outsiders sit in reserved places, only majors within their quota get in. No circle is sought that brings someone into a section where it would take more than one departure to make room. But if enough members leave it anyway, making the circle fair may put someone there. An old clash or a missing lab may stay. A student who is over their credit limit gets only a request that brings them within it.
 - Each request is a separate wish, and has to suit the student by itself. So two that fit only together, such as moving one class from 9 to 10 and another from 10 to 9, both wait, even if both have room.
 - Only a group moves a student up. Someone who offers one class in two plain requests, and gets the second, isn't moved if the first opens later in the run. Nobody is moved to a better lab that opens after their grant.
 - Open places are filled before any circle is sought, and again after each one. So a student who offers one class in two requests gets an open place in preference to a better-ranked swap.
@@ -39,13 +39,15 @@ None.
 - Circles are sought in rounds, each in order of rank, and small ones first. A circle that only becomes possible during a round may have to wait for the next.
 - A circle may pass someone who is higher on a waitlist, if they have nothing to give it.
 - The search for a request's circle gives up at the search limit, which is 10,000 dead ends by default. Any number of requests may be left undecided that way, so long as each is marked.
-- Nobody is in a circle that works without them, as far as 10,000 dead ends for each member can show. A higher search limit raises that number, and a lower one leaves it alone. Nobody in one could be replaced by a better-ranked request for the same section.
+- Nobody is in a circle that works without them, as far as 10,000 dead ends for each member can show. Rules 19 and 20 have the same limit. A higher search limit raises that number, and a lower one leaves it alone.
+- If a circle could be made fairer in several ways, spare members go first, then better-ranked requests come in, and then labs improve. Where two members want the same better lab, either may get it, whatever their ranks.
+- A better-ranked request isn't brought into a circle if a member who stays would have to change labs to let it in.
 - A student can be in a circle more than once. Each of their requests has to suit their schedule by itself, and after each of the ones before it. A circle in which they fit only in a certain order may be missed, and not marked as undecided.
 - If a request doesn't suit its student and the section is also full, the reason given is the student's own.
 - A student has at most one major, so the records office chooses which of a double major counts.
 - A second spelling is named only if the records have no other mistake, with majors first, then courses, then groups. If a section has several other spellings of a major, the first is named. Only the space character counts as a space there, and not a tab or a no-break space.
 - A major fills its reserved places first, and then competes for the rest. Reserved places are never released to others.
-- A lab that several lectures share stays for as long as the student has one of them. Someone who moves between such lectures and lists no labs keeps the one that they have at that moment, even if `drop` names it, unless it clashes, the new lecture doesn't list it or their circle needs it. Someone who lists labs gets the first that they can have, even if they hold one that they list later.
+- A lab that several lectures share stays for as long as the student has one of them. Someone who moves between such lectures and lists no labs keeps the one that they have at that moment, even if `drop` names it, unless it clashes, the new lecture doesn't list it, or their circle needs it or could return it only by giving another member a worse lab. Someone who lists labs gets the first that they can have, even if they hold one that they list later.
 - To change labs, ask for the new lab and drop the old one.
 - A new lab is refused beside another if they have the same `course`, or if a lecture that the student would have after the grant lists both. The lecture being added counts, and one being dropped doesn't. Either way, the reason given is that they're the same course. Someone who already has both labs may still be given a lecture that lists them.
 - A circle is made all at once, so a lecture that it gives a student counts against every lab that it gives them, whichever request is listed first.

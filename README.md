@@ -46,16 +46,28 @@ dozens of labs is harder still, and may leave most of its requests undecided. Al
 | Records | Students | Requests | Search limit | Granted | Undecided | Time |
 |-|-:|-:|-:|-:|-:|-:|
 | Even | 50,000 | 50,000 | 10,000 | 17,413 | 0 | 2 s |
-| Crowded | 10,000 | 6,396 | 10,000 | 1,616 | 3 | 0.7 s |
-| | | | 100 | 1,609 | 149 | 0.2 s |
-| Crowded | 20,000 | 12,898 | 10,000 | 3,060 | 355 | 7 s |
-| | | | 100 | 3,039 | 427 | 1.1 s |
-| One course, 60 labs | 1,500 | 594 | 10,000 | 252 | 260 | 6 s |
-| One course, 100 labs | 2,400 | 1,098 | 10,000 | 419 | 590 | 20 s |
-| | | | 1,000 | 452 | 122 | 2.5 s |
+| Crowded | 10,000 | 6,396 | 10,000 | 1,615 | 60 | 1.2 s |
+| | | | 100 | 1,597 | 227 | 0.2 s |
+| Crowded | 20,000 | 12,898 | 10,000 | 3,067 | 419 | 9 s |
+| | | | 100 | 3,034 | 447 | 1 s |
+| One course, 60 labs | 1,500 | 594 | 10,000 | 262 | 235 | 4 s |
+| One course, 100 labs | 2,400 | 1,098 | 10,000 | 437 | 657 | 20 s |
+| | | | 1,000 | 447 | 209 | 2.4 s |
 
 These figures vary widely, since each circle changes which others are possible. A higher limit takes
 longer, and needn't grant more or leave fewer undecided.
+
+**A circle is made fair before it's granted.** It isn't made as it stands if it would work
+- without some of its members,
+- with some of them replaced, each by a request that's ahead of theirs for the same section, and the
+  rest unchanged, or
+- with labs that are better for some member and worse for none. Someone who lists labs prefers them in
+  that order. Someone who lists none prefers a lab that they have, and likes the others equally.
+
+Each of these checks gives up after 10,000 dead ends for each member, and the circle is then granted
+with no mark. A higher `--search-limit` raises that number, and a lower one leaves it alone. Replacing
+just one member, or one member's lab, is always tried in full. In the records above, the last two checks
+give up only in the single courses, and there at most twice in a run.
 
 ## The records
 One JSON object has three lists, as in examples/spring.json. Fields in brackets may be left out.
@@ -73,6 +85,7 @@ One JSON object has three lists, as in examples/spring.json. Fields in brackets 
 | | [`drop`] | Sections to give up only if `add` is granted. A lecture takes its lab with it. |
 | | [`labs`] | The labs that will do, best first. Without it, any will. |
 | | [`group`] | One student's requests with exactly the same group are alternatives. Blank means none. |
+| | [`granted`] | `true` marks one that was granted before this run, as `--tomorrow` does. `false` is no mark. |
 
 **Spell each major in one way.** It's a mistake if a student's major differs from one in any section's
 `reserved` only in the case of the letters A to Z, in spaces at either end, or in both. That's so even
@@ -84,6 +97,13 @@ The command names the first such student, and the first such section for them:
 Majors are otherwise compared exactly. Places may be reserved for a major that nobody has, and
 spellings may differ where no reservation is concerned. So other misspellings, such as `CompSci` for
 `CS`, aren't noticed, and that student can't take the reserved places.
+
+**The same goes for courses and groups.** It's a mistake if two sections' courses differ only in that
+way, or two of one student's groups. Blank ones don't count. The command names the first that differs
+from an earlier one, and the first that it differs from:
+
+    waitlist: section B: its course "cs101 " is spelled "CS101" in section A
+    waitlist: request 2: its group "elective" is spelled "Elective" in request 1
 
 ## This class, or else that one
 A group lists a student's choices, best first in the order of the records. Each keeps its own rank.
@@ -128,14 +148,15 @@ It's a mistake if a group's requests don't name the same sections in `drop`, if 
 lecture and one of its labs, or if two of a student's requests add one section and either is in a group.
 
 Groups keep more requests in play, so the search has more to do. With each student's choices as a group,
-the crowded university of 10,000 has 1,862 grants and 42 undecided requests, and takes two or three
-times as long.
+the crowded university of 10,000 has 1,861 grants and 50 undecided requests, and takes up to twice as
+long.
 
 ## Tomorrow's records
 `--tomorrow` clears the waitlists just as the same command would without it, and prints the records
 for the next run in place of the report. They're one line of JSON, with or without `--json`. Each
 student is enrolled in their new schedule. Every request that's still waiting is carried over unchanged,
-whatever its reason, and those that are finished with are left out.
+whatever its reason, and so is the rest of its group. Other requests are finished with, and are left
+out. One that's carried over and has been granted, that day or earlier, is marked `"granted":true`.
 
 On Monday, ann settles for POETRY, and bo takes the place that she leaves in GYM:
 
@@ -160,7 +181,7 @@ tmp/tuesday.json has the new enrollments, and these requests:
 
 ```json
 {"student":"ann","add":"FILM","rank":1,"drop":["GYM"],"labs":[],"group":"elective"},
-{"student":"ann","add":"POETRY","rank":1,"drop":["GYM"],"labs":[],"group":"elective"},
+{"student":"ann","add":"POETRY","rank":1,"drop":["GYM"],"labs":[],"group":"elective","granted":true},
 {"student":"bo","add":"POETRY","rank":3,"drop":[],"labs":[]}
 ```
 
@@ -181,13 +202,11 @@ Schedules
 
 Still waiting
   none
-
-No longer needed
-  #2 ann for POETRY: has FILM
 ```
 
-**A fallback's request stays while a better choice waits,** as ann's for POETRY did. It's listed as no
-longer needed, but don't delete it, since it's what makes POETRY the class that she gives up for FILM.
+**A marked request is never granted again,** even if its student trades the class away or is withdrawn
+from it, and it's in no list of the report. It keeps its number, and is checked for mistakes. Don't
+delete it, since ann's is what makes POETRY the class that she gives up for FILM.
 
 Give a day's two commands the same `--search-limit`, or their schedules may differ. Write to a new
 file, since the shell empties the one after `>` before the command reads anything.
@@ -221,8 +240,7 @@ any search limit, and compare the report with the records in the words of waitli
   a place that's reserved for another major.
 - No section ends up over its capacity, unless it came in that way and hasn't grown.
 - No student gains a time clash, and everyone whose schedule changes is within their credit limit.
-- Nobody is given a second section of one course, apart from a lecture and its own lab. Courses are
-  compared exactly, so `CS101` and `cs101` count as two.
+- Nobody is given a second section of one course, apart from a lecture and its own lab.
 - No grant gives a student a lab if one of their lectures would then have another of its labs in
   their schedule.
 - Nobody is left with a lecture and no lab, or a lab and no lecture, unless they came in that way.
@@ -237,27 +255,29 @@ any search limit, and compare the report with the records in the words of waitli
 
 These are proved of the report too:
 - Its schedules are just what its steps make of those in the records, and their credits are true.
-- Each request is granted once, listed once as waiting, or listed once as no longer needed.
-- A request that wasn't granted is listed as no longer needed if, and only if, its student ends up
-  with a choice that's at least as good. The entry names the best that they have.
+- Each request is granted once, listed once as waiting, or listed once as no longer needed. One that's
+  marked as granted is none of these.
+- A request that has never been granted is listed as no longer needed if, and only if, its student ends
+  up with a choice that's at least as good. The entry names the best that they have.
 - The report lists all the sections that are over capacity, and no section that isn't.
 - There's no report if a student's major and a reserved one differ only in the case of A to Z or in
-  outer spaces.
+  outer spaces. Nor is there if two sections' courses do, or two of one student's groups, unless blank.
 
 These are proved of `waitlist.tomorrow`, beside the report for the same records and search limit:
 - Sections are unchanged, and so are students, except that each has just the report's schedule.
-- Every waiting request is carried over unchanged, in the order of the records. The only others are
-  requests for fallbacks that their students now have, as NOTES.md describes.
+- Every waiting request is carried over, and so is every other request of its group, in the order of
+  the records. No others are.
+- They're unchanged, except that one is marked just if it has been granted, that day or earlier. As a
+  marked one is never granted, no request is granted twice, however many days it's carried over.
 - A waiting request starts tomorrow's run offering the same classes as it did at the end of today's.
 
 **Where the proofs stop.** They begin at a `Records` value and end at a `Report` or the next
 `Records`, so reading and writing JSON and printing are only tested. They say nothing of a call that
 refuses the records, panics or never ends, and a program that granted nothing would satisfy them.
 
-**The rules on grants and groups are proved for one run, and not from day to day.** A fallback's request
-that's carried over can be granted again if the student gives that class up. A worse choice that's left
-out no longer counts as one of the group's, so a student who later gets it isn't moved up from it, and
-can lose their place in line for a better one. REVIEWS.md has an example of each.
+The proofs are about one run and the records that it leaves, so they can't see what the office does to
+those overnight. A request whose mark is deleted can be granted again. So can one in records that were
+written before there were marks, until it has been given one.
 
 **Checked at run time, with no proof:** no request is reported as waiting while it suits its student and
 has an open place. That includes a better choice for someone who has a fallback. The check shares its
@@ -271,8 +291,7 @@ code with the clearing, so it wouldn't notice a request that was wrongly judged 
 - A circle doesn't give a student a lab in one grant, and in a later one a lecture that lists it with
   another of their labs.
 - A circle grants one request of a group at most.
-- Circles are fair. Nobody is in one that works without them, or could be replaced there by a
-  better-ranked request for the same section.
+- Circles are fair in the three ways above, within the limit on those checks.
 - No circle is missed for a waiting request, unless it's marked as undecided. Two kinds don't count.
   In one, a student's requests fit their schedule only together, or only in a certain order. In the
   other, more than one student would have to leave a section to let one in, as when it's overfull.
@@ -287,4 +306,5 @@ low that the search gives up. The scripts in test/ and slow/ replay every step f
 inputs, and check the reasons and that no open place or two-way swap is missed. At that size nothing
 checks longer circles, fairness, the choice of lab, or who gets an open place first.
 
-waitlist/two_days.tests and test/large_tomorrow.py run small and large records for two days.
+waitlist/two_days.tests and test/large_tomorrow.py run small and large records for two days, and
+waitlist/week.tests runs small ones for five, with new places and withdrawals each night.
