@@ -85,7 +85,7 @@ One JSON object has three lists, as in examples/spring.json. Fields in brackets 
 | | [`drop`] | Sections to give up only if `add` is granted. A lecture takes its lab with it. |
 | | [`labs`] | The labs that will do, best first. Without it, any will. |
 | | [`group`] | One student's requests with exactly the same group are alternatives. Blank means none. |
-| | [`granted`] | `true` marks one that was granted before this run, as `--tomorrow` does. `false` is no mark. |
+| | [`granted`] | `true` marks one that was granted before this run, as `--tomorrow` does. `false` or `null` is no mark. |
 
 **Spell each major in one way.** It's a mistake if a student's major differs from one in any section's
 `reserved` only in the case of the letters A to Z, in spaces at either end, or in both. That's so even
@@ -277,7 +277,7 @@ refuses the records, panics or never ends, and a program that granted nothing wo
 
 The proofs are about one run and the records that it leaves, so they can't see what the office does to
 those overnight. A request whose mark is deleted can be granted again. So can one in records that were
-written before there were marks, until it has been given one.
+written before there were marks. The program doesn't mend those, so add `"granted":true` by hand.
 
 **Checked at run time, with no proof:** no request is reported as waiting while it suits its student and
 has an open place. That includes a better choice for someone who has a fallback. The check shares its
