@@ -34,3 +34,9 @@ for options, most_undecided in [([], 70), (["--search-limit", "100"], 250),
                                 (["--search-limit", "0"], 1_200)]:
     report = clear("a crowded university", crowded, options, most_undecided)
     assert sum(len(step["grants"]) > 1 for step in report["steps"]) > 300
+
+# Those bounds would let the search get a good deal worse, so a second university has tighter ones.
+smaller = crowded_university(6_000, 300)
+for options, most_undecided in [([], 10), (["--search-limit", "100"], 200)]:
+    report = clear("a smaller crowded university", smaller, options, most_undecided)
+    assert sum(len(step["grants"]) > 1 for step in report["steps"]) > 150
