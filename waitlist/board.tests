@@ -1,4 +1,4 @@
-import ./fixtures { request, section, story, student }
+import ./fixtures { request, section, single_seats, story, student }
 import ./records { Records, Request, Section, Student }
 
 fn fill(sections: List<Section>, students: List<Student>, requests: List<Request>) -> List<Text> {
@@ -95,23 +95,21 @@ fn alternatives(sections: Str, drop: Str = "") -> List<Request> {
   sections.words().map(id => request("ann", id, drop, group: "g"))
 }
 
-fn open_sections(ids: Str) -> List<Section> { ids.words().map(id => section(id, 1)) }
-
 test "a group gives one section, and a move up doesn't take its drop again" {
-  expect fill(open_sections("x y"), [student("ann")], alternatives("x y")) == ["ann +x"]
-  expect fill(open_sections("w x y"), [student("ann", "w y")], alternatives("x y", "w"))
+  expect fill(single_seats("x y"), [student("ann")], alternatives("x y")) == ["ann +x"]
+  expect fill(single_seats("w x y"), [student("ann", "w y")], alternatives("x y", "w"))
     == ["ann +x -y"]
 }
 
 test "of several sections that the records give someone, only the best is exchanged" {
-  expect fill(open_sections("x y z"), [student("ann", "z y")], alternatives("x y z"))
+  expect fill(single_seats("x y z"), [student("ann", "z y")], alternatives("x y z"))
     == ["ann +x -y"]
-  expect fill(open_sections("x y z"), [student("ann", "z x")], alternatives("x y z")).is_empty()
+  expect fill(single_seats("x y z"), [student("ann", "z x")], alternatives("x y z")).is_empty()
 }
 
 test "a lab that came with another request's lecture is a current choice" {
   expect fill(
-    [section("chem", 1, labs: "a b")] + open_sections("a b"),
+    [section("chem", 1, labs: "a b")] + single_seats("a b"),
     [student("ann")],
     alternatives("a b") + [request("ann", "chem", labs: "b")],
   ) == ["ann +chem +b", "ann +a -b"]
@@ -119,7 +117,7 @@ test "a lab that came with another request's lecture is a current choice" {
 
 test "a group starts again if another request trades its section away" {
   expect fill(
-    open_sections("x y z"),
+    single_seats("x y z"),
     [student("ann")],
     alternatives("x y") + [request("ann", "z", "x")],
   ) == ["ann +x", "ann +z -x", "ann +y"]

@@ -1,4 +1,4 @@
-import ./fixtures { request, section, story, student }
+import ./fixtures { request, section, single_seats, story, student }
 import ./records { Records, Request, Section, Student }
 import ./term { Term }
 
@@ -12,8 +12,6 @@ fn swap_all(
   expect grant_all(edit board, 100).is_empty()
   story(board)
 }
-
-fn single_seats(ids: Str) -> List<Section> { ids.words().map(id => section(id, 1)) }
 
 test "three students swap at once, though none could go first" {
   expect swap_all(

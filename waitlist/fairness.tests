@@ -1,4 +1,4 @@
-import ./fixtures { names, request, section, student }
+import ./fixtures { names, request, section, single_seats, student }
 import ./records { Records }
 import ./term { Term }
 
@@ -34,8 +34,7 @@ fn fair_labs(held: Str, listed: [Str], given: Str) -> Text {
   who = names("ann bo cy")
   lectures = names("x y z")
   board = Board.of(Term.of(Records {
-    sections: lectures.map(id => section(id, 1, labs: "a b c"))
-      + names("a b c").map(id => section(id, 1)),
+    sections: lectures.map(id => section(id, 1, labs: "a b c")) + single_seats("a b c"),
     students: List.filled_by(3, at => student(who[at], "{lectures[at]} {names(held)[at]}")),
     requests: List.filled_by(
       3,

@@ -1,8 +1,9 @@
-// Short ways to write records in a test.
+// Short ways to write records in a test, and to read what came of them.
 import time
 import ./board { Board }
-import ./records { Credits, Day, Meeting, Request, Section, Student }
+import ./records { Credits, Day, Meeting, Records, Request, Section, Student }
 import ./reports { Grant }
+import ./term { Term }
 
 pub fn names(words: Str) -> List<Text> { words.words().map(word => copy word) }
 
@@ -34,6 +35,9 @@ pub fn section(
   }
 }
 
+// Sections that have one place each, and no meetings.
+pub fn single_seats(ids: Str) -> List<Section> { ids.words().map(id => section(id, 1)) }
+
 pub fn student(id: Str, enrolled: Str = "", major: Text? = none, limit: Credits = 18) -> Student {
   Student { id, major, credit_limit: limit, enrolled: names(enrolled) }
 }
@@ -47,6 +51,12 @@ pub fn request(
   group: Text? = none,
 ) -> Request {
   Request { student: who, add, rank, drop: names(drop), labs: names(labs), group }
+}
+
+// The mistake that these records are refused for, or "none".
+pub fn complaint(office: Records) -> Text {
+  _ = Term.of(office) catch e { return e.text() }
+  "none"
 }
 
 // Each step in a line, such as "ann +x -y, bo +y -x".

@@ -1,58 +1,53 @@
 import random
-import ./fixtures { names, request, section, student }
+import ./fixtures { complaint, request, section, single_seats, student }
 import ./records { Records }
-import ./term { Term }
 
-fn office_with(requests: List<records.Request>) -> Records {
-  Records {
-    sections: [section("chem", 1, labs: "a b")] + names("a b x y z").map(id => section(id, 1)),
+// The complaint about these requests, in records that are otherwise right.
+fn conflict(requests: List<records.Request>) -> Text {
+  complaint(Records {
+    sections: [section("chem", 1, labs: "a b")] + single_seats("a b x y z"),
     students: [student("ann"), student("bo")],
     requests,
-  }
-}
-
-fn complaint(requests: List<records.Request>) -> Text {
-  _ = Term.of(office_with(requests)) catch e { return e.text() }
-  "none"
+  })
 }
 
 fn in_g(add: Str, drop: Str = "") -> records.Request { request("ann", add, drop, group: "g") }
 
 test "a group's requests have to drop the same sections, in any order" {
-  expect complaint([in_g("x", "a b"), in_g("y", "b a")]) == "none"
-  expect complaint([in_g("x", "a b"), in_g("y", "b a"), in_g("z", each("", "a", "a b chem"))])
+  expect conflict([in_g("x", "a b"), in_g("y", "b a")]) == "none"
+  expect conflict([in_g("x", "a b"), in_g("y", "b a"), in_g("z", each("", "a", "a b chem"))])
     == "request 3: it doesn't drop the same sections as request 1 in its group"
 }
 
 test "a section that's in a group can't be added by another of the student's requests" {
   (first, second) = each(("g", "g"), ("g", "h"), ("g", ""), ("", "g"))
-  expect complaint([request("ann", "x", group: first), request("ann", "x", group: second)])
+  expect conflict([request("ann", "x", group: first), request("ann", "x", group: second)])
     == "request 2: request 1 adds x too, and one of them is in a group"
-  expect complaint([request("ann", "x", group: first), request("bo", "x", group: second)]) == "none"
+  expect conflict([request("ann", "x", group: first), request("bo", "x", group: second)]) == "none"
 }
 
 test "a group can't have both a lecture and its lab" {
   (first, second) = each(("chem", "b"), ("b", "chem"))
-  expect complaint([in_g(first), in_g("x"), in_g(second)])
+  expect conflict([in_g(first), in_g("x"), in_g(second)])
     == "request 3: it and request 1 put a lecture and its lab in one group"
-  expect complaint([in_g(first), request("ann", second, group: "h")]) == "none"
-  expect complaint([in_g("a"), in_g("b")]) == "none"
+  expect conflict([in_g(first), request("ann", second, group: "h")]) == "none"
+  expect conflict([in_g("a"), in_g("b")]) == "none"
 }
 
 test "a blank group is none, and other names are different groups" {
   blank = each("", " ")
-  expect complaint([request("ann", "x", "a", group: blank), request("ann", "x", group: blank)])
+  expect conflict([request("ann", "x", "a", group: blank), request("ann", "x", group: blank)])
     == "none"
-  expect complaint([in_g("x", "a"), request("ann", "y", group: each("gg", "g\t"))]) == "none"
+  expect conflict([in_g("x", "a"), request("ann", "y", group: each("gg", "g\t"))]) == "none"
 }
 
 test "mistakes are named in the order of the records, and a request's own come first" {
-  expect complaint([in_g("x"), in_g("x"), in_g("w")]).starts_with("request 2: request 1 adds x")
-  expect complaint([in_g("x"), in_g("x", "w")]) == "request 2: there's no section w"
+  expect conflict([in_g("x"), in_g("x"), in_g("w")]).starts_with("request 2: request 1 adds x")
+  expect conflict([in_g("x"), in_g("x", "w")]) == "request 2: there's no section w"
 }
 
-// Compares every pair, in the ticket's words.
-fn first_mistake(requests: [records.Request]) -> Text {
+// Finds the same the slow way, by comparing each request with every earlier one.
+fn conflict_by_pairs(requests: [records.Request]) -> Text {
   for at, later in requests {
     for before, earlier in requests[..at] {
       if earlier.student != later.student { continue }
@@ -91,5 +86,5 @@ test "the first request with a conflict is named, and the first that it conflict
     ),
   )
 
-  expect complaint(requests) == first_mistake(requests)
+  expect conflict(requests) == conflict_by_pairs(requests)
 }

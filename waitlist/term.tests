@@ -1,6 +1,6 @@
 import json
 import random
-import ./fixtures { request, section, student }
+import ./fixtures { complaint, request, section, student }
 
 fn valid() -> Records {
   Records {
@@ -13,11 +13,6 @@ fn valid() -> Records {
     students: [student("ann", "chem b"), student("bo")],
     requests: [],
   }
-}
-
-fn complaint(office: Records) -> Text {
-  _ = Term.of(office) catch e { return e.text() }
-  "none"
 }
 
 fn with_section(extra: records.Section) -> Records {
@@ -91,7 +86,8 @@ fn any_spelling(edit rng: random.Rng) -> Text {
   row[rng.below(row.size)]
 }
 
-fn first_misspelling(office: Records) -> Text {
+// Compares every student's major with every reserved one.
+fn first_respelled_major(office: Records) -> Text {
   for who in office.students {
     major = who.major else continue
     for place in office.sections {
@@ -119,7 +115,7 @@ test "records are refused just when a student's major is reserved in another spe
     if rng.below(4) > 0 { each.major = any_spelling(edit rng) }
   }
 
-  expect complaint(office) == first_misspelling(office)
+  expect complaint(office) == first_respelled_major(office)
 }
 
 test "any other mistake is named before a major's spelling" {
@@ -149,7 +145,7 @@ fn are_two_spellings(a: Text, b: Text) -> Bool {
 }
 
 // Compares every pair of courses, and then every pair of groups.
-fn first_second_spelling(office: Records) -> Text {
+fn first_respelled_course_or_group(office: Records) -> Text {
   for at, later in office.sections {
     for earlier in office.sections[..at] {
       (some(course), some(other)) = (later.course, earlier.course) else continue
@@ -183,7 +179,7 @@ test "records are refused just when a course, or one student's group, has two sp
     office.requests.push(request(who, "s{n}", rank: rng.below(3), group: group))
   }
 
-  expect complaint(office) == first_second_spelling(office)
+  expect complaint(office) == first_respelled_course_or_group(office)
 }
 
 const sample = `

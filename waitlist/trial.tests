@@ -1,4 +1,4 @@
-import ./fixtures { request, section, student }
+import ./fixtures { request, section, single_seats, student }
 import ./records { Records }
 import ./term { Term }
 
@@ -54,7 +54,7 @@ test "one student's moves go together unless they clash or share a drop" {
 test "two requests of one group never go together, in either order" {
   (enrolled, drop) = each(("", ""), ("w", "w"), ("z", ""), ("w z", "w"))
   board = Board.of(Term.of(Records {
-    sections: ["w", "x", "y", "z"].map(id => section(id, 1)),
+    sections: single_seats("w x y z"),
     students: [student("ann", enrolled)],
     requests: ["x", "y", "z"].map(id => request("ann", id, drop, group: "g")),
   }))
