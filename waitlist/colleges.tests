@@ -310,12 +310,14 @@ pub fn with_marks(take office: Records, seed: u64) -> Records {
   office
 }
 
-// Several kinds of college, with and without groups.
+// Every kind of college, with and without groups.
 pub fn colleges_for(seed: u64) -> List<Records> {
   offices: List<Records> = [
     college(seed),
     college_with_ring(seed),
     college_with_shared_labs(seed),
+    college_with_rotation(seed),
+    college_with_teams(seed),
     college_with_overlapping_labs(seed),
     college_with_tangle(seed),
   ]
