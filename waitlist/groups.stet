@@ -1,6 +1,7 @@
 // Groups of requests, of which a student wants just one, and the mistakes that they can have.
+import ./mistakes { Mistake, refuse }
 import ./reading { are_linked }
-import ./term { InvalidRecords, Mistake, Request, Section, SectionId, StudentId, Term }
+import ./term { Request, Section, SectionId, StudentId, Term }
 
 // A request, by its number in the records.
 pub data Entry { number: Size, group: Text? }
@@ -82,7 +83,7 @@ pub fn Groups.add(edit self, sections: [Section], earlier: [Request], request: R
   claim if succeeds { keep_labs_apart(sections, earlier + [request]) }
 
   if @first_conflict(sections, earlier, request) is some(mistake) {
-    fail InvalidRecords { source: :request(request.number), mistake }
+    refuse(:request(request.number), mistake)
   }
 
   entry = Entry { number: request.number, group: request.group }

@@ -11,6 +11,7 @@ import ./board { Board }
 import ./carryover
 import ./circles
 import ./explain
+import ./mistakes
 import ./reading { has_distinct_ids }
 import ./records
 import ./reports
@@ -31,9 +32,9 @@ pub type Request = records.Request
 pub type Report = reports.Report
 pub type Reason = reports.Reason
 
-pub type InvalidRecords = term.InvalidRecords
-pub type Source = term.Source
-pub type Mistake = term.Mistake
+pub type InvalidRecords = mistakes.InvalidRecords
+pub type Source = mistakes.Source
+pub type Mistake = mistakes.Mistake
 
 pub const default_search_limit = 10_000
 
