@@ -7,6 +7,7 @@ import ./rules {
   enrolls_as_reported, forgets_no_choice, has_been_granted, is_carried_from, is_in_waiting_group,
   is_waiting, keeps_every_offer, lists_every_student, share_a_group, times_granted,
 }
+import ./spellings { unless_blank }
 
 pub fn next_records(office: Records, report: Report) -> Records {
   proved require has_distinct_ids(office) and lists_every_student(office, report)
@@ -102,7 +103,7 @@ fn waiting_groups(requests: [Request], waiting: Set<Int>) -> Set<(Text, Text?)> 
         == any i, other in requests[..at] { waiting.has(i) and share_a_group(each, other) }
     }
 
-    if waiting.has(at) and request.group is some(name) and not name.is_blank() {
+    if waiting.has(at) and unless_blank(request.group) is not none {
       groups.add((request.student, request.group))
     }
   }

@@ -53,6 +53,20 @@ pub fn request(
   Request { student: who, add, rank, drop: names(drop), labs: names(labs), group }
 }
 
+// Records with no mistakes and no requests, for a test to add to.
+pub fn small_office() -> Records {
+  Records {
+    sections: [
+      section("chem", 4, labs: "a b"),
+      section("a", 2),
+      section("b", 2),
+      section("art", 2),
+    ],
+    students: [student("ann", "chem b"), student("bo")],
+    requests: [],
+  }
+}
+
 // The mistake that these records are refused for, or "none".
 pub fn complaint(office: Records) -> Text {
   _ = Term.of(office) catch e { return e.text() }

@@ -6,10 +6,8 @@ import ./reading {
   is_same_student, stand_for,
 }
 import ./records { Credits, Meeting, Records }
-import ./rules {
-  is_respelling, is_spelled_twice, spells_courses_one_way, spells_groups_one_way,
-  spells_majors_one_way,
-}
+import ./rules { spells_courses_one_way, spells_groups_one_way, spells_majors_one_way }
+import ./spellings { check_spellings, unless_blank }
 
 pub type SectionId = Size
 pub type StudentId = Size
@@ -97,10 +95,7 @@ pub fn Term.of(office: Records) -> Term {
     requests.push(next)
   }
 
-  // Any other mistake is named before a spelling.
-  check_majors(office)
-  check_courses(office)
-  check_groups(office)
+  check_spellings(office)  // Any other mistake is named before a spelling.
   requests.sort_by(request => request.rank)
   Term { sections, students, requests, groups, office: proof_only(office) }
 }
@@ -169,104 +164,6 @@ fn number_majors(office: Records) -> Map<Text?, Major> {
   majors
 }
 
-// The records can't say whether "cs" and "CS" are one major, so it's a mistake for a student to
-// have the one if a section has a reservation for the other.
-fn check_majors(office: Records) {
-  claim if succeeds { spells_majors_one_way(office) }
-
-  // For each major's plain form, its spellings in order, each with the first section that has it.
-  var reserved = Map<Text, Map<Text, Text>>()
-  for at, section in office.sections {
-    invariant every done in office.sections[..at] {
-      every kept, _ in done.reserved { has_spelling(reserved, kept) }
-    }
-
-    for spelling, _ in section.reserved {
-      invariant every done in office.sections[..at] {
-        every kept, _ in done.reserved { has_spelling(reserved, kept) }
-      }
-
-      invariant every kept, _ in section.reserved {
-        _rest.has(kept) or has_spelling(reserved, kept)
-      }
-
-      edit spellings = reserved.get_or_insert(plain_form(spelling), Map())
-      if not spellings.has(spelling) { spellings[spelling] = section.id }
-    }
-  }
-
-  for at, student in office.students {
-    invariant every done in office.students[..at] {
-      every kept: Text {
-        if done.major is some(major) and has_spelling(reserved, kept) {
-          not is_respelling(major, kept)
-        }
-      }
-    }
-
-    major = student.major else continue
-    spellings = reserved.get(plain_form(major)) else continue
-    for spelling, section in spellings {
-      if spelling != major {
-        refuse(:student(student.id), :respelled_major(major, spelling, section))
-      }
-    }
-  }
-}
-
-spec fn has_spelling(reserved: Map<Text, Map<Text, Text>>, major: Text) -> Bool {
-  reserved.get(major.trim_chars(" ").lower_ascii()) is some(spellings) and spellings.has(major)
-}
-
-fn check_courses(office: Records) {
-  claim if succeeds { spells_courses_one_way(office) }
-
-  found = first_respelling(office.sections.map(section => ("", section.course))) else return
-  refuse(
-    :section(office.sections[found.at].id),
-    :respelled_course(found.name, found.spelling, office.sections[found.earlier].id),
-  )
-}
-
-fn check_groups(office: Records) {
-  claim if succeeds { spells_groups_one_way(office) }
-
-  found =
-    first_respelling(office.requests.map(request => (request.student, request.group))) else return
-  refuse(:request(found.at + 1), :respelled_group(found.name, found.spelling, found.earlier + 1))
-}
-
-// The `name` at one position has another `spelling` at an `earlier` one.
-data Respelling { at: Size, name: Text, earlier: Size, spelling: Text }
-
-// Each name comes with its owner, and is compared only with that owner's. Blank ones don't count.
-fn first_respelling(names: [(Text, Text?)]) -> Respelling? {
-  claim if result is none {
-    every a in names {
-      every b in names { a.0 != b.0 or not is_spelled_twice(a.1, b.1) }
-    }
-  }
-
-  // For each owner and plain form, where it first is, and how it's spelled there.
-  var first = Map<(Text, Text), (Size, Text)>()
-  for at, (owner, written) in names {
-    invariant every done in names[..at] {
-      if done.1 is some(name) and not name.is_blank() {
-        first.get((done.0, plain_form(name))) is some(entry) and entry.1 == name
-      }
-    }
-
-    name = written else continue
-    if name.is_blank() { continue }
-    (earlier, spelling) = first.get_or_insert((owner, plain_form(name)), (at, name))
-    if spelling != name { return Respelling { at, name, earlier, spelling } }
-  }
-
-  none
-}
-
-fn plain_form(name: Str) -> Text { name.trim_chars(" ").lower_ascii() }
-
 fn Names.section(self, name: Str, source: Source) -> SectionId {
   @sections.get(name) else refuse(source, :unknown_section(name))
 }
@@ -309,7 +206,7 @@ fn Names.read_section(self, section: records.Section) -> Section {
 
   Section {
     name: section.id,
-    course: if section.course is some(name) and name.is_blank() { none } else { section.course },
+    course: unless_blank(section.course),
     credits: section.credits,
     capacity: section.capacity,
     meetings: section.meetings,
@@ -390,8 +287,6 @@ fn Names.read_request(
 
   takes_any_lab = listed.is_empty()
   labs = if takes_any_lab { offered } else { listed }
-  group = if request.group is some(name) and name.is_blank() { none } else { request.group }
-  was_granted = request.granted == true
   Request {
     number,
     rank: request.rank,
@@ -400,7 +295,7 @@ fn Names.read_request(
     drops,
     labs,
     takes_any_lab,
-    group,
-    was_granted,
+    group: unless_blank(request.group),
+    was_granted: request.granted == true,
   }
 }
