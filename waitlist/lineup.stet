@@ -1,8 +1,8 @@
 // A circle whose members can be taken out and replaced in any order, without changing the board.
 import ./board { Board }
-import ./seats { Seats }
+import ./tally { Tally }
 import ./term { Major, SectionId, StudentId }
-import ./trial { Need, Pick, can_follow, move_of, needs_of }
+import ./trial { Need, Pick, can_follow, move_of }
 
 // What keeps a lineup from working.
 pub type Flaw =
@@ -13,7 +13,7 @@ pub type Flaw =
 pub type Lineup {
   pub readonly picks: List<Pick?>,
   positions_of_student: Map<StudentId, List<Size>> = Map(),
-  changed_seats: Map<SectionId, Seats> = Map(),
+  tally: Tally = Tally(),
   arrivals: Map<SectionId, Map<Major, Int>> = Map(),  // How many of each major are let in.
 }
 
@@ -28,12 +28,14 @@ pub fn Lineup.put(edit self, board: Board, at: Size, pick: Pick?) {
   now = board.roll.now
   if replace(edit @picks[at], pick) is some(leaving) {
     @positions_of_student[now.student_of(leaving.request)].retain(each => each != at)
-    @count(board, leaving, -1)
+    @tally.count(now, move_of(board, leaving), -1)
+    @count_arrivals(board, leaving, -1)
   }
 
   if pick is some(joining) {
     @positions_of_student.get_or_insert(now.student_of(joining.request), []).push(at)
-    @count(board, joining, 1)
+    @tally.count(now, move_of(board, joining), 1)
+    @count_arrivals(board, joining, 1)
   }
 }
 
@@ -54,7 +56,7 @@ pub fn Lineup.has(self, board: Board, flaw: Flaw) -> Bool {
   match flaw {
     :vacant(at) => @picks[at] is none
     :no_place(need) => @arrivals[need.section][need.major] > 0
-      and @changed_seats[need.section].shortage(need.major) is not none
+      and @tally.seats(board.roll.now, need.section).shortage(need.major) is not none
     :misfit(student) => {
       if @positions_of(student).size < 2 { return false }
       own = @positions_of(student).sorted().filter_map(at => @picks[at])
@@ -69,18 +71,9 @@ pub fn Lineup.has(self, board: Board, flaw: Flaw) -> Bool {
 
 pub fn Lineup.positions_of(self, student: StudentId) -> [Size] { @positions_of_student[student] }
 
-fn Lineup.count(edit self, board: Board, pick: Pick, direction: Int) {
+fn Lineup.count_arrivals(edit self, board: Board, pick: Pick, direction: Int) {
   major = board.roll.now.major_of(pick.request)
-  move = move_of(board, pick)
-  for section in move.drops { @count_in(board, section, major, -direction) }
-  for section in move.adds {
-    @count_in(board, section, major, direction)
+  for section in move_of(board, pick).adds {
     @arrivals.get_or_insert(section, Map()).get_or_insert(major, 0) += direction
   }
-}
-
-fn Lineup.count_in(edit self, board: Board, section: SectionId, major: Major, students: Int) {
-  @changed_seats
-    .get_or_insert_by(section, () => copy board.roll.now.seats[section])
-    .count(major, students)
 }

@@ -1,7 +1,7 @@
 // A set of moves that's being tried out, without changing the board.
 import ./board { Board }
 import ./moves { Move }
-import ./seats { Seats }
+import ./tally { Tally }
 import ./term { Major, RequestId, SectionId, StudentId }
 import ./timetable
 
@@ -14,7 +14,7 @@ pub data Need { section: SectionId, major: Major }
 pub type Trial {
   pub readonly picks: List<Pick> = [],
   picks_of_student: Map<StudentId, List<Pick>> = Map(),
-  changed_seats: Map<SectionId, Seats> = Map(),
+  tally: Tally = Tally(),
 }
 
 pub fn move_of(board: Board, pick: Pick) -> read Move { board.options[pick.request][pick.option] }
@@ -37,24 +37,24 @@ pub fn Trial.add(edit self, board: Board, pick: Pick) -> Bool {
   if not can_follow(board, own, pick) { return false }
   own.push(pick)
   @picks.push(pick)
-  @count(board, pick, 1)
+  @tally.count(board.roll.now, move_of(board, pick), 1)
   true
 }
 
 pub fn Trial.remove_last(edit self, board: Board) {
   pick = @picks.pop() else panic("the trial is empty")
   _ = @picks_of_student[board.roll.now.student_of(pick.request)].pop()
-  @count(board, pick, -1)
+  @tally.count(board.roll.now, move_of(board, pick), -1)
 }
 
 pub fn Trial.is_met(self, board: Board, need: Need) -> Bool {
-  @seats(board, need.section).shortage(need.major) is none
+  @tally.seats(board.roll.now, need.section).shortage(need.major) is none
 }
 
 // The majors whose students wouldn't bring an unmet need any closer to being met by leaving, since
 // their places are reserved.
 pub fn Trial.unhelpful_majors(self, board: Board, need: Need) -> List<Major> {
-  seats = @seats(board, need.section)
+  seats = @tally.seats(board.roll.now, need.section)
   if seats.is_within_quota(need.major) { return [] }
   seats.quotas.map(quota => quota.major).filter(major => seats.is_within_quota(major))
 }
@@ -67,23 +67,6 @@ pub fn works(board: Board, picks: [Pick]) -> Bool {
   }
 
   picks.all(pick => needs_of(board, pick).all(need => trial.is_met(board, need)))
-}
-
-fn Trial.seats(self, board: Board, section: SectionId) -> read Seats {
-  @changed_seats.get(section) else board.roll.now.seats[section]
-}
-
-fn Trial.count(edit self, board: Board, pick: Pick, direction: Int) {
-  major = board.roll.now.major_of(pick.request)
-  move = move_of(board, pick)
-  for section in move.adds { @count_in(board, section, major, direction) }
-  for section in move.drops { @count_in(board, section, major, -direction) }
-}
-
-fn Trial.count_in(edit self, board: Board, section: SectionId, major: Major, students: Int) {
-  @changed_seats
-    .get_or_insert_by(section, () => copy board.roll.now.seats[section])
-    .count(major, students)
 }
 
 // Whether a move still suits its student after their earlier ones, and still does the same thing.
