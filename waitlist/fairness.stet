@@ -17,8 +17,8 @@ pub fn make_fair(board: Board, take picks: List<Pick>, max_dead_ends: Size) -> L
   limit = max(max_dead_ends, least_limit)
   loop {
     better = smaller_circle(board, picks, limit)
-      else with_better_member(board, picks)
-      else with_better_members(board, picks, limit)
+      else with_one_change(board, picks)
+      else with_better_ranks(board, picks, limit)
       else with_better_labs(board, picks, limit)
     picks = better else return picks
   }
@@ -46,45 +46,43 @@ fn smaller_circle(board: Board, picks: [Pick], max_dead_ends: Size) -> List<Pick
   none
 }
 
-// The circle with one member replaced by a better-ranked request, or given a lab that they prefer.
-fn with_better_member(board: Board, picks: [Pick]) -> List<Pick>? {
+// The moves of the requests that are ahead of a member's for the same section, best first.
+fn rivals_of(board: Board, member: Pick) -> List<Pick> {
   requests = board.roll.now.term.requests
+  section = requests[member.request].section
+  var rivals = List<Pick>()
+  for request in board.waitlists[section] {
+    if request == member.request { break }
+    if requests[request].section != section { continue }  // It wants the section only as a lab.
+    for option in 0..board.options[request].size { rivals.push(Pick { request, option }) }
+  }
+
+  rivals
+}
+
+// The circle with just one member replaced by a rival, or else given a lab that they'd try sooner.
+fn with_one_change(board: Board, picks: [Pick]) -> List<Pick>? {
   for at, member in picks {
-    section = requests[member.request].section
-    for rival in board.waitlists[section] {
-      if rival > member.request { break }
-      if requests[rival].section != section { continue }
-      for pick in picks_for(board, rival) {
-        if pick == member { break }
+    var candidates = rivals_of(board, member)
+    for option in 0..member.option { candidates.push(Pick { ..member, option }) }
+    for pick in candidates {
+      // The others depend on some place that the member gives up, so this has to give it up too.
+      drops = move_of(board, pick).drops
+      if not move_of(board, member).drops.any(id => drops.has(id)) { continue }
 
-        // The others depend on some place that the member gives up, so a rival has to offer it too.
-        drops = move_of(board, pick).drops
-        if not move_of(board, member).drops.any(id => drops.has(id)) { continue }
-
-        var changed = copy picks
-        changed[at] = pick
-        if works(board, changed) { return changed }
-      }
+      var changed = copy picks
+      changed[at] = pick
+      if works(board, changed) { return changed }
     }
   }
 
   none
 }
 
-// The circle with several members replaced, each by a better-ranked request for the same section.
-fn with_better_members(board: Board, picks: [Pick], max_dead_ends: Size) -> List<Pick>? {
-  requests = board.roll.now.term.requests
-  substitutes = picks.map(member => {
-    section = requests[member.request].section
-    var ahead = List<Substitute>()
-    for rival in board.waitlists[section] {
-      if rival == member.request { break }
-      if requests[rival].section != section { continue }
-      for pick in picks_for(board, rival) { ahead.push(Substitute { pick, is_better: true }) }
-    }
-
-    ahead
-  })
+// The circle with any number of its members replaced together, each by a rival.
+fn with_better_ranks(board: Board, picks: [Pick], max_dead_ends: Size) -> List<Pick>? {
+  substitutes =
+    picks.map(member => rivals_of(board, member).map(pick => Substitute { pick, is_better: true }))
 
   with_substitutes(board, picks, substitutes, max_dead_ends)
 }
