@@ -70,8 +70,11 @@ fn Substitution.of(
   }
 }
 
-// A choice between changes, and the flaws that there were before it. `made` is the one being tried.
-type Fork { untried: List<Change>, flaws: List<Flaw>, made: (Size, Pick?)? = none }
+// Changes to try in turn, and the flaws that there are before any of them is made.
+type Fork { untried: List<Change>, flaws: List<Flaw>, undo: Undo? = none }
+
+// Who was in a position before the change that's being tried.
+data Undo { at: Size, pick: Pick? }
 
 // Gives this position a better substitute, and others what that takes. If it can't, it returns
 // false and leaves the lineup as it was.
@@ -79,48 +82,78 @@ fn Substitution.improve(edit self, board: Board, start: Size, max_dead_ends: Siz
   var forks: List<Fork> = [Fork { untried: [Change { at: start, substitute: none }], flaws: [] }]
   var dead_ends = 0
   while edit forks.last() is some(fork) {
-    if fork.made.take() is some((at, replaced)) {
-      @lineup.put(board, at, replaced)
-      @is_settled[at] = false
+    if fork.undo.take() is some(undo) {
+      @take_back(board, undo)
       dead_ends += 1
     }
 
+    // Past the limit, each fork is only undone.
     if dead_ends > max_dead_ends { fork.untried.clear() }
-    Change { at, substitute } = fork.untried.pop() else {
+    change = fork.next_change(start) else {
       _ = forks.pop()
       continue
     }
 
-    if at == start and substitute is some(each) and not each.is_better { continue }
-
-    replaced = copy @lineup.picks[at]
-    fork.made = (at, replaced)
-    @lineup.put(board, at, substitute?.pick)
-    @is_settled[at] = substitute is not none
-
-    var flaws = fork.flaws + [Flaw.vacant(at)]
-    for pick in [replaced, substitute?.pick] {
-      for risk in @lineup.risks_of(board, pick else continue) { flaws.push_unique(risk) }
-    }
-
-    flaws.retain(flaw => @lineup.has(board, flaw))
-
-    // All of the flaws have to be mended, so the one with the fewest remedies fails soonest.
-    remedies = flaws.map(flaw => @remedies(board, flaw))
-    worst = remedies.find_min_by(each => each.size) else return true
-    if not remedies[worst].is_empty() {
-      forks.push(Fork { untried: remedies[worst].reversed(), flaws })
-    } else if flaws[worst] is :no_place(need) and substitute is some(failed) {
-      // A request with many labs would otherwise fail for want of this place once with each.
-      fork.untried.retain(
-        other => not (other.at == at
-          and other.substitute is some(each)
-          and do_the_same(board, need.section, failed.pick, each.pick))
-      )
+    flaws = @try_change(board, edit fork, change)
+    (flaw, remedies) = @hardest(board, flaws) else return true
+    if remedies.is_empty() {
+      fork.prune(board, change, flaw)
+    } else {
+      forks.push(Fork { untried: remedies.reversed(), flaws })
     }
   }
 
   false
+}
+
+// At the `start` position, a substitute that's only just as good won't do.
+fn Fork.next_change(edit self, start: Size) -> Change? {
+  loop {
+    change = try @untried.pop()
+    is_no_gain = change.at == start and change.substitute is some(each) and not each.is_better
+    if not is_no_gain { return change }
+  }
+}
+
+// Makes one of a fork's changes, and returns all the flaws that the lineup then has.
+fn Substitution.try_change(edit self, board: Board, edit fork: Fork, change: Change) -> List<Flaw> {
+  leaving = copy @lineup.picks[change.at]
+  joining = change.substitute?.pick
+  fork.undo = Undo { at: change.at, pick: leaving }
+  @lineup.put(board, change.at, joining)
+  @is_settled[change.at] = joining is not none
+
+  var flaws = fork.flaws + [Flaw.vacant(change.at)]
+  for pick in [leaving, joining] {
+    for risk in @lineup.risks_of(board, pick else continue) { flaws.push_unique(risk) }
+  }
+
+  flaws.retain(flaw => @lineup.has(board, flaw))
+  flaws
+}
+
+fn Substitution.take_back(edit self, board: Board, undo: Undo) {
+  @lineup.put(board, undo.at, undo.pick)
+  @is_settled[undo.at] = false
+}
+
+// Leaves out the changes that would have the same hopeless flaw as the one that `failed`. A request
+// with many labs would otherwise fail for want of one place once with each.
+fn Fork.prune(edit self, board: Board, failed: Change, flaw: Flaw) {
+  :no_place(need) = flaw else return
+  tried = failed.substitute else return
+  @untried.retain(
+    other => not (other.at == failed.at
+      and other.substitute is some(each)
+      and do_the_same(board, need.section, tried.pick, each.pick))
+  )
+}
+
+// The flaw that has the fewest remedies, and those. All have to be mended, so it fails soonest.
+fn Substitution.hardest(self, board: Board, flaws: [Flaw]) -> (Flaw, List<Change>)? {
+  var remedies = flaws.map(flaw => @remedies(board, flaw))
+  at = try remedies.find_min_by(each => each.size)
+  (flaws[at], remedies.swap_remove(at))
 }
 
 // The flaw can't be mended without one of these.
