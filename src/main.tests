@@ -128,149 +128,6 @@ test "a request is marked if the search for its circle gave up" with scenarios {
   })
 }
 
-// BIO requires BIO-L, CHEM requires CHEM-L, and SCI accepts either. Each student comes with what
-// they're enrolled in.
-fn sciences(students: [(Str, Str)], requests: Str, lab_course: Str = "") -> Text {
-  sections = `
-    {"id": "BIO", "credits": 3, "capacity": 5, "labs": ["BIO-L"]},
-    {"id": "CHEM", "credits": 3, "capacity": 1, "labs": ["CHEM-L"]},
-    {"id": "SCI", "credits": 3, "capacity": 5, "labs": ["BIO-L", "CHEM-L"]},
-    {"id": "BIO-L", "credits": 1, "capacity": 5, "course": "LAB"},
-    {"id": "CHEM-L", "credits": 1, "capacity": 5, "course": "LAB"},
-    {"id": "ART", "credits": 3, "capacity": 1}
-    `.replace("LAB", lab_course)
-
-  enrolled = students.map(((id, held)) => {
-    ids = json.encode(held.words().map(word => copy word))
-    "\{\"id\": \"{id}\", \"credit_limit\": 18, \"enrolled\": {ids}}"
-  })
-
-  "\{\"sections\": [{sections}], \"students\": [{enrolled.join(", ")}], \"requests\": [{requests}]}"
-}
-
-const both_ask_for_chem = `
-  {"student": "ann", "add": "CHEM", "rank": 1}, {"student": "bo", "add": "CHEM", "rank": 2}
-  `
-
-test "a lecture that a student doesn't take doesn't keep them from a lab" with scenarios {
-  input = sciences([("ann", "BIO BIO-L"), ("bo", "")], both_ask_for_chem)
-  expected = """
-    Granted
-      #1 ann gets CHEM and CHEM-L
-
-    Schedules
-      ann: BIO, BIO-L, CHEM, CHEM-L (8 credits)
-      bo: no classes
-
-    Still waiting
-      #2 bo for CHEM: CHEM is full
-
-    """
-
-  with_tool(() => {
-    expect run_command("", input: input) == CommandResult { stdout: expected }
-  })
-}
-
-test "a lecture that's kept or added refuses a second of its labs" with scenarios {
-  input = sciences([("ann", "SCI BIO-L"), ("bo", "BIO BIO-L")], `
-    {"student": "ann", "add": "CHEM", "rank": 1},
-    {"student": "bo", "add": "SCI", "rank": 2, "labs": ["CHEM-L"]}
-    `)
-  expected = """
-    Granted
-      none
-
-    Schedules
-      ann: SCI, BIO-L (4 credits)
-      bo: BIO, BIO-L (4 credits)
-
-    Still waiting
-      #1 ann for CHEM: CHEM-L is the same course as BIO-L
-      #2 bo for SCI: CHEM-L is the same course as BIO-L
-
-    """
-
-  with_tool(() => {
-    expect run_command("", input: input) == CommandResult { stdout: expected }
-  })
-}
-
-test "a lecture that's being dropped doesn't keep a student from a lab" with scenarios {
-  input = sciences(
-    [("ann", "SCI BIO BIO-L")],
-    `{"student": "ann", "add": "CHEM", "rank": 1, "drop": ["SCI"]}`,
-  )
-  expected = """
-    Granted
-      #1 ann gets CHEM and CHEM-L, drops SCI
-
-    Schedules
-      ann: BIO, BIO-L, CHEM, CHEM-L (8 credits)
-
-    Still waiting
-      none
-
-    """
-
-  with_tool(() => {
-    expect run_command("", input: input) == CommandResult { stdout: expected }
-  })
-}
-
-test "a lecture that a student doesn't take doesn't keep them from a circle" with scenarios {
-  input = sciences([("ann", "BIO BIO-L ART"), ("bo", "CHEM CHEM-L")], `
-    {"student": "ann", "add": "CHEM", "rank": 1, "drop": ["ART"]},
-    {"student": "bo", "add": "ART", "rank": 2, "drop": ["CHEM"]}
-    `)
-  expected = """
-    Granted
-      A circle of 2, all at once:
-        #1 ann gets CHEM and CHEM-L, drops ART
-        #2 bo gets ART, drops CHEM and CHEM-L
-
-    Schedules
-      ann: BIO, BIO-L, CHEM, CHEM-L (8 credits)
-      bo: ART (3 credits)
-
-    Still waiting
-      none
-
-    """
-
-  with_tool(() => {
-    expect run_command("", input: input) == CommandResult { stdout: expected }
-  })
-}
-
-test "two labs of one course exclude each other, whatever the lectures" with scenarios {
-  input = sciences([("ann", "BIO BIO-L"), ("bo", "")], both_ask_for_chem, lab_course: "LAB-100")
-  expected = """
-    Granted
-      #2 bo gets CHEM and CHEM-L
-
-    Schedules
-      ann: BIO, BIO-L (4 credits)
-      bo: CHEM, CHEM-L (4 credits)
-
-    Still waiting
-      #1 ann for CHEM: CHEM-L is the same course as BIO-L
-
-    """
-
-  with_tool(() => {
-    expect run_command("", input: input) == CommandResult { stdout: expected }
-  })
-}
-
-test "someone who has both of a lecture's labs may still be given it" with scenarios {
-  input =
-    sciences([("ann", "BIO BIO-L CHEM CHEM-L")], `{"student": "ann", "add": "SCI", "rank": 1}`)
-  with_tool(() => {
-    expect run_command("", input: input).stdout.starts_with("Granted\n  #1 ann gets SCI\n")
-  })
-}
-
 test "records that spell a reserved major in two ways get no report" with scenarios {
   input = `
     {"sections": [{"id": "ALG", "credits": 3, "capacity": 2, "reserved": {"CS": 2}}],
@@ -873,95 +730,6 @@ test "blank names, odd ids and extreme numbers reach tomorrow unchanged" with sc
   with_tool(() => {
     expect run_command("--tomorrow", input: each(input, expected))
       == CommandResult { stdout: expected }
-  })
-}
-
-test "a circle of lectures leaves everyone in the lab that they have" with scenarios {
-  (bo_labs, cy_labs) = each(("", ""), (`"L2", "L1"`, `"L1", "L2"`))
-  input = `
-    {"sections": [
-      {"id": "A", "credits": 3, "capacity": 1, "labs": ["L1", "L2"]},
-      {"id": "B", "credits": 3, "capacity": 1, "labs": ["L1", "L2"]},
-      {"id": "C", "credits": 3, "capacity": 1, "labs": ["L1", "L2"]},
-      {"id": "L1", "credits": 1, "capacity": 2}, {"id": "L2", "credits": 1, "capacity": 1}],
-     "students": [
-      {"id": "ann", "credit_limit": 18, "enrolled": ["A", "L1"]},
-      {"id": "bo", "credit_limit": 18, "enrolled": ["B", "L2"]},
-      {"id": "cy", "credit_limit": 18, "enrolled": ["C", "L1"]}],
-     "requests": [
-      {"student": "ann", "add": "B", "drop": ["A"], "rank": 1},
-      {"student": "bo", "add": "C", "drop": ["B"], "rank": 2, "labs": [BO_LABS]},
-      {"student": "cy", "add": "A", "drop": ["C"], "rank": 3, "labs": [CY_LABS]}]}
-    `
-    .replace("BO_LABS", bo_labs)
-    .replace("CY_LABS", cy_labs)
-
-  expected = """
-    Granted
-      A circle of 3, all at once:
-        #1 ann gets B, drops A
-        #2 bo gets C, drops B
-        #3 cy gets A, drops C
-
-    Schedules
-      ann: L1, B (4 credits)
-      bo: L2, C (4 credits)
-      cy: L1, A (4 credits)
-
-    Still waiting
-      none
-
-    """
-
-  with_tool(() => {
-    expect run_command("", input: input) == CommandResult { stdout: expected }
-  })
-}
-
-test "a circle goes to the better-ranked pair, though neither could come in alone" with scenarios {
-  input = `
-    {"sections": [
-      {"id": "A", "credits": 3, "capacity": 1, "labs": ["L1", "L2", "L3", "L4"]},
-      {"id": "B", "credits": 3, "capacity": 2, "labs": ["L1", "L2", "L3", "L4"]},
-      {"id": "C", "credits": 3, "capacity": 2, "labs": ["L1", "L2", "L3", "L4"]},
-      {"id": "L1", "credits": 1, "capacity": 2}, {"id": "L2", "credits": 1, "capacity": 1},
-      {"id": "L3", "credits": 1, "capacity": 1}, {"id": "L4", "credits": 1, "capacity": 1}],
-     "students": [
-      {"id": "ann", "credit_limit": 18, "enrolled": ["A", "L1"]},
-      {"id": "bo", "credit_limit": 18, "enrolled": ["B", "L2"]},
-      {"id": "cy", "credit_limit": 18, "enrolled": ["C", "L3"]},
-      {"id": "di", "credit_limit": 18, "enrolled": ["B", "L4"]},
-      {"id": "ed", "credit_limit": 18, "enrolled": ["C", "L1"]}],
-     "requests": [
-      {"student": "ann", "add": "B", "drop": ["A"], "rank": 1},
-      {"student": "bo", "add": "C", "drop": ["B"], "labs": ["L3"], "rank": 2},
-      {"student": "cy", "add": "A", "drop": ["C"], "labs": ["L2"], "rank": 3},
-      {"student": "di", "add": "C", "drop": ["B"], "labs": ["L1"], "rank": 8},
-      {"student": "ed", "add": "A", "drop": ["C"], "labs": ["L4"], "rank": 9}]}
-    `
-
-  expected = """
-    Granted
-      A circle of 3, all at once:
-        #1 ann gets B, drops A
-        #2 bo gets C and L3, drops B and L2
-        #3 cy gets A and L2, drops C and L3
-
-    Schedules
-      ann: L1, B (4 credits)
-      bo: C, L3 (4 credits)
-      cy: A, L2 (4 credits)
-      di: B, L4 (4 credits)
-      ed: C, L1 (4 credits)
-
-    Still waiting
-      #4 di for C: C is full
-      #5 ed for A: A is full
-
-    """
-
-  with_tool(() => {
-    expect run_command("", input: input) == CommandResult { stdout: expected }
   })
 }
 

@@ -1,0 +1,21 @@
+// Runs the real main on a simulated machine, for the other tests in this folder.
+import json
+import waitlist { Records }
+import server/scenarios { CommandResult, run_command }
+import ./main
+
+pub fn run(arguments: Str, input: [u8] = [], files: [(Str, [u8])] = []) -> CommandResult {
+  var outcome: CommandResult? = none
+  scenarios.run(main.main, autostart: false, files: files, () => {
+    outcome = run_command(arguments, input: input)
+  })
+
+  outcome else panic("the command wasn't run")
+}
+
+// What the command prints for these records. It has to exit with 0, and complain of nothing.
+pub fn printed(office: Records, arguments: Str = "") -> Text {
+  outcome = run(arguments, json.encode(office))
+  expect outcome == CommandResult { stdout: outcome.stdout }
+  outcome.stdout
+}
