@@ -19,3 +19,12 @@ pub fn printed(office: Records, arguments: Str = "") -> Text {
   expect outcome == CommandResult { stdout: outcome.stdout }
   outcome.stdout
 }
+
+// The command's one line of complaint about these records. It has to exit with 1, and print
+// nothing.
+pub fn refusal(office: Records, arguments: Str = "") -> Text {
+  outcome = run(arguments, json.encode(office))
+  message = outcome.stderr.trim_prefix("waitlist: ").trim_suffix("\n")
+  expect outcome == CommandResult { exit_code: 1, stderr: "waitlist: {message}\n" }
+  message
+}

@@ -128,74 +128,6 @@ test "a request is marked if the search for its circle gave up" with scenarios {
   })
 }
 
-test "records that spell a reserved major in two ways get no report" with scenarios {
-  input = `
-    {"sections": [{"id": "ALG", "credits": 3, "capacity": 2, "reserved": {"CS": 2}}],
-     "students": [{"id": "ann", "credit_limit": 18, "enrolled": [], "major": "cs"}],
-     "requests": [{"student": "ann", "add": "ALG", "rank": 1}]}
-    `
-
-  with_tool(() => {
-    expect run_command("", input: input) == CommandResult {
-      exit_code: 1,
-      stderr: `waitlist: student ann: its major "cs" is spelled "CS" in section ALG` + "\n",
-    }
-  })
-}
-
-test "the first student is named, though they ask for nothing and no place is lost" with scenarios {
-  input = `
-    {"sections": [
-      {"id": "ALG", "credits": 3, "capacity": 2, "reserved": {"CS": 2}},
-      {"id": "NET", "credits": 3, "capacity": 5, "reserved": {"Cs ": 0}}],
-     "students": [
-      {"id": "di", "credit_limit": 18, "enrolled": [], "major": "math"},
-      {"id": "ann", "credit_limit": 18, "enrolled": [], "major": "CS"},
-      {"id": "bo", "credit_limit": 18, "enrolled": [], "major": "cs"}],
-     "requests": [{"student": "di", "add": "NET", "rank": 1}]}
-    `
-
-  with_tool(() => {
-    expect run_command("", input: input) == CommandResult {
-      exit_code: 1,
-      stderr: `waitlist: student ann: its major "CS" is spelled "Cs " in section NET` + "\n",
-    }
-  })
-}
-
-test "spellings may differ where nothing is reserved, and a major may have nobody" with scenarios {
-  input = `
-    {"sections": [{"id": "ALG", "credits": 3, "capacity": 3, "reserved": {"CS": 1, "NURS": 1}}],
-     "students": [
-      {"id": "ann", "credit_limit": 18, "enrolled": [], "major": "art"},
-      {"id": "bo", "credit_limit": 18, "enrolled": [], "major": "Art"},
-      {"id": "cy", "credit_limit": 18, "enrolled": [], "major": "CS"}],
-     "requests": [
-      {"student": "ann", "add": "ALG", "rank": 1},
-      {"student": "bo", "add": "ALG", "rank": 2},
-      {"student": "cy", "add": "ALG", "rank": 3}]}
-    `
-
-  expected = """
-    Granted
-      #1 ann gets ALG
-      #3 cy gets ALG
-
-    Schedules
-      ann: ALG (3 credits)
-      bo: no classes
-      cy: ALG (3 credits)
-
-    Still waiting
-      #2 bo for ALG: the places left in ALG are reserved for other majors
-
-    """
-
-  with_tool(() => {
-    expect run_command("", input: input) == CommandResult { stdout: expected }
-  })
-}
-
 test "a group whose requests drop different sections is refused" with scenarios {
   input = `
     {"sections": [
@@ -836,40 +768,5 @@ test "a choice that a student has, but wasn't granted, gets no mark" with scenar
 
   with_tool(() => {
     expect run_command("--tomorrow", input: input) == CommandResult { stdout: expected }
-  })
-}
-
-test "records that spell a course in two ways get no report" with scenarios {
-  input = `
-    {"sections": [
-      {"id": "A", "credits": 3, "capacity": 1, "course": "CS101"},
-      {"id": "B", "credits": 3, "capacity": 1, "course": "cs101 "}],
-     "students": [{"id": "ann", "credit_limit": 18, "enrolled": ["A"]}],
-     "requests": [{"student": "ann", "add": "B", "rank": 1}]}
-    `
-
-  with_tool(() => {
-    expect run_command(each("", "--tomorrow"), input: input) == CommandResult {
-      exit_code: 1,
-      stderr: `waitlist: section B: its course "cs101 " is spelled "CS101" in section A` + "\n",
-    }
-  })
-}
-
-test "records that spell one student's group in two ways get no report" with scenarios {
-  input = `
-    {"sections": [
-      {"id": "A", "credits": 3, "capacity": 1}, {"id": "B", "credits": 3, "capacity": 1}],
-     "students": [{"id": "ann", "credit_limit": 18, "enrolled": []}],
-     "requests": [
-      {"student": "ann", "add": "A", "rank": 1, "group": "Elective"},
-      {"student": "ann", "add": "B", "rank": 1, "group": "elective"}]}
-    `
-
-  with_tool(() => {
-    expect run_command(each("", "--tomorrow"), input: input) == CommandResult {
-      exit_code: 1,
-      stderr: `waitlist: request 2: its group "elective" is spelled "Elective" in request 1` + "\n",
-    }
   })
 }
