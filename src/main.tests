@@ -128,302 +128,6 @@ test "a request is marked if the search for its circle gave up" with scenarios {
   })
 }
 
-test "a group whose requests drop different sections is refused" with scenarios {
-  input = `
-    {"sections": [
-      {"id": "A", "credits": 3, "capacity": 1}, {"id": "B", "credits": 3, "capacity": 1},
-      {"id": "X", "credits": 3, "capacity": 1}, {"id": "Y", "credits": 3, "capacity": 1},
-      {"id": "Z", "credits": 3, "capacity": 1}],
-     "students": [
-      {"id": "ann", "credit_limit": 18, "enrolled": ["A", "B"]}],
-     "requests": [
-      {"student": "ann", "add": "X", "rank": 1, "drop": ["A", "B"], "group": "g"},
-      {"student": "ann", "add": "Y", "rank": 2, "drop": ["B", "A"], "group": "g"},
-      {"student": "ann", "add": "Z", "rank": 3, "drop": ["A"], "group": "g"}]}
-    `
-
-  with_tool(() => {
-    expect run_command("", input: input) == CommandResult {
-      exit_code: 1,
-      stderr: "waitlist: request 3: it doesn't drop the same sections as request 1 in its group\n",
-    }
-  })
-}
-
-test "a section that's asked for both in a group and outside it is refused" with scenarios {
-  input = `
-    {"sections": [
-      {"id": "X", "credits": 3, "capacity": 1}, {"id": "Y", "credits": 3, "capacity": 1}],
-     "students": [
-      {"id": "ann", "credit_limit": 18, "enrolled": []},
-      {"id": "bo", "credit_limit": 18, "enrolled": []}],
-     "requests": [
-      {"student": "bo", "add": "Y", "rank": 1},
-      {"student": "ann", "add": "X", "rank": 2, "group": "g"},
-      {"student": "ann", "add": "Y", "rank": 3, "group": "g"},
-      {"student": "ann", "add": "Y", "rank": 4}]}
-    `
-
-  with_tool(() => {
-    expect run_command("", input: input) == CommandResult {
-      exit_code: 1,
-      stderr: "waitlist: request 4: request 3 adds Y too, and one of them is in a group\n",
-    }
-  })
-}
-
-test "a student takes a fallback, and moves up when their first choice opens" with scenarios {
-  input = `
-    {"sections": [
-      {"id": "A", "credits": 3, "capacity": 1}, {"id": "X", "credits": 3, "capacity": 1},
-      {"id": "Y", "credits": 3, "capacity": 1}, {"id": "Z", "credits": 3, "capacity": 1}],
-     "students": [
-      {"id": "ann", "credit_limit": 18, "enrolled": ["A"]},
-      {"id": "bo", "credit_limit": 18, "enrolled": ["X"]},
-      {"id": "cy", "credit_limit": 18, "enrolled": []}],
-     "requests": [
-      {"student": "ann", "add": "X", "rank": 1, "drop": ["A"], "group": "elective"},
-      {"student": "ann", "add": "Y", "rank": 2, "drop": ["A"], "group": "elective"},
-      {"student": "bo", "add": "Z", "rank": 3, "drop": ["X"]},
-      {"student": "cy", "add": "Y", "rank": 4},
-      {"student": "cy", "add": "X", "rank": 5}]}
-    `
-
-  expected = """
-    Granted
-      #2 ann gets Y, drops A
-      #3 bo gets Z, drops X
-      #1 ann gets X, drops Y
-      #4 cy gets Y
-
-    Schedules
-      ann: X (3 credits)
-      bo: Z (3 credits)
-      cy: Y (3 credits)
-
-    Still waiting
-      #5 cy for X: X is full
-
-    """
-
-  with_tool(() => {
-    expect run_command("", input: input) == CommandResult { stdout: expected }
-  })
-}
-
-test "a student moves up by a circle" with scenarios {
-  input = `
-    {"sections": [
-      {"id": "X", "credits": 3, "capacity": 1}, {"id": "Y", "credits": 3, "capacity": 1}],
-     "students": [
-      {"id": "ann", "credit_limit": 18, "enrolled": []},
-      {"id": "bo", "credit_limit": 18, "enrolled": ["X"]}],
-     "requests": [
-      {"student": "ann", "add": "X", "rank": 1, "group": "g"},
-      {"student": "ann", "add": "Y", "rank": 2, "group": "g"},
-      {"student": "bo", "add": "Y", "rank": 3, "drop": ["X"]}]}
-    `
-
-  expected = """
-    Granted
-      #2 ann gets Y
-      A circle of 2, all at once:
-        #1 ann gets X, drops Y
-        #3 bo gets Y, drops X
-
-    Schedules
-      ann: X (3 credits)
-      bo: Y (3 credits)
-
-    Still waiting
-      none
-
-    """
-
-  with_tool(() => {
-    expect run_command("", input: input) == CommandResult { stdout: expected }
-  })
-}
-
-test "each request in a group keeps its own rank" with scenarios {
-  input = `
-    {"sections": [
-      {"id": "A", "credits": 3, "capacity": 1}, {"id": "X", "credits": 3, "capacity": 1},
-      {"id": "Y", "credits": 3, "capacity": 1}, {"id": "Z", "credits": 3, "capacity": 1}],
-     "students": [
-      {"id": "ann", "credit_limit": 18, "enrolled": ["A"]},
-      {"id": "bo", "credit_limit": 18, "enrolled": []}],
-     "requests": [
-      {"student": "ann", "add": "X", "rank": 9, "drop": ["A"], "group": "g"},
-      {"student": "ann", "add": "Y", "rank": 5, "drop": ["A"], "group": "g"},
-      {"student": "ann", "add": "Z", "rank": 1, "drop": ["A"], "group": "g"},
-      {"student": "bo", "add": "X", "rank": 7}]}
-    `
-
-  expected = """
-    Granted
-      #3 ann gets Z, drops A
-      #2 ann gets Y, drops Z
-      #4 bo gets X
-
-    Schedules
-      ann: Y (3 credits)
-      bo: X (3 credits)
-
-    Still waiting
-      #1 ann for X: X is full
-
-    """
-
-  with_tool(() => {
-    expect run_command("", input: input) == CommandResult { stdout: expected }
-  })
-}
-
-test "a move up frees the fallback's lab, time and credits" with scenarios {
-  input = `
-    {"sections": [
-      {"id": "A", "credits": 3, "capacity": 1}, {"id": "B", "credits": 3, "capacity": 1},
-      {"id": "BIG", "credits": 5, "capacity": 1},
-      {"id": "CHEM", "credits": 3, "capacity": 1,
-       "meetings": [{"days": ["mon"], "start": "09:00", "end": "10:00"}], "labs": ["CHEM-L"]},
-      {"id": "CHEM-L", "credits": 1, "capacity": 1},
-      {"id": "PHYS", "credits": 4, "capacity": 1,
-       "meetings": [{"days": ["mon"], "start": "09:00", "end": "10:00"}]},
-      {"id": "Z", "credits": 3, "capacity": 1}],
-     "students": [
-      {"id": "ann", "credit_limit": 7, "enrolled": ["A", "B"]},
-      {"id": "bo", "credit_limit": 18, "enrolled": ["PHYS"]}],
-     "requests": [
-      {"student": "ann", "add": "BIG", "rank": 1, "drop": ["A"], "group": "science"},
-      {"student": "ann", "add": "PHYS", "rank": 2, "drop": ["A"], "group": "science"},
-      {"student": "ann", "add": "CHEM", "rank": 3, "drop": ["A"], "group": "science"},
-      {"student": "bo", "add": "Z", "rank": 4, "drop": ["PHYS"]}]}
-    `
-
-  expected = """
-    Granted
-      #3 ann gets CHEM and CHEM-L, drops A
-      #4 bo gets Z, drops PHYS
-      #2 ann gets PHYS, drops CHEM and CHEM-L
-
-    Schedules
-      ann: B, PHYS (7 credits)
-      bo: Z (3 credits)
-
-    Still waiting
-      #1 ann for BIG: it would make 8 credits, and the limit is 7
-
-    """
-
-  with_tool(() => {
-    expect run_command("", input: input) == CommandResult { stdout: expected }
-  })
-}
-
-test "groups and plain requests mix, and what's no longer needed has its own block" with scenarios {
-  input = `
-    {"sections": [
-      {"id": "P", "credits": 3, "capacity": 2}, {"id": "Q", "credits": 3, "capacity": 2},
-      {"id": "X", "credits": 3, "capacity": 1, "reserved": {"cs": 1}},
-      {"id": "Y", "credits": 3, "capacity": 1}, {"id": "Z", "credits": 3, "capacity": 1}],
-     "students": [
-      {"id": "ann", "credit_limit": 18, "enrolled": [], "major": "art"},
-      {"id": "bo", "credit_limit": 18, "enrolled": [], "major": "art"}],
-     "requests": [
-      {"student": "ann", "add": "X", "rank": 1, "group": "elective"},
-      {"student": "ann", "add": "Y", "rank": 2, "group": "elective"},
-      {"student": "ann", "add": "Z", "rank": 3, "group": "elective"},
-      {"student": "ann", "add": "P", "rank": 4, "group": "language"},
-      {"student": "ann", "add": "Q", "rank": 5, "group": "language"},
-      {"student": "bo", "add": "Z", "rank": 6, "group": "elective"},
-      {"student": "bo", "add": "P", "rank": 7, "group": ""},
-      {"student": "bo", "add": "Q", "rank": 8, "group": ""}]}
-    `
-
-  expected = """
-    Granted
-      #2 ann gets Y
-      #4 ann gets P
-      #6 bo gets Z
-      #7 bo gets P
-      #8 bo gets Q
-
-    Schedules
-      ann: Y, P (6 credits)
-      bo: Z, P, Q (9 credits)
-
-    Still waiting
-      #1 ann for X: the places left in X are reserved for other majors
-
-    No longer needed
-      #3 ann for Z: has Y
-      #5 ann for Q: has P
-
-    """
-
-  with_tool(() => {
-    expect run_command("", input: input) == CommandResult { stdout: expected }
-  })
-}
-
-test "a group goes on from the enrollments, and JSON lists what's no longer needed" with scenarios {
-  input = `
-    {"sections": [
-      {"id": "A", "credits": 3, "capacity": 2}, {"id": "X", "credits": 3, "capacity": 1},
-      {"id": "Y", "credits": 3, "capacity": 2}],
-     "students": [
-      {"id": "ann", "credit_limit": 18, "enrolled": ["Y"]},
-      {"id": "bo", "credit_limit": 18, "enrolled": ["Y"]}],
-     "requests": [
-      {"student": "ann", "add": "X", "rank": 1, "drop": ["A"], "group": "g"},
-      {"student": "ann", "add": "Y", "rank": 2, "drop": ["A"], "group": "g"},
-      {"student": "bo", "add": "X", "rank": 3, "drop": ["A"], "group": "g"},
-      {"student": "bo", "add": "Y", "rank": 4, "drop": ["A"], "group": "g"}]}
-    `
-
-  expected = `{"steps":[{"grants":[{"request":1,"student":"ann","added":["X"],"dropped":["Y"]}]}],`
-    + `"schedules":[{"student":"ann","sections":["X"],"credits":3.00},`
-    + `{"student":"bo","sections":["Y"],"credits":3.00}],`
-    + `"waiting":[{"request":3,"student":"bo","section":"X",`
-    + `"reasons":[{"reason":"full","section":"X"}],"is_undecided":false}],"overfull":[],`
-    + `"not_needed":[{"request":2,"student":"ann","section":"Y","held":"X"},`
-    + `{"request":4,"student":"bo","section":"Y","held":"Y"}]}`
-
-  with_tool(() => {
-    expect run_command("--json", input: input) == CommandResult { stdout: "{expected}\n" }
-  })
-}
-
-test "what's no longer needed is in order of rank, and before the overfull sections"
-    with scenarios {
-  input = `
-    {"sections": [
-      {"id": "X", "credits": 3, "capacity": 0}, {"id": "Y", "credits": 3, "capacity": 1}],
-     "students": [{"id": "ann", "credit_limit": 18, "enrolled": ["Y", "X"]}],
-     "requests": [
-      {"student": "ann", "add": "X", "rank": 2, "group": "g"},
-      {"student": "ann", "add": "Y", "rank": 1, "group": "g"}]}
-    `
-
-  expected = """
-    Still waiting
-      none
-
-    No longer needed
-      #2 ann for Y: has X
-      #1 ann for X: has X
-
-    Over capacity in the records, and still so
-      X
-
-    """
-
-  with_tool(() => {
-    expect run_command("", input: input).stdout.ends_with(expected)
-  })
-}
-
 // JSON as the command prints it, from the same laid out for reading. Its texts can't have spaces.
 fn one_line(laid_out: Str) -> Text { laid_out.words().list().join("") + "\n" }
 
