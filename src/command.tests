@@ -28,3 +28,14 @@ pub fn refusal(office: Records, arguments: Str = "") -> Text {
   expect outcome == CommandResult { exit_code: 1, stderr: "waitlist: {message}\n" }
   message
 }
+
+// The records that `--tomorrow` prints, which have to be written just as `json.encode` would.
+pub fn next_records(office: Records, arguments: Str = "") -> Records {
+  line = printed(office, "--tomorrow {arguments}")
+  next = Records.from_json(line)
+  expect line == json.encode(next) + "\n"
+  next
+}
+
+// JSON as the command prints it, from the same laid out for reading. Its texts can't have spaces.
+pub fn one_line(laid_out: Str) -> Text { laid_out.words().list().join("") + "\n" }
