@@ -1,8 +1,8 @@
-// Who is in a circle, and which labs it gives them.
+// Who is in a circle, which labs it gives them, and what happens when the search gives up.
 import waitlist { Records }
 import server/scenarios
 import waitlist/fixtures { request, section, student }
-import ./command { printed }
+import ./command { next_records, printed }
 
 with scenarios
 
@@ -91,4 +91,33 @@ test "a circle goes to the better-ranked pair, though neither could come in alon
       #5 ed for A: A is full
 
     """
+}
+
+// The only circle needs both of ann's requests, which would put her over her credit limit.
+fn near_circle() -> Records {
+  Records {
+    sections: [
+      section("W", 1, credits: 1),
+      section("X", 1, credits: 2),
+      section("Y", 1, credits: 1),
+      section("Z", 1, credits: 2),
+    ],
+    students: [student("ann", "W Y", limit: 3), student("bo", "X Z", limit: 9)],
+    requests: [
+      request("ann", "X", drop: "W"),
+      request("ann", "Z", drop: "Y"),
+      request("bo", "Y", drop: "X"),
+      request("bo", "W", drop: "Z"),
+    ],
+  }
+}
+
+test "a request is marked if the search for its circle gave up" {
+  expect printed(near_circle()).contains("#1 ann for X: X is full\n")
+  expect printed(near_circle(), "--search-limit 0")
+    .contains("#1 ann for X: X is full (a higher --search-limit may find a circle)\n")
+}
+
+test "a request that's undecided is carried over" {
+  expect next_records(near_circle(), "--search-limit 0") == near_circle()
 }
