@@ -6,6 +6,40 @@ import ./command { next_records, printed }
 
 with scenarios
 
+test "a circle can take a lecture from one student, and its lab from another" {
+  office = Records {
+    sections: [
+      section("CHEM", 2, labs: "L1 L2"),
+      section("L1", 1, credits: 1),
+      section("L2", 1, credits: 1),
+      section("ART", 1),
+    ],
+    students: [student("ann", "ART"), student("bo", "CHEM L2"), student("cy", "CHEM L1")],
+    requests: [
+      request("ann", "CHEM", drop: "ART", rank: 1, labs: "L1"),
+      request("bo", "ART", drop: "CHEM", rank: 2),
+      request("cy", "L2", drop: "L1", rank: 3),
+    ],
+  }
+
+  expect printed(office) == """
+    Granted
+      A circle of 3, all at once:
+        #1 ann gets CHEM and L1, drops ART
+        #2 bo gets ART, drops CHEM and L2
+        #3 cy gets L2, drops L1
+
+    Schedules
+      ann: CHEM, L1 (4 credits)
+      bo: ART (3 credits)
+      cy: CHEM, L2 (4 credits)
+
+    Still waiting
+      none
+
+    """
+}
+
 test "a circle of lectures leaves everyone in the lab that they have" {
   // They list no labs, or else list their own first.
   (bo_labs, cy_labs) = each(("", ""), ("L2 L1", "L1 L2"))

@@ -240,3 +240,13 @@ test "a section that's asked for both in a group and outside it is refused" {
 
   expect refusal(office) == "request 4: request 3 adds Y too, and one of them is in a group"
 }
+
+test "a group that has both a lecture and its lab is refused" {
+  office = Records {
+    sections: [section("CHEM", 1, labs: "L1"), section("L1", 1, credits: 1)],
+    students: [student("ann")],
+    requests: [request("ann", "CHEM", group: "g"), request("ann", "L1", group: "g")],
+  }
+
+  expect refusal(office) == "request 2: it and request 1 put a lecture and its lab in one group"
+}

@@ -1,7 +1,7 @@
 // Which labs a student may be given.
-import waitlist { Records, Request, Student }
+import waitlist { Records, Request, Section, Student }
 import server/scenarios
-import waitlist/fixtures { request, section, student }
+import waitlist/fixtures { meeting, request, section, student }
 import ./command { printed }
 
 with scenarios
@@ -118,6 +118,44 @@ test "a lecture that a student doesn't take doesn't keep them from a circle" {
 
     Still waiting
       none
+
+    """
+}
+
+test "a lecture and its lab aren't parted, and each request is told what's in its way" {
+  office = Records {
+    sections: [
+      section("CHEM", 5, labs: "L1 L2"),
+      section("L1", 1, credits: 1),
+      Section { ..section("L2", 5, credits: 1), meetings: [meeting(:tue, 14, 16)] },
+      Section { ..section("ART", 5), meetings: [meeting(:tue, 15, 16)] },
+      section("GYM", 5, credits: 1),
+    ],
+    students: [student("ann", "CHEM L1"), student("bo", "ART"), student("cy")],
+    requests: [
+      request("ann", "GYM", drop: "L1", rank: 1),
+      request("bo", "CHEM", rank: 2),
+      request("bo", "ART", rank: 3),
+      request("cy", "L2", rank: 4),
+      request("cy", "GYM", drop: "ART", rank: 5),
+    ],
+  }
+
+  expect printed(office) == """
+    Granted
+      none
+
+    Schedules
+      ann: CHEM, L1 (4 credits)
+      bo: ART (3 credits)
+      cy: no classes
+
+    Still waiting
+      #1 ann for GYM: it would leave CHEM without a lab
+      #2 bo for CHEM: L1 is full; L2 clashes with ART
+      #3 bo for ART: already enrolled in ART
+      #4 cy for L2: it would leave L2 without its lecture
+      #5 cy for GYM: it would drop ART, which isn't in the schedule
 
     """
 }

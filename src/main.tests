@@ -76,6 +76,11 @@ test "bad records exit with 1, and a file that can't be read with 2" {
     == CommandResult { exit_code: 2, stderr: "waitlist: \"x\": no such file or folder\n" }
 }
 
+test "a misspelled field is named, and isn't taken for a request with no drop" {
+  outcome = run("", records.replace(`"drop"`, `"drops"`))
+  expect outcome.exit_code == 1 and outcome.stdout == "" and outcome.stderr.contains("drops")
+}
+
 test "records with a mistake are refused with --tomorrow too" {
   office = Records {
     sections: single_seats("A"),

@@ -66,6 +66,27 @@ test "a request that's marked as granted isn't granted again, or listed" {
     """
 }
 
+test "only true is a mark, and a marked request outside a group is finished with" {
+  input = `
+    {"sections": [
+      {"id": "X", "credits": 3, "capacity": 1}, {"id": "Y", "credits": 3, "capacity": 0}],
+     "students": [{"id": "ann", "credit_limit": 18}, {"id": "bo", "credit_limit": 18}],
+     "requests": [
+      {"student": "ann", "add": "X", "rank": 1, "granted": true},
+      {"student": "bo", "add": "X", "rank": 2, "granted": false},
+      {"student": "ann", "add": "Y", "rank": 3, "granted": null},
+      {"student": "bo", "add": "Y", "rank": 4, "granted": false}]}
+    `
+
+  next = Records {
+    sections: [section("X", 1), section("Y", 0)],
+    students: [student("ann"), student("bo", "X")],
+    requests: [request("ann", "Y", rank: 3), request("bo", "Y", rank: 4)],
+  }
+
+  expect run("--tomorrow", input) == CommandResult { stdout: json.encode(next) + "\n" }
+}
+
 test "a choice that a student has, but wasn't granted, gets no mark" {
   today = Records {
     sections: [
