@@ -1,6 +1,6 @@
 // The requests that are still waiting, and the filling of open places from them.
 import ./enrollment { Enrollment }
-import ./moves { Choice, Move }
+import ./moves { Placement, Move }
 import ./roll { Roll }
 import ./term { RequestId, Term }
 
@@ -41,14 +41,14 @@ pub fn Board.of(take term: Term) -> Board {
 pub fn Board.fill_open_places(edit self) {
   while @untried.pop() is some(request) {
     if @options[request].first_where(move => has_room(@roll.now, move)) is some(move) {
-      @grant([move.choice])
+      @grant([move.placement])
     }
   }
 }
 
-pub fn Board.grant(edit self, choices: [Choice]) {
-  for move in @roll.grant(choices) {
-    student = @roll.now.student_of(move.choice.request)
+pub fn Board.grant(edit self, placements: [Placement]) {
+  for move in @roll.grant(placements) {
+    student = @roll.now.student_of(move.placement.request)
     for request in copy @requests_of_student[student] { @reconsider(request) }
     for section in move.drops {
       for request in @waitlists[section] { @untried.push(request) }
@@ -60,15 +60,15 @@ pub fn Board.grant(edit self, choices: [Choice]) {
 fn Board.reconsider(edit self, request: RequestId) {
   @options[request].clear()
   if @roll.now.granted.has(request) { return }
-  for choice in @roll.now.choices(request) {
-    @options[request].push(@roll.now.plan(choice) catch _ { continue })
+  for placement in @roll.now.placements(request) {
+    @options[request].push(@roll.now.plan(placement) catch _ { continue })
   }
 
   @untried.push(request)
 }
 
 fn has_room(now: Enrollment, move: Move) -> Bool {
-  major = now.major_of(move.choice.request)
+  major = now.major_of(move.placement.request)
   move.adds.all(section => now.seats[section].shortage_for_another(major) is none)
 }
 

@@ -25,7 +25,7 @@ fn run_round(edit board: Board, max_dead_ends: Size) -> Set<RequestId> {
       match find_circle(board, prospects, request, max_dead_ends) {
         :circle(picks) => {
           fair = make_fair(board, picks, max_dead_ends)
-          board.grant(fair.map(pick => move_of(board, pick).choice))
+          board.grant(fair.map(pick => move_of(board, pick).placement))
           board.fill_open_places()
         }
         :no_circle => break

@@ -1,7 +1,7 @@
 // Every student's schedule, and the places that they take up. A move may overfill a section here,
 // as the first one in a circle has to. The Roll makes sure that none is left that way.
 import ./groups { in_one_group }
-import ./moves { Choice, Move, drops_of, is_accepted, is_offered, is_sound }
+import ./moves { Placement, Move, drops_of, is_accepted, is_offered, is_sound }
 import ./seats { Seats }
 import ./term { Major, Request, RequestId, SectionId, Student, StudentId, Term }
 import ./timetable { credits_of, gains_no_clash, gains_no_repeat, splits_no_pair }
@@ -57,7 +57,7 @@ spec fn loses_only_by_trade(before: Enrollment, now: Enrollment) -> Bool {
 
 pub spec fn lets_in(term: Term, move: Move, student: Int, id: SectionId) -> Bool {
   move.adds.has(id)
-    and term.requests.get(move.choice.request) is some(request)
+    and term.requests.get(move.placement.request) is some(request)
     and request.student == student
 }
 
@@ -155,32 +155,32 @@ pub fn Enrollment.major_of(self, request: RequestId) -> Major {
   @term.students[@student_of(request)].major
 }
 
-pub fn Enrollment.choices(self, request: RequestId) -> List<Choice> {
-  moves.choices(@term, @schedules[@student_of(request)], request)
+pub fn Enrollment.placements(self, request: RequestId) -> List<Placement> {
+  moves.placements(@term, @schedules[@student_of(request)], request)
 }
 
-pub fn Enrollment.plan(self, choice: Choice) -> Move fails timetable.Conflict {
-  Move.plan(@term, @schedules[@student_of(choice.request)], choice)
+pub fn Enrollment.plan(self, placement: Placement) -> Move fails timetable.Conflict {
+  Move.plan(@term, @schedules[@student_of(placement.request)], placement)
 }
 
 // Grants a request, whether or not there's room. It has to suit the student.
-pub fn Enrollment.apply(edit self, choice: Choice) -> Move {
-  require not @granted.has(choice.request)
+pub fn Enrollment.apply(edit self, placement: Placement) -> Move {
+  require not @granted.has(placement.request)
 
-  claim identical(@term, old @term) and is_accepted(@term, choice)
+  claim identical(@term, old @term) and is_accepted(@term, placement)
 
   // A request counts as granted only if its student gets the section, and only they are affected.
   claim every number: RequestId {
-    @granted.has(number) == (number == choice.request or (old @granted).has(number))
+    @granted.has(number) == (number == placement.request or (old @granted).has(number))
   }
 
-  claim @term.requests.get(choice.request) is some(asked)
+  claim @term.requests.get(placement.request) is some(asked)
     and @schedules.get(asked.student) is some(now)
     and now.has(asked.section)
     and @schedules == (old @schedules).with_item_at(asked.student, now)
 
-  claim result.choice == choice
-    and @term.requests.get(choice.request) is some(asked)
+  claim result.placement == placement
+    and @term.requests.get(placement.request) is some(asked)
     and (old @schedules).get(asked.student) is some(held)
     and @schedules[asked.student] == result.schedule
     and is_sound(@term, held, result)
@@ -196,18 +196,18 @@ pub fn Enrollment.apply(edit self, choice: Choice) -> Move {
     }
   }
 
-  if choice.lab is some(lab) and not @term.requests[choice.request].labs.has(lab) {
+  if placement.lab is some(lab) and not @term.requests[placement.request].labs.has(lab) {
     panic("a lab was chosen that its student wouldn't accept")
   }
 
-  move = @plan(choice) catch _ { panic("a request was chosen that doesn't suit its student") }
-  student = @student_of(choice.request)
+  move = @plan(placement) catch _ { panic("a request was chosen that doesn't suit its student") }
+  student = @student_of(placement.request)
   prove every id in move.schedule { @schedules[student].has(id) or move.adds.has(id) }
   prove every id in @schedules[student] {
-    move.schedule.has(id) or may_offer(@term, @term.requests[choice.request], id)
+    move.schedule.has(id) or may_offer(@term, @term.requests[placement.request], id)
   }
 
-  major = @major_of(choice.request)
+  major = @major_of(placement.request)
   count_in(edit @seats, move.adds, major, 1)
   count_in(edit @seats, move.drops, major, -1)
   spec before = @schedules
@@ -225,6 +225,6 @@ pub fn Enrollment.apply(edit self, choice: Choice) -> Move {
     }
   }
 
-  @granted.add(choice.request)
+  @granted.add(placement.request)
   move
 }

@@ -2,7 +2,7 @@
 import ./board { Board }
 import ./enrollment { Enrollment }
 import ./groups { current_choice }
-import ./moves { Choice }
+import ./moves { Placement }
 import ./naming { same_choice, same_class_sizes, same_credits, still_suits }
 import ./reading { stand_for }
 import ./records
@@ -120,7 +120,7 @@ fn explain_wait(now: Enrollment, id: RequestId, is_undecided: Bool) -> Waiting {
 
   request = now.term.requests[id]
   var reasons = List<Reason>()
-  for choice in now.choices(id) { reasons.push_unique(obstacle(now, choice)) }
+  for placement in now.placements(id) { reasons.push_unique(obstacle(now, placement)) }
 
   Waiting {
     request: request.number,
@@ -132,14 +132,14 @@ fn explain_wait(now: Enrollment, id: RequestId, is_undecided: Bool) -> Waiting {
 }
 
 // The student's own conflict comes first, since a free place wouldn't cure it.
-fn obstacle(now: Enrollment, choice: Choice) -> Reason {
-  move = now.plan(choice) catch conflict {
-    limit = now.term.students[now.student_of(choice.request)].credit_limit
+fn obstacle(now: Enrollment, placement: Placement) -> Reason {
+  move = now.plan(placement) catch conflict {
+    limit = now.term.students[now.student_of(placement.request)].credit_limit
     return describe_conflict(now.term, conflict, limit)
   }
 
   for id in move.adds {
-    match now.seats[id].shortage_for_another(now.major_of(choice.request)) {
+    match now.seats[id].shortage_for_another(now.major_of(placement.request)) {
       some(:full) => return :full(subject(now.term, id))
       some(:reserved) => return :reserved(subject(now.term, id))
       none => {}

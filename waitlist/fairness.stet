@@ -102,5 +102,5 @@ fn with_better_labs(board: Board, picks: [Pick], max_dead_ends: Size) -> List<Pi
 fn lab_rank(board: Board, pick: Pick) -> Int {
   if not board.roll.now.term.requests[pick.request].takes_any_lab { return pick.option }
   move = move_of(board, pick)
-  Int(move.choice.lab is some(lab) and move.adds.has(lab))
+  Int(move.placement.lab is some(lab) and move.adds.has(lab))
 }

@@ -52,7 +52,7 @@ fn fair_labs(held: Str, listed: [Str], given: Str) -> Text {
 }
 
 fn lab_of(board: Board, pick: Pick) -> Text {
-  board.roll.now.term.sections[move_of(board, pick).choice.lab else panic("it has no lab")].name
+  board.roll.now.term.sections[move_of(board, pick).placement.lab else panic("it has no lab")].name
 }
 
 test "labs go round a circle if that suits everyone better" {

@@ -5,24 +5,24 @@ import ./timetable {
   Conflict, credits_of, gains_no_clash, gains_no_repeat, gains_no_second_lab, splits_no_pair,
 }
 
-// One way to grant a request. There's one for each lab that the student would accept.
-pub data Choice { request: RequestId, lab: SectionId? }
+// A request, and the lab that it would be granted with. It has one for each lab that would do.
+pub data Placement { request: RequestId, lab: SectionId? }
 
 pub data Move {
-  choice: Choice,
+  placement: Placement,
   adds: List<SectionId>,
   drops: List<SectionId>,
   schedule: List<SectionId>,  // The whole schedule, afterward.
 }
 
 // The ways to grant a request, starting with the favorite of a student who has this schedule.
-pub fn choices(term: Term, schedule: [SectionId], request: RequestId) -> List<Choice> {
+pub fn placements(term: Term, schedule: [SectionId], request: RequestId) -> List<Placement> {
   var labs = copy term.requests[request].labs
-  if labs.is_empty() { return [Choice { request, lab: none }] }
+  if labs.is_empty() { return [Placement { request, lab: none }] }
 
   // Someone who moves to another lecture keeps their lab if they can.
   if term.requests[request].takes_any_lab { labs.sort_by(lab => not schedule.has(lab)) }
-  labs.map(lab => Choice { request, lab })
+  labs.map(lab => Placement { request, lab })
 }
 
 // A request drops its group's current choice if there is one, and otherwise what it names.
@@ -37,18 +37,20 @@ pub spec fn is_offered(sections: [Section], drops: [SectionId], id: SectionId) -
     or (sections.get(id) is some(lab) and any lecture in lab.lectures { drops.has(lecture) })
 }
 
-pub spec fn is_accepted(term: Term, choice: Choice) -> Bool {
-  term.requests.get(choice.request) is some(asked)
-    and if choice.lab is some(lab) { asked.labs.has(lab) }
+pub spec fn is_accepted(term: Term, placement: Placement) -> Bool {
+  term.requests.get(placement.request) is some(asked)
+    and if placement.lab is some(lab) { asked.labs.has(lab) }
 }
 
 // The move adds the section and the lab that were chosen, and drops what its request says.
 // It's better than any current choice.
 pub spec fn follows_request(term: Term, schedule: [SectionId], move: Move) -> Bool {
-  asked = term.requests.get(move.choice.request) else return false
-  adds_the_choice = move.adds.has(asked.section) and move.adds.size <= 2 and every id in move.adds {
-    not schedule.has(id) and (id == asked.section or move.choice.lab == id)
-  }
+  asked = term.requests.get(move.placement.request) else return false
+  adds_what_was_chosen = move.adds.has(asked.section)
+    and move.adds.size <= 2
+    and every id in move.adds {
+      not schedule.has(id) and (id == asked.section or move.placement.lab == id)
+    }
 
   named = drops_of(term, schedule, asked)
   drops_only_offers = every id in move.drops {
@@ -56,7 +58,7 @@ pub spec fn follows_request(term: Term, schedule: [SectionId], move: Move) -> Bo
   }
 
   drops_all_named = every id in named {
-    schedule.has(id) and (move.drops.has(id) or move.choice.lab == id)
+    schedule.has(id) and (move.drops.has(id) or move.placement.lab == id)
   }
 
   is_better = if best_held(term, schedule, asked) is some(held) {
@@ -65,7 +67,7 @@ pub spec fn follows_request(term: Term, schedule: [SectionId], move: Move) -> Bo
     true
   }
 
-  is_better and adds_the_choice and drops_only_offers and drops_all_named
+  is_better and adds_what_was_chosen and drops_only_offers and drops_all_named
 }
 
 // All that `Move.plan` shows about how a move changes this schedule.
@@ -76,33 +78,33 @@ pub spec fn is_sound(term: Term, schedule: [SectionId], move: Move) -> Bool {
     and gains_no_repeat(term.sections, schedule, move.schedule)
     and gains_no_second_lab(term.sections, schedule, move.schedule)
     and splits_no_pair(term.sections, schedule, move.schedule)
-    and term.requests.get(move.choice.request) is some(asked)
+    and term.requests.get(move.placement.request) is some(asked)
     and term.students.get(asked.student) is some(who)
     and credits_of(term.sections, move.schedule) <= who.credit_limit.units
 }
 
 // Works out the move from this schedule, or fails with the reason that it doesn't suit the student.
-pub fn Move.plan(term: Term, schedule: [SectionId], choice: Choice) -> Move fails Conflict {
+pub fn Move.plan(term: Term, schedule: [SectionId], placement: Placement) -> Move fails Conflict {
   claim if succeeds {
-    result.choice == choice and follows_request(term, schedule, result)
+    result.placement == placement and follows_request(term, schedule, result)
   }
 
   // The student gets what was asked for, and nothing else.
-  claim if succeeds and term.requests.get(choice.request) is some(asked) {
+  claim if succeeds and term.requests.get(placement.request) is some(asked) {
     result.schedule.has(asked.section) and every id in result.schedule {
-      schedule.has(id) or id == asked.section or choice.lab == id
+      schedule.has(id) or id == asked.section or placement.lab == id
     }
   }
 
   // All that was named as a drop goes, unless it's the lab that was chosen. Nothing goes that
   // wasn't offered.
-  claim if succeeds and term.requests.get(choice.request) is some(asked) {
+  claim if succeeds and term.requests.get(placement.request) is some(asked) {
     every id in drops_of(term, schedule, asked) {
-      not result.schedule.has(id) or id == asked.section or choice.lab == id
+      not result.schedule.has(id) or id == asked.section or placement.lab == id
     }
   }
 
-  claim if succeeds and term.requests.get(choice.request) is some(asked) {
+  claim if succeeds and term.requests.get(placement.request) is some(asked) {
     every id in schedule {
       result.schedule.has(id) or is_offered(term.sections, drops_of(term, schedule, asked), id)
     }
@@ -116,7 +118,7 @@ pub fn Move.plan(term: Term, schedule: [SectionId], choice: Choice) -> Move fail
 
   claim if succeeds { splits_no_pair(term.sections, schedule, result.schedule) }
   claim if succeeds {
-    term.requests.get(choice.request) is some(asked)
+    term.requests.get(placement.request) is some(asked)
       and term.students.get(asked.student) is some(who)
       and credits_of(term.sections, result.schedule) <= who.credit_limit.units
   }
@@ -133,7 +135,7 @@ pub fn Move.plan(term: Term, schedule: [SectionId], choice: Choice) -> Move fail
     }
   }
 
-  request = term.requests[choice.request]
+  request = term.requests[placement.request]
   if schedule.has(request.section) { fail :already_enrolled(request.section) }
   current = current_choice(term, schedule, request)
   if current is some(held) and held.is_as_good_as(request) { fail :already_enrolled(held.section) }
@@ -144,10 +146,10 @@ pub fn Move.plan(term: Term, schedule: [SectionId], choice: Choice) -> Move fail
   prove named == drops_of(term, schedule, request)
 
   var adds: List<SectionId> = [request.section]
-  if choice.lab is some(lab) and not schedule.has(lab) { adds.push(lab) }
+  if placement.lab is some(lab) and not schedule.has(lab) { adds.push(lab) }
 
   drops =
-    schedule.filter(id => choice.lab != id and is_given_up(term.sections, schedule, named, id))
+    schedule.filter(id => placement.lab != id and is_given_up(term.sections, schedule, named, id))
   prove every id: SectionId {
     drops.count_of(id) == if drops.has(id) { schedule.count_of(id) } else { 0 }
   }
@@ -159,7 +161,7 @@ pub fn Move.plan(term: Term, schedule: [SectionId], choice: Choice) -> Move fail
     schedule,
     after,
   )
-  Move { choice, adds, drops, schedule: after }
+  Move { placement, adds, drops, schedule: after }
 }
 
 fn without(schedule: [SectionId], drops: [SectionId]) -> List<SectionId> {

@@ -14,8 +14,8 @@ fn outcomes(enrolled: Str, asked: records.Request) -> List<Text> {
   ]
 
   term = Term.of(Records { sections, students: [student("ann", enrolled)], requests: [asked] })
-  choices(term, term.students[0].enrolled, 0).map(choice => {
-    move = Move.plan(term, term.students[0].enrolled, choice) catch conflict {
+  placements(term, term.students[0].enrolled, 0).map(placement => {
+    move = Move.plan(term, term.students[0].enrolled, placement) catch conflict {
       return match conflict {
         :already_enrolled(id) => "has {sections[id].id}"
         :drop_not_held(id) => "lacks {sections[id].id}"

@@ -91,7 +91,7 @@ proof fn still_no_second_lab(
 
 // The grant is how a report writes this move.
 pub spec fn describes(term: Term, move: Move, grant: Grant) -> Bool {
-  term.requests.get(move.choice.request) is some(asked)
+  term.requests.get(move.placement.request) is some(asked)
     and term.students.get(asked.student) is some(student)
     and grant.request == asked.number
     and grant.student == student.name
@@ -101,9 +101,9 @@ pub spec fn describes(term: Term, move: Move, grant: Grant) -> Bool {
 
 pub proof fn same_change(term: Term, held: [SectionId], named: [Text], move: Move, grant: Grant) {
   require stand_for(term.office, held, named), describes(term, move, grant)
-  require is_sound(term, held, move), is_accepted(term, move.choice)
+  require is_sound(term, held, move), is_accepted(term, move.placement)
 
-  spec who = term.requests[move.choice.request].student
+  spec who = term.requests[move.placement.request].student
 
   claim stand_for(term.office, move.schedule, with_grant(named, grant))
   claim is_allowed(term.office, term.office.students[who], named, grant)
@@ -112,7 +112,7 @@ pub proof fn same_change(term: Term, held: [SectionId], named: [Text], move: Mov
   still_suits(term, who, held, move.schedule, named, with_grant(named, grant))
   still_no_second_lab(term, held, move.schedule, named, with_grant(named, grant))
   same_request(term, held, named, move, grant)
-  trades_up(term, named, move.choice.request, grant)
+  trades_up(term, named, move.placement.request, grant)
 }
 
 // A group has no lecture with its lab, so a grant that's as asked can't add or keep a second
@@ -136,14 +136,14 @@ proof fn trades_up(term: Term, named: [Text], id: Size, grant: Grant) {
 
 proof fn same_request(term: Term, held: [SectionId], named: [Text], move: Move, grant: Grant) {
   require stand_for(term.office, held, named), describes(term, move, grant)
-  require follows_request(term, held, move), is_accepted(term, move.choice)
+  require follows_request(term, held, move), is_accepted(term, move.placement)
 
   claim is_as_asked(term.office, named, grant)
 
-  spec asked = term.requests[move.choice.request]
+  spec asked = term.requests[move.placement.request]
   spec listed = term.office.requests[asked.number - 1]
   same_members(term, move.drops, grant.dropped)
-  same_choice(term, held, named, move.choice.request)
+  same_choice(term, held, named, move.placement.request)
   spec drops = drops_of(term, held, asked)
   spec drop = drop_of(term.office, named, listed)
   same_members(term, drops, drop)
@@ -297,7 +297,7 @@ pub proof fn same_places(now: Enrollment, steps: [Step], made: [Move], grants: [
     and every at, move in made { describes(now.term, move, grants[at]) }
   require every move in made {
     every id in move.adds {
-      now.term.requests.get(move.choice.request) is some(request)
+      now.term.requests.get(move.placement.request) is some(request)
         and now.term.students.get(request.student) is some(student)
         and now.seats.get(id) is some(seats)
         and has_place(seats, student.major, 0)

@@ -4,18 +4,18 @@
 import graph { Graph }
 import ./board { Board }
 import ./enrollment { Enrollment }
-import ./moves { Choice, Move }
+import ./moves { Placement, Move }
 import ./term { Major, RequestId, SectionId }
 import ./trial { Pick }
 
-// The first nodes are choices, in order of rank, and the rest are kinds of place. A choice leads to
-// the places that it gives up, and a place leads to the choices that could take it.
+// The first nodes are placements, in order of rank, and the rest are kinds of place. A placement
+// leads to the places that it gives up, and a place leads to the placements that could take it.
 pub type Node = Size
 
 pub type Prospects {
-  pub readonly choices: List<Choice>,
+  pub readonly placements: List<Placement>,
   pub readonly handovers: Graph,
-  pub readonly givers: List<List<Node>>,  // For each section, the choices that drop it.
+  pub readonly givers: List<List<Node>>,  // For each section, the placements that drop it.
   step_count: Size,
 }
 
@@ -37,7 +37,7 @@ pub fn Prospects.of(board: Board) -> Prospects {
   }
 
   Prospects {
-    choices: swaps.map(swap => swap.choice),
+    placements: swaps.map(swap => swap.placement),
     handovers,
     givers,
     step_count: board.roll.steps.size,
@@ -47,16 +47,16 @@ pub fn Prospects.of(board: Board) -> Prospects {
 pub fn Prospects.is_stale(self, board: Board) -> Bool { @step_count != board.roll.steps.size }
 
 pub fn Prospects.nodes_of(self, request: RequestId) -> List<Node> {
-  first = @choices.partition_point(choice => choice.request < request)
-  end = @choices.partition_point(choice => choice.request <= request)
+  first = @placements.partition_point(placement => placement.request < request)
+  end = @placements.partition_point(placement => placement.request <= request)
   List.filled_by(end - first, at => first + at)
 }
 
 // The node's move, unless it no longer suits its student.
 pub fn Prospects.pick_at(self, board: Board, node: Node) -> Pick? {
-  choice = @choices[node]
-  option = try board.options[choice.request].find_where(move => move.choice == choice)
-  Pick { request: choice.request, option }
+  placement = @placements[node]
+  option = try board.options[placement.request].find_where(move => move.placement == placement)
+  Pick { request: placement.request, option }
 }
 
 // Numbers the kinds of place. Each section has one that anybody may take, and one for each quota.
@@ -83,19 +83,19 @@ fn Places.own(self, now: Enrollment, section: SectionId, major: Major) -> Place 
 }
 
 // A move that has a drop, in terms of the places that it gives and takes.
-type Swap { choice: Choice, drops: List<SectionId>, gives: List<Place>, takes: List<Wanted> }
+type Swap { placement: Placement, drops: List<SectionId>, gives: List<Place>, takes: List<Wanted> }
 
 // Either kind of place will do. One that's open still counts, since others may want it too.
 type Wanted { own: Place, other: Place, is_open: Bool }
 
 // It's none if the move has nothing to offer a circle, or wants a section that's closed to it.
 fn Swap.of(now: Enrollment, places: Places, move: Move) -> Swap? {
-  major = now.major_of(move.choice.request)
+  major = now.major_of(move.placement.request)
   if move.drops.is_empty() or move.adds.any(section => now.seats[section].is_closed_to(major)) {
     return none
   }
 
-  var swap = Swap { choice: move.choice, drops: move.drops, gives: [], takes: [] }
+  var swap = Swap { placement: move.placement, drops: move.drops, gives: [], takes: [] }
   for section in move.drops {
     seats = now.seats[section]
     is_reserved = seats.is_within_quota(major)

@@ -37,7 +37,7 @@ pub fn Reach.extend(edit self, board: Board, prospects: Prospects) {
       @distances[place] = @distance
       for taker in prospects.handovers.successors(place) {
         if @distances[taker] > 0 { continue }
-        if board.options[prospects.choices[taker].request].is_empty() { continue }
+        if board.options[prospects.placements[taker].request].is_empty() { continue }
         @distances[taker] = @distance
         @frontier.push(taker)
       }

@@ -1,6 +1,6 @@
 // The one place where requests are granted. The code that chooses them only proposes.
 import ./enrollment { Enrollment, head_count, lets_in }
-import ./moves { Choice, Move }
+import ./moves { Placement, Move }
 import ./naming { describes, lead_to, same_change, same_class_sizes, same_places }
 import ./reading { stand_for }
 import ./reports { Grant, Step }
@@ -41,7 +41,7 @@ pub fn Roll.of(take term: Term) -> Roll {
 
 // Grants these requests at once, so each may take a place that another gives up. It panics if
 // that leaves anyone without a place.
-pub fn Roll.grant(edit self, choices: [Choice]) -> List<Move> {
+pub fn Roll.grant(edit self, placements: [Placement]) -> List<Move> {
   claim identical(@now.term, old @now.term)
 
   // Nobody is let into a place that's reserved for another major.
@@ -55,7 +55,7 @@ pub fn Roll.grant(edit self, choices: [Choice]) -> List<Move> {
   spec office = @now.term.office
   proof same_class_sizes(@now, @steps)
   var made = List<Move>(), grants = List<Grant>()
-  for choice in choices {
+  for placement in placements {
     invariant identical(@now.term, old @now.term)
     invariant made.size == grants.size
       and every at, move in made { describes(@now.term, move, grants[at]) }
@@ -86,9 +86,9 @@ pub fn Roll.grant(edit self, choices: [Choice]) -> List<Move> {
     }
 
     spec before = @now.schedules
-    move = @now.apply(choice)
+    move = @now.apply(placement)
     grant = describe(@now.term, move)
-    spec who = @now.term.requests[choice.request].student
+    spec who = @now.term.requests[placement.request].student
     spec named =
       with_grants(office.students[who], schedule_after(office.students[who], @steps), grants)
     proof same_change(@now.term, before[who], named, move, grant)
@@ -107,7 +107,7 @@ pub fn Roll.grant(edit self, choices: [Choice]) -> List<Move> {
 fn describe(term: Term, move: Move) -> Grant {
   claim describes(term, move, result)
 
-  request = term.requests[move.choice.request]
+  request = term.requests[move.placement.request]
   Grant {
     request: request.number,
     student: term.students[request.student].name,
@@ -126,7 +126,7 @@ fn all_have_places(now: Enrollment, made: [Move]) -> Bool {
   claim if result {
     every move in made {
       every id in move.adds {
-        now.term.requests.get(move.choice.request) is some(request)
+        now.term.requests.get(move.placement.request) is some(request)
           and now.term.students.get(request.student) is some(student)
           and now.seats.get(id) is some(seats)
           and has_place(seats, student.major, 0)
@@ -135,7 +135,7 @@ fn all_have_places(now: Enrollment, made: [Move]) -> Bool {
   }
 
   for move in made {
-    major = now.major_of(move.choice.request)
+    major = now.major_of(move.placement.request)
     for id in move.adds {
       if now.seats[id].shortage(major) is not none { return false }
     }

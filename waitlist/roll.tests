@@ -13,7 +13,7 @@ fn sample() -> Roll {
   }))
 }
 
-fn plain(request: Size) -> Choice { Choice { request, lab: none } }
+fn plain(request: Size) -> Placement { Placement { request, lab: none } }
 
 test "two students can exchange places in full sections" {
   var roll = sample()

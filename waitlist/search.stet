@@ -42,7 +42,7 @@ pub type Search {
 
 pub fn Search.new(max_dead_ends: Size) -> Search { Search { dead_ends_left: max_dead_ends } }
 
-// A choice between moves, and how things stood before it.
+// Moves to try in turn, and how things stand before any of them is made.
 type Fork { untried: List<Giver>, unmet: List<Need> = [], effect: Effect = 0, refusals: Int = 0 }
 
 // Looks for a circle of up to `max_size` moves, made of one of `starts` and some givers.

@@ -15,7 +15,7 @@ pub fn Tally.seats(self, now: Enrollment, section: SectionId) -> read Seats {
 
 // Counts a move if `direction` is 1, and takes it back if it's -1.
 pub fn Tally.count(edit self, now: Enrollment, move: Move, direction: Int) {
-  major = now.major_of(move.choice.request)
+  major = now.major_of(move.placement.request)
   for section in move.adds { @count_in(now, section, major, direction) }
   for section in move.drops { @count_in(now, section, major, -direction) }
 }

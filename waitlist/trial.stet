@@ -80,7 +80,7 @@ pub fn can_follow(board: Board, earlier: [Pick], pick: Pick) -> Bool {
   var schedule = copy now.schedules[student]
   for each in earlier + [pick] {
     alone = move_of(board, each)
-    in_turn = Move.plan(now.term, schedule, alone.choice) catch _ { return false }
+    in_turn = Move.plan(now.term, schedule, alone.placement) catch _ { return false }
     if in_turn.adds != alone.adds or in_turn.drops != alone.drops { return false }
     schedule = in_turn.schedule
   }
