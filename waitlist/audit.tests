@@ -5,7 +5,7 @@ import ./colleges {
   college_with_rotation, college_with_shared_labs, college_with_tangle, college_with_teams,
   colleges_for, with_groups, with_marks,
 }
-import ./model { Campus, Offer }
+import ./model { Campus, Placement }
 import ./reports { Grant, NotNeeded, Reason, Report, Waiting }
 import ./waitlist { Records, clear, default_search_limit }
 
@@ -23,18 +23,18 @@ fn audit_with_limit(office: Records, search_limit: Size) -> Report {
   waiting.retain(number => campus.request(number).granted != true)
   waiting.sort_with((a, b) => campus.is_ahead(a, b))
   for step in report.steps {
-    offers = offers_for(campus, step.grants)
-    expect offers.all(offer => waiting.has(offer.number))
+    placements = placements_for(campus, step.grants)
+    expect placements.all(placement => waiting.has(placement.number))
 
     // A circle is only sought once no open place can be filled.
-    alone = if offers.size == 1 { offers.map(offer => offer.number) } else { [] }
+    alone = if placements.size == 1 { placements.map(placement => placement.number) } else { [] }
     expect alone == first_with_a_place(campus, waiting)
-    if offers.size > 1 { check_circle(campus, offers) }
-    check_ranks(campus, waiting, offers)
-    check_labs(campus, offers)
+    if placements.size > 1 { check_circle(campus, placements) }
+    check_ranks(campus, waiting, placements)
+    check_labs(campus, placements)
     for grant in step.grants { check_group(campus, grant) }
-    campus = campus.after(offers) else panic("a step breaks a rule")
-    waiting.retain(number => not offers.any(offer => offer.number == number))
+    campus = campus.after(placements) else panic("a step breaks a rule")
+    waiting.retain(number => not placements.any(placement => placement.number == number))
   }
 
   expect first_with_a_place(campus, waiting).is_empty()
@@ -53,73 +53,82 @@ fn audit_with_limit(office: Records, search_limit: Size) -> Report {
 // The best-ranked request that could be granted by itself, if there is one.
 fn first_with_a_place(campus: Campus, waiting: [Int]) -> List<Int> {
   copy waiting
-    .filter(number => campus.offers(number).any(offer => campus.after([offer]) is not none))
+    .filter(
+      number => campus.placements(number).any(placement => campus.after([placement]) is not none)
+    )
     .first_items(1)
 }
 
 // The sets of these requests that could be granted at once, and have no part that could.
 fn circles_among(campus: Campus, numbers: [Int]) -> List<Set<Int>> {
-  offers = numbers.flat_map(number => campus.offers(number))
-  sets = grantable_sets(campus, offers.filter(offer => campus.may_join_a_circle(offer)), [])
+  placements = numbers.flat_map(number => campus.placements(number))
+  sets =
+    grantable_sets(campus, placements.filter(placement => campus.may_join_a_circle(placement)), [])
   sets.filter(set => not sets.any(part => part.size < set.size and set.has_all(part)))
 }
 
-// Tries every set of these offers, with one at most for a request, on top of those already chosen.
-fn grantable_sets(campus: Campus, offers: [Offer], chosen: [Offer]) -> List<Set<Int>> {
+// Tries every set of these placements, with one at most for a request, on top of those already
+// chosen.
+fn grantable_sets(campus: Campus, placements: [Placement], chosen: [Placement]) -> List<Set<Int>> {
   if not campus.go_together(chosen) { return [] }
-  [offer, ..] = offers else {
+  [placement, ..] = placements else {
     if chosen.is_empty() or campus.after(chosen) is none { return [] }
     return [Set.of(chosen.map(each => each.number))]
   }
 
-  grantable_sets(campus, offers[1..], chosen)
-    + grantable_sets(campus, offers.filter(each => each.number != offer.number), chosen + [offer])
+  grantable_sets(campus, placements[1..], chosen) + grantable_sets(
+    campus,
+    placements.filter(each => each.number != placement.number),
+    chosen + [placement],
+  )
 }
 
 // No part of a circle works without the rest.
-fn check_circle(campus: Campus, offers: [Offer]) {
-  numbers = offers.map(offer => offer.number)
+fn check_circle(campus: Campus, placements: [Placement]) {
+  numbers = placements.map(placement => placement.number)
   for member in numbers {
-    rest = numbers.filter(each => each != member).flat_map(number => campus.offers(number))
+    rest = numbers.filter(each => each != member).flat_map(number => campus.placements(number))
     expect grantable_sets(campus, rest, []).is_empty()
   }
 }
 
 // The step wouldn't work with any of its members replaced, each by a request that's ahead of theirs
 // for the same section.
-fn check_ranks(campus: Campus, waiting: [Int], offers: [Offer]) {
-  contenders = offers.map(offer => {
+fn check_ranks(campus: Campus, waiting: [Int], placements: [Placement]) {
+  contenders = placements.map(placement => {
     rivals = waiting.filter(
-      rival => campus.is_ahead(rival, offer.number)
-        and campus.request(rival).add == campus.request(offer.number).add
+      rival => campus.is_ahead(rival, placement.number)
+        and campus.request(rival).add == campus.request(placement.number).add
     )
 
-    [offer] + rivals.flat_map(rival => campus.offers(rival))
+    [placement] + rivals.flat_map(rival => campus.placements(rival))
   })
 
-  for other in one_of_each(contenders) { expect other == offers or not works(campus, other) }
+  for other in one_of_each(contenders) { expect other == placements or not works(campus, other) }
 }
 
 // The step wouldn't work with labs that are better for someone in it, and worse for nobody.
-fn check_labs(campus: Campus, offers: [Offer]) {
-  as_good = offers.map(
-    offer => campus.offers(offer.number).filter(each => not campus.better_offers(each).has(offer))
+fn check_labs(campus: Campus, placements: [Placement]) {
+  as_good = placements.map(
+    placement => campus.placements(placement.number)
+      .filter(each => not campus.better_placements(each).has(placement))
   )
 
   for other in one_of_each(as_good) {
-    is_better = offers.any(offer => campus.better_offers(offer).any(each => other.has(each)))
+    is_better =
+      placements.any(placement => campus.better_placements(placement).any(each => other.has(each)))
     expect not (is_better and works(campus, other))
   }
 }
 
-// Every way to pick one offer from each list.
-fn one_of_each(lists: [List<Offer>]) -> List<List<Offer>> {
+// Every way to pick one placement from each list.
+fn one_of_each(lists: [List<Placement>]) -> List<List<Placement>> {
   [first, ..] = lists else return [[]]
-  one_of_each(lists[1..]).flat_map(rest => first.map(offer => [offer] + rest))
+  one_of_each(lists[1..]).flat_map(rest => first.map(placement => [placement] + rest))
 }
 
-fn works(campus: Campus, offers: [Offer]) -> Bool {
-  campus.go_together(offers) and campus.after(offers) is not none
+fn works(campus: Campus, placements: [Placement]) -> Bool {
+  campus.go_together(placements) and campus.after(placements) is not none
 }
 
 // Someone who has a section of the grant's group only exchanges it, and its labs, for a better one.
@@ -140,20 +149,20 @@ fn check_not_needed(campus: Campus, entry: NotNeeded) {
   expect entry.held == campus.request(campus.held_in_group(entry.request)[0]).add
 }
 
-// The offers that do exactly what the report says was done, each by itself and in its turn.
-fn offers_for(campus: Campus, grants: [Grant]) -> List<Offer> {
-  var next = copy campus, offers = List<Offer>()
+// The placements that do exactly what the report says was done, each by itself and in its turn.
+fn placements_for(campus: Campus, grants: [Grant]) -> List<Placement> {
+  var next = copy campus, placements = List<Placement>()
   for grant in grants {
     expect grant.student == campus.request(grant.request).student
     change = (Set.of(grant.added), Set.of(grant.dropped))
-    offer = campus.offers(grant.request)
+    placement = campus.placements(grant.request)
         .first_where(each => campus.change(each) == change and next.change(each) == change)
       else panic("a grant isn't what was asked for")
-    next.schedules[grant.student] = next.proposed(offer)
-    offers.push(offer)
+    next.schedules[grant.student] = next.proposed(placement)
+    placements.push(placement)
   }
 
-  offers
+  placements
 }
 
 fn check_schedules(campus: Campus, report: Report) {
@@ -171,15 +180,19 @@ fn check_schedules(campus: Campus, report: Report) {
 fn check_reasons(campus: Campus, waiting: Waiting) {
   request = campus.request(waiting.request)
   expect waiting.student == request.student and waiting.section == request.add
-  offers = campus.offers(waiting.request)
-  expect waiting.reasons.all(reason => offers.any(offer => is_true(campus, offer, reason)))
-  expect offers.all(offer => waiting.reasons.any(reason => is_true(campus, offer, reason)))
+  placements = campus.placements(waiting.request)
+  expect waiting.reasons.all(
+    reason => placements.any(placement => is_true(campus, placement, reason))
+  )
+  expect placements.all(
+    placement => waiting.reasons.any(reason => is_true(campus, placement, reason))
+  )
 }
 
-fn is_true(campus: Campus, offer: Offer, reason: Reason) -> Bool {
-  request = campus.request(offer.number)
+fn is_true(campus: Campus, placement: Placement, reason: Reason) -> Bool {
+  request = campus.request(placement.number)
   before = campus.schedules[request.student]
-  after = campus.proposed(offer)
+  after = campus.proposed(placement)
   added = after.filter(id => not before.has(id))
   match reason {
     :full(it) => added.has(it.section)
@@ -200,7 +213,7 @@ fn is_true(campus: Campus, offer: Offer, reason: Reason) -> Bool {
       campus.is_alone(it.section, after) and campus.section(it.section).labs.is_empty()
     :already_enrolled(it) => it.section == request.add and before.has(it.section)
     :drop_not_held(it) =>
-      campus.drop_of(offer.number).has(it.section) and not before.has(it.section)
+      campus.drop_of(placement.number).has(it.section) and not before.has(it.section)
   }
 }
 
@@ -310,7 +323,7 @@ test "the made-up colleges give a lab beside one that only someone else's lectur
     office = college_with_overlapping_labs(u64(seed))
     var campus = Campus.of(office)
     for step in audit(office).steps {
-      campus = campus.after(offers_for(campus, step.grants)) else panic("it was audited")
+      campus = campus.after(placements_for(campus, step.grants)) else panic("it was audited")
       for grant in step.grants {
         held = campus.schedules[grant.student]
         has_pair = office.sections.any(
@@ -376,7 +389,7 @@ test "the made-up colleges move students up in every way" {
         if grant.dropped.size > 1 { ways.push("with-lab") }
       }
 
-      campus = campus.after(offers_for(campus, step.grants)) else panic("it was audited")
+      campus = campus.after(placements_for(campus, step.grants)) else panic("it was audited")
     }
   }
 

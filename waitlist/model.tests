@@ -4,7 +4,7 @@ import ./records { CreditTotal, Records, Request, Section, Student }
 pub data Campus { office: Records, schedules: Map<Text, List<Text>> }
 
 // A request, by its number, and the lab that it would be granted with.
-pub data Offer { number: Int, lab: Text? }
+pub data Placement { number: Int, lab: Text? }
 
 pub fn Campus.of(office: Records) -> Campus {
   Campus { office, schedules: Map.of(office.students, each => (each.id, each.enrolled)) }
@@ -50,27 +50,28 @@ pub fn Campus.drop_of(self, number: Int) -> List<Text> {
   [@request(current).add]
 }
 
-pub fn Campus.offers(self, number: Int) -> List<Offer> {
+pub fn Campus.placements(self, number: Int) -> List<Placement> {
   request = @request(number)
   labs = if request.labs.is_empty() { @section(request.add).labs } else { request.labs }
   if labs.is_empty() {
-    [Offer { number, lab: none }]
+    [Placement { number, lab: none }]
   } else {
-    labs.map(lab => Offer { number, lab })
+    labs.map(lab => Placement { number, lab })
   }
 }
 
 // The ways to grant the same request that its student would rather have. Someone who lists no labs
 // cares only about keeping the one that they have now.
-pub fn Campus.better_offers(self, offer: Offer) -> List<Offer> {
-  request = @request(offer.number)
-  offers = @offers(offer.number)
+pub fn Campus.better_placements(self, placement: Placement) -> List<Placement> {
+  request = @request(placement.number)
+  placements = @placements(placement.number)
   if not request.labs.is_empty() {
-    return copy offers[..offers.find(offer) else panic("no offer")]
+    return copy placements[..placements.find(placement) else panic("no placement")]
   }
 
-  keeping = offers.filter(each => each.lab is some(lab) and @schedules[request.student].has(lab))
-  if keeping.has(offer) { [] } else { keeping }
+  keeping =
+    placements.filter(each => each.lab is some(lab) and @schedules[request.student].has(lab))
+  if keeping.has(placement) { [] } else { keeping }
 }
 
 pub fn Campus.lectures_of(self, lab: Text) -> List<Text> {
@@ -106,27 +107,27 @@ pub fn Campus.is_alone(self, id: Text, schedule: [Text]) -> Bool {
   schedule.has(id) and not partners.is_empty() and not partners.any(each => schedule.has(each))
 }
 
-// The schedule that an offer would give, whether or not it's allowed.
-pub fn Campus.proposed(self, offer: Offer) -> List<Text> {
-  request = @request(offer.number)
+// The schedule that a placement would give, whether or not it's allowed.
+pub fn Campus.proposed(self, placement: Placement) -> List<Text> {
+  request = @request(placement.number)
   before = @schedules[request.student]
-  drop = @drop_of(offer.number)
+  drop = @drop_of(placement.number)
   rest = before.filter(id => not drop.has(id))
   var after =
     rest.filter(id => not (@lectures_of(id).any(each => drop.has(each)) and @is_alone(id, rest)))
   after.push_unique(request.add)
-  if offer.lab is some(lab) { after.push_unique(lab) }
+  if placement.lab is some(lab) { after.push_unique(lab) }
   after
 }
 
-pub fn Campus.suits(self, offer: Offer) -> Bool {
-  request = @request(offer.number)
+pub fn Campus.suits(self, placement: Placement) -> Bool {
+  request = @request(placement.number)
   before = @schedules[request.student]
-  after = @proposed(offer)
+  after = @proposed(placement)
   added = after.filter(id => not before.has(id))
   added.has(request.add)
-    and @is_needed(offer.number)
-    and @drop_of(offer.number).all(id => before.has(id))
+    and @is_needed(placement.number)
+    and @drop_of(placement.number).all(id => before.has(id))
     and not added.any(a => after.any(b => @clash(a, b) or @is_repeat(a, b, after)))
     and not after.any(id => @is_alone(id, after) and not @is_alone(id, before))
     and @credits(after) <= @student(request.student).credit_limit
@@ -155,13 +156,13 @@ pub fn Campus.can_seat(self, who: Text, id: Text) -> Bool {
   is_seated and others.size < @section(id).capacity
 }
 
-// The campus after granting these offers at once, or none if that breaks a rule.
-pub fn Campus.after(self, offers: [Offer]) -> Campus? {
+// The campus after granting these placements at once, or none if that breaks a rule.
+pub fn Campus.after(self, placements: [Placement]) -> Campus? {
   var next = copy self
-  for offer in offers {
-    if not @suits(offer) or not next.suits(offer) { return none }
-    if offers.count(each => @group_of(offer.number).has(each.number)) > 1 { return none }
-    next.schedules[@request(offer.number).student] = next.proposed(offer)
+  for placement in placements {
+    if not @suits(placement) or not next.suits(placement) { return none }
+    if placements.count(each => @group_of(placement.number).has(each.number)) > 1 { return none }
+    next.schedules[@request(placement.number).student] = next.proposed(placement)
   }
 
   for who, schedule in next.schedules {
@@ -173,30 +174,30 @@ pub fn Campus.after(self, offers: [Offer]) -> Campus? {
   next
 }
 
-// Each offer would suit its student, and do the same thing, whichever of the others came first.
-pub fn Campus.go_together(self, offers: [Offer]) -> Bool {
-  offers.all(offer => {
-    who = @request(offer.number).student
-    others = offers.filter(each => each != offer and @request(each.number).student == who)
-    if not @suits(offer) { return false }
+// Each placement would suit its student, and do the same thing, whichever of the others came first.
+pub fn Campus.go_together(self, placements: [Placement]) -> Bool {
+  placements.all(placement => {
+    who = @request(placement.number).student
+    others = placements.filter(each => each != placement and @request(each.number).student == who)
+    if not @suits(placement) { return false }
     if others.is_empty() { return true }
     var next = copy self
-    next.schedules[who] = @proposed(offer)
+    next.schedules[who] = @proposed(placement)
     others.all(each => next.change(each) == @change(each)) and next.go_together(others)
   })
 }
 
-// What an offer adds and what it drops.
-pub fn Campus.change(self, offer: Offer) -> (Set<Text>, Set<Text>) {
-  before = Set.of(@schedules[@request(offer.number).student])
-  after = Set.of(@proposed(offer))
+// What a placement adds and what it drops.
+pub fn Campus.change(self, placement: Placement) -> (Set<Text>, Set<Text>) {
+  before = Set.of(@schedules[@request(placement.number).student])
+  after = Set.of(@proposed(placement))
   (after.difference(before), before.difference(after))
 }
 
-// Each section that the offer adds has room, or would have if one student left it.
-pub fn Campus.may_join_a_circle(self, offer: Offer) -> Bool {
-  who = @request(offer.number).student
-  @change(offer).0.all(id => @office.students.any(leaver => {
+// Each section that the placement adds has room, or would have if one student left it.
+pub fn Campus.may_join_a_circle(self, placement: Placement) -> Bool {
+  who = @request(placement.number).student
+  @change(placement).0.all(id => @office.students.any(leaver => {
     var next = copy self
     next.schedules[leaver.id].retain(each => each != id)
     next.can_seat(who, id)
