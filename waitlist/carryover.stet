@@ -1,5 +1,4 @@
 // Turns today's records, and the report on them, into the records for the next run.
-import ./reading { has_distinct_ids }
 import ./records { Records, Request, Student }
 import ./reports { Report, Schedule, Step }
 import ./rules {
@@ -8,6 +7,7 @@ import ./rules {
   is_waiting, keeps_every_offer, lists_every_student, share_a_group, times_granted,
 }
 import ./spellings { unless_blank }
+import ./term_spec { has_distinct_ids }
 
 pub fn next_records(office: Records, report: Report) -> Records {
   proved require has_distinct_ids(office) and lists_every_student(office, report)

@@ -2,9 +2,8 @@
 import ./board { Board }
 import ./enrollment { Enrollment }
 import ./groups { current_choice }
+import ./lemmas { same_current_choice, same_class_sizes, same_credits, still_suits }
 import ./moves { Placement }
-import ./naming { same_choice, same_class_sizes, same_credits, still_suits }
-import ./reading { stand_for }
 import ./records
 import ./reports { Load, NotNeeded, Pair, Reason, Report, Schedule, Subject, Waiting }
 import ./rules {
@@ -12,6 +11,7 @@ import ./rules {
   lists_every_student, lists_the_overfull, lists_what_is_needed, schedule_after, suits,
 }
 import ./term { RequestId, SectionId, StudentId, Term }
+import ./term_spec { stand_for }
 import ./timetable { Conflict }
 
 pub fn report(board: Board, undecided: Set<RequestId>) -> Report {
@@ -49,7 +49,7 @@ pub fn report(board: Board, undecided: Set<RequestId>) -> Report {
 
     if now.granted.has(id) { continue }
     spec who = now.term.requests[id].student
-    proof same_choice(
+    proof same_current_choice(
       now.term,
       now.schedules[who],
       schedule_after(office.students[who], board.roll.steps),

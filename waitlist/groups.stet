@@ -1,7 +1,7 @@
 // Groups of requests, of which a student wants just one, and the mistakes that they can have.
 import ./mistakes { Mistake, refuse }
-import ./reading { are_linked }
 import ./term { Request, Section, SectionId, StudentId, Term }
+import ./term_spec { are_linked }
 
 // A request, by its number in the records.
 pub data Entry { number: Size, group: Text? }

@@ -1,12 +1,12 @@
 // Gives each id in the records a number, and puts their sections, students and requests in those
 // terms. It refuses any of them that has a mistake of its own.
 import ./mistakes { Source, refuse }
-import ./reading {
-  are_linked, has_distinct_ids, is_same_request, is_same_section, is_same_student, stand_for,
-}
 import ./records { Records }
 import ./spellings { unless_blank }
 import ./term { Major, Request, Reservation, Section, SectionId, Student, StudentId }
+import ./term_spec {
+  are_linked, has_distinct_ids, is_same_request, is_same_section, is_same_student, stand_for,
+}
 
 // The number that stands for each name in the records.
 pub type Numbering {

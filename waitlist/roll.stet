@@ -1,14 +1,14 @@
 // The one place where requests are granted. The code that chooses them only proposes.
 import ./enrollment { Enrollment, head_count, lets_in }
+import ./lemmas { describes, lead_to, same_change, same_class_sizes, same_places }
 import ./moves { Placement, Move }
-import ./naming { describes, lead_to, same_change, same_class_sizes, same_places }
-import ./reading { stand_for }
 import ./reports { Grant, Step }
 import ./rules {
   are_allowed, have_places, overfills_nothing, schedule_after, times_granted, with_grants,
 }
 import ./seats { has_place }
 import ./term { Term }
+import ./term_spec { stand_for }
 
 pub type Roll {
   pub readonly now: Enrollment,

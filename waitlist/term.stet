@@ -1,13 +1,13 @@
 // The records, once they've been checked, with each id replaced by a position in a list.
 import ./groups { Groups, indexes, keep_labs_apart }
 import ./numbering { Numbering, link_labs }
-import ./reading {
-  are_linked, has_distinct_ids, has_same_reservations, is_same_request, is_same_section,
-  is_same_student, stand_for,
-}
 import ./records { Credits, Meeting, Records }
 import ./rules { spells_courses_one_way, spells_groups_one_way, spells_majors_one_way }
 import ./spellings { check_spellings }
+import ./term_spec {
+  are_linked, has_distinct_ids, has_same_reservations, is_same_request, is_same_section,
+  is_same_student, stand_for,
+}
 
 pub type SectionId = Size
 pub type StudentId = Size

@@ -12,7 +12,6 @@ import ./carryover
 import ./circles
 import ./explain
 import ./mistakes
-import ./reading { has_distinct_ids }
 import ./records
 import ./reports
 import ./rules {
@@ -22,6 +21,7 @@ import ./rules {
   spells_groups_one_way, spells_majors_one_way,
 }
 import ./term { Term }
+import ./term_spec { has_distinct_ids }
 
 pub type Records = records.Records
 pub type Section = records.Section

@@ -3,7 +3,6 @@
 import ./enrollment { Enrollment, head_count }
 import ./groups { best_held, in_one_group, is_best_held }
 import ./moves { Move, drops_of, follows_request, is_accepted, is_offered, is_sound }
-import ./reading { stand_for }
 import ./reports { Grant, Step }
 import ./rules {
   accepts_lab, class_size, credits_in, current_choice_at, drop_of, has_room_for, have_places,
@@ -12,6 +11,7 @@ import ./rules {
 }
 import ./seats { has_place }
 import ./term { Request, SectionId, Term }
+import ./term_spec { stand_for }
 import ./timetable {
   credits_of, gains_no_clash, gains_no_repeat, gains_no_second_lab, has_partner, splits_no_pair,
 }
@@ -143,7 +143,7 @@ proof fn same_request(term: Term, held: [SectionId], named: [Text], move: Move, 
   spec asked = term.requests[move.placement.request]
   spec listed = term.office.requests[asked.number - 1]
   same_members(term, move.drops, grant.dropped)
-  same_choice(term, held, named, move.placement.request)
+  same_current_choice(term, held, named, move.placement.request)
   spec drops = drops_of(term, held, asked)
   spec drop = drop_of(term.office, named, listed)
   same_members(term, drops, drop)
@@ -154,7 +154,7 @@ proof fn same_request(term: Term, held: [SectionId], named: [Text], move: Move, 
 }
 
 // Both find the same current choice, and so the same drops.
-pub proof fn same_choice(term: Term, held: [SectionId], named: [Text], id: Size) {
+pub proof fn same_current_choice(term: Term, held: [SectionId], named: [Text], id: Size) {
   require stand_for(term.office, held, named), id < term.requests.size
 
   spec asked = term.requests[id]

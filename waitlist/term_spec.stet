@@ -1,4 +1,5 @@
-// What it means for a Term to say the same as the records that it was read from.
+// What it means for a Term to say the same as the records that it was read from. Only claims use
+// it.
 import ./records { Records }
 import ./term { Request, Section, SectionId, Student }
 
