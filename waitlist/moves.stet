@@ -70,7 +70,7 @@ pub spec fn follows_request(term: Term, schedule: [SectionId], move: Move) -> Bo
   is_better and adds_what_was_chosen and drops_only_offers and drops_all_named
 }
 
-// All that `Move.plan` shows about how a move changes this schedule.
+// The move does what its request asks and nothing else, and the new schedule suits its student.
 pub spec fn is_sound(term: Term, schedule: [SectionId], move: Move) -> Bool {
   follows_request(term, schedule, move)
     and move.schedule == schedule.filter(id => not move.drops.has(id)) + move.adds
@@ -86,48 +86,10 @@ pub spec fn is_sound(term: Term, schedule: [SectionId], move: Move) -> Bool {
 // Works out the move from this schedule, or fails with the reason that it doesn't suit the student.
 pub fn Move.plan(term: Term, schedule: [SectionId], placement: Placement) -> Move fails Conflict {
   claim if succeeds {
-    result.placement == placement and follows_request(term, schedule, result)
+    result.placement == placement and is_sound(term, schedule, result)
   }
 
-  // The student gets what was asked for, and nothing else.
-  claim if succeeds and term.requests.get(placement.request) is some(asked) {
-    result.schedule.has(asked.section) and every id in result.schedule {
-      schedule.has(id) or id == asked.section or placement.lab == id
-    }
-  }
-
-  // All that was named as a drop goes, unless it's the lab that was chosen. Nothing goes that
-  // wasn't offered.
-  claim if succeeds and term.requests.get(placement.request) is some(asked) {
-    every id in drops_of(term, schedule, asked) {
-      not result.schedule.has(id) or id == asked.section or placement.lab == id
-    }
-  }
-
-  claim if succeeds and term.requests.get(placement.request) is some(asked) {
-    every id in schedule {
-      result.schedule.has(id) or is_offered(term.sections, drops_of(term, schedule, asked), id)
-    }
-  }
-
-  claim if succeeds { gains_no_clash(term.sections, schedule, result.schedule) }
-  claim if succeeds { gains_no_repeat(term.sections, schedule, result.schedule) }
-  claim if succeeds {
-    gains_no_second_lab(term.sections, schedule, result.schedule)
-  }
-
-  claim if succeeds { splits_no_pair(term.sections, schedule, result.schedule) }
-  claim if succeeds {
-    term.requests.get(placement.request) is some(asked)
-      and term.students.get(asked.student) is some(who)
-      and credits_of(term.sections, result.schedule) <= who.credit_limit.units
-  }
-
-  // The adds and the drops are the whole difference.
-  claim if succeeds {
-    result.schedule == schedule.filter(id => not result.drops.has(id)) + result.adds
-  }
-
+  // The adds and the drops are the whole difference, so the places can be counted from them.
   claim if succeeds {
     every id: SectionId {
       result.schedule.count_of(id)
