@@ -1,9 +1,8 @@
 // Every student's schedule, and the places that they take up. A move may overfill a section here,
 // as the first one in a circle has to. The Roll makes sure that none is left that way.
-import ./groups { in_one_group }
-import ./moves { Placement, Move, drops_of, is_accepted, is_offered, is_sound }
+import ./moves { Placement, Move, drops_of, is_accepted, is_an_improvement, is_offered, is_sound }
 import ./seats { Seats }
-import ./term { Major, Request, RequestId, SectionId, Student, StudentId, Term }
+import ./term { Major, RequestId, SectionId, Student, StudentId, Term }
 import ./timetable { credits_of, gains_no_clash, gains_no_repeat, splits_no_pair }
 
 pub spec fn head_count(schedules: [List<SectionId>], section: SectionId) -> Int {
@@ -20,27 +19,9 @@ pub spec fn major_count(
     .sum(at => if students[at].major == major { schedules[at].count_of(section) } else { 0 })
 }
 
-// The request offers this section, or would if a worse one of its group were the current choice.
-spec fn may_offer(term: Term, request: Request, id: SectionId) -> Bool {
-  is_offered(term.sections, request.drops, id) or any worse in term.requests {
-    in_one_group(request, worse)
-      and request.number < worse.number
-      and is_offered(term.sections, [worse.section], id)
-  }
-}
-
-// One of the requests that this student was granted in this run could have offered the section.
-spec fn was_traded(term: Term, granted: Set<RequestId>, student: Int, id: SectionId) -> Bool {
-  any number in granted {
-    term.requests.get(number) is some(request)
-      and not request.was_granted
-      and request.student == student
-      and may_offer(term, request, id)
-  }
-}
-
 // A class that anyone had before and lacks now, however they came by it, was offered by a request
-// of theirs that was granted in between, and they have the section that it asked for.
+// of theirs that was granted in between, and they have the section that it asked for. If it was
+// their current choice, the request is a better one.
 spec fn loses_only_by_trade(before: Enrollment, now: Enrollment) -> Bool {
   every at, had in before.schedules {
     now.schedules.get(at) is some(schedule) and every id in had {
@@ -49,6 +30,7 @@ spec fn loses_only_by_trade(before: Enrollment, now: Enrollment) -> Bool {
           and now.term.requests.get(number) is some(request)
           and request.student == at
           and is_offered(now.term.sections, drops_of(now.term, had, request), id)
+          and is_an_improvement(now.term, had, request)
           and schedule.has(request.section)
       }
     }
@@ -88,13 +70,7 @@ pub type Enrollment {
     @schedules[at] == student.enrolled
       or credits_of(@term.sections, @schedules[at]) <= student.credit_limit.units
   }
-  // Nobody has lost a class, except for a request of theirs that was granted.
-  claim every at, student in @term.students {
-    every id in student.enrolled {
-      @schedules[at].has(id) or was_traded(@term, @granted, at, id)
-    }
-  }
-  // That holds for each change by itself, so it also covers a class that was gained on the way.
+  // No change takes a class from anyone, except for a request of theirs that it grants.
   claim every method { loses_only_by_trade(old self, self) }
   // The counts are true, in all and for each major that has places reserved.
   claim every id, section in @term.sections {
@@ -203,10 +179,6 @@ pub fn Enrollment.apply(edit self, placement: Placement) -> Move {
   move = @plan(placement) catch _ { panic("a request was chosen that doesn't suit its student") }
   student = @student_of(placement.request)
   prove every id in move.schedule { @schedules[student].has(id) or move.adds.has(id) }
-  prove every id in @schedules[student] {
-    move.schedule.has(id) or may_offer(@term, @term.requests[placement.request], id)
-  }
-
   major = @major_of(placement.request)
   count_in(edit @seats, move.adds, major, 1)
   count_in(edit @seats, move.drops, major, -1)

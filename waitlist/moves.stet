@@ -31,6 +31,12 @@ pub spec fn drops_of(term: Term, schedule: [SectionId], request: Request) -> [Se
   [held.section]
 }
 
+// The request is better than its group's current choice, if there is one.
+pub spec fn is_an_improvement(term: Term, schedule: [SectionId], request: Request) -> Bool {
+  held = best_held(term, schedule, request) else return true
+  request.number < held.number
+}
+
 // The drops have this section, or a lecture that it's a lab of.
 pub spec fn is_offered(sections: [Section], drops: [SectionId], id: SectionId) -> Bool {
   drops.has(id)
@@ -61,13 +67,10 @@ pub spec fn follows_request(term: Term, schedule: [SectionId], move: Move) -> Bo
     schedule.has(id) and (move.drops.has(id) or move.placement.lab == id)
   }
 
-  is_better = if best_held(term, schedule, asked) is some(held) {
-    asked.number < held.number
-  } else {
-    true
-  }
-
-  is_better and adds_what_was_chosen and drops_only_offers and drops_all_named
+  is_an_improvement(term, schedule, asked)
+    and adds_what_was_chosen
+    and drops_only_offers
+    and drops_all_named
 }
 
 // The move does what its request asks and nothing else, and the new schedule suits its student.
