@@ -1,6 +1,6 @@
 // The requests that are still waiting, and the filling of open places from them.
 import ./enrollment { Enrollment }
-import ./moves { Placement, Move }
+import ./moves { Move, Placement }
 import ./roll { Roll }
 import ./term { RequestId, Term }
 

@@ -1,6 +1,6 @@
 // Every student's schedule, and the places that they take up. A move may overfill a section here,
 // as the first one in a circle has to. The Roll makes sure that none is left that way.
-import ./moves { Placement, Move, drops_of, is_accepted, is_an_improvement, is_offered, is_sound }
+import ./moves { Move, Placement, drops_of, is_accepted, is_an_improvement, is_offered, is_sound }
 import ./seats { Seats }
 import ./term { Major, RequestId, SectionId, Student, StudentId, Term }
 import ./timetable { credits_of, gains_no_clash, gains_no_repeat, splits_no_pair }

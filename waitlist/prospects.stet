@@ -4,7 +4,7 @@
 import graph { Graph }
 import ./board { Board }
 import ./enrollment { Enrollment }
-import ./moves { Placement, Move }
+import ./moves { Move, Placement }
 import ./term { Major, RequestId, SectionId }
 import ./trial { Pick }
 

@@ -1,7 +1,7 @@
 // The one place where requests are granted. The code that chooses them only proposes.
 import ./enrollment { Enrollment, head_count, lets_in }
 import ./lemmas { describes, lead_to, same_change, same_class_sizes, same_places }
-import ./moves { Placement, Move }
+import ./moves { Move, Placement }
 import ./reports { Grant, Step }
 import ./rules {
   are_allowed, have_places, overfills_nothing, schedule_after, times_granted, with_grants,
