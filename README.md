@@ -1,13 +1,23 @@
 # Course waitlists with swaps
 
-A library, and a small command, that clears a university's waitlists together. It fills open places
-in order of rank, follows the vacancies that result, and finds circles of students who can all swap
-at once. It reports the new schedules, and why each remaining request is still waiting.
+Registration stalls when every student is waiting for a place that another is ready to give up. This
+program clears all of a university's waitlists together. It fills open places in order of rank, follows
+the vacancies that result, and finds circles of students who can all swap at once. It reports the new
+schedules, and why each remaining request is still waiting. It's a library in Stet, with a small command
+that drives it.
 
-## The command
+It's proved that a report overfills no section, gives nobody a time clash or too many credits, parts
+no lecture from its lab, and takes a class away only in return for the one that was asked for. It's
+only tested that places go in order of rank, and that circles are found and are fair.
+[What's proved, and what isn't](#whats-proved-and-what-isnt) has the whole list.
+
+## Clearing the waitlists
+From the top of this project, build the command and give it a file of records:
 
     stet build
     tmp/main examples/spring.json
+
+It prints what it granted, in the order in which the office can enter it:
 
 ```text
 Granted
@@ -30,62 +40,55 @@ Still waiting
   #6 ann for CS-201: the places left in CS-201 are reserved for other majors
 ```
 
-`#7` is the seventh request in the file. With no file, the command reads standard input. `--json`
-prints the report as JSON, in the shape that waitlist/reports.stet gives. It exits with 1 for a
-mistake in the records, 2 for a wrong option or an unreadable file, and 3 if output was lost.
+`#7` is the seventh request in the file. With no file, the command reads standard input. It exits with
+1 for a mistake in the records, 2 for a wrong option or an unreadable file, and 3 if output was lost.
 
-Some records make the search for a circle very long, so it gives up on a request after 10,000 dead
-ends, and marks it as undecided. `--search-limit N` changes that. Giving up breaks no rule, but an
-undecided request may have a circle that wasn't found.
-
-**Expect some undecided requests** if a course's lectures share their labs, a few courses are popular,
-and students offer one drop for several choices. Such a university is called crowded here. The even
-one gives each lecture its own labs, and spreads the demand. A single full course whose lectures share
-dozens of labs is harder still, and may leave most of its requests undecided. All of these are made up.
-
-| Records | Students | Requests | Search limit | Granted | Undecided | Time |
-|-|-:|-:|-:|-:|-:|-:|
-| Even | 50,000 | 50,000 | 10,000 | 17,413 | 0 | 2 s |
-| Crowded | 10,000 | 6,396 | 10,000 | 1,615 | 60 | 1.2 s |
-| | | | 100 | 1,597 | 227 | 0.2 s |
-| Crowded | 20,000 | 12,898 | 10,000 | 3,067 | 419 | 9 s |
-| | | | 100 | 3,034 | 447 | 1 s |
-| One course, 60 labs | 1,500 | 594 | 10,000 | 262 | 235 | 4 s |
-| One course, 100 labs | 2,400 | 1,098 | 10,000 | 437 | 657 | 20 s |
-| | | | 1,000 | 447 | 209 | 2.4 s |
-
-These figures vary widely, since each circle changes which others are possible. A higher limit takes
-longer, and needn't grant more or leave fewer undecided.
-
-**A circle is made fair before it's granted.** It isn't made as it stands if it would work
-- without some of its members,
-- with some of them replaced, each by a request that's ahead of theirs for the same section, and the
-  rest unchanged, or
-- with labs that are better for some member and worse for none. Someone who lists labs prefers them in
-  that order. Someone who lists none prefers a lab that they have, and likes the others equally.
-
-Each of these checks gives up after 10,000 dead ends for each member, and the circle is then granted
-with no mark. A higher `--search-limit` raises that number, and a lower one leaves it alone. Replacing
-just one member, or one member's lab, is always tried in full. In the records above, the last two checks
-give up only in the single courses, and there at most twice in a run.
+| Option | What it does |
+|-|-|
+| `--json` | It prints the report as JSON, in the shape that waitlist/reports.stet gives. |
+| `--tomorrow` | It prints [the records for the next run](#tomorrows-records) in place of the report. |
+| `--search-limit N` | It sets how hard to look for each circle. A request that the search gives up on is marked as [undecided](#undecided-requests-and-how-long-a-run-takes). |
 
 ## The records
-One JSON object has three lists, as in examples/spring.json. Fields in brackets may be left out.
+The records are one JSON object, which has three lists. These are in examples/swap.json, where ann and
+bo each have the place that the other wants:
+
+```json
+{
+  "sections": [
+    {"id": "ART", "credits": 3, "capacity": 1,
+     "meetings": [{"days": ["mon", "wed"], "start": "09:00", "end": "10:15"}]},
+    {"id": "BIO", "credits": 4, "capacity": 1}
+  ],
+  "students": [
+    {"id": "ann", "credit_limit": 16, "enrolled": ["ART"]},
+    {"id": "bo", "credit_limit": 16, "enrolled": ["BIO"]}
+  ],
+  "requests": [
+    {"student": "ann", "add": "BIO", "drop": ["ART"], "rank": 1},
+    {"student": "bo", "add": "ART", "drop": ["BIO"], "rank": 2}
+  ]
+}
+```
+
+Fields in brackets may be left out, and a field that isn't listed here is a mistake.
 
 | List | Field | Meaning |
 |-|-|-|
-| `sections` | `id`, `credits`, `capacity` | |
-| | [`meetings`] | Each has `days` (`mon` to `sun`), `start` and `end`. Back to back isn't a clash. |
-| | [`reserved`] | How many of the places are kept for each major, as in `{"cs": 2}` |
-| | [`labs`] | The sections of which each student has to take one. Nobody is given a second while they have this lecture. |
+| `sections` | `id`, `credits`, `capacity` | The other lists name a section by its id. Its capacity is how many places it has. |
+| | [`meetings`] | Each has `days` (`mon` to `sun`), a `start` and an `end`, which are kept to the millisecond. Back to back isn't a clash. |
+| | [`reserved`] | It says how many of the places are kept for each major, as in `{"cs": 2}`. |
+| | [`labs`] | Each student has to take one of these sections. Nobody is given a second while they have this lecture. |
 | | [`course`] | Nobody is given two sections of one course, apart from a lecture and its own lab. Blank means none. |
-| `students` | `id`, `credit_limit`, [`major`], [`enrolled`] | |
-| `requests` | `student`, `add` | |
+| `students` | `id`, `credit_limit` | No change leaves a student with more credits than their limit. |
+| | [`major`] | It lets the student take the places that are reserved for that major. |
+| | [`enrolled`] | The student has these sections now, including their labs. |
+| `requests` | `student`, `add` | This student is waiting for this section. |
 | | `rank` | The lowest is served first, and a tie goes to the one that's listed first. |
-| | [`drop`] | Sections to give up only if `add` is granted. A lecture takes its lab with it. |
-| | [`labs`] | The labs that will do, best first. Without it, any will. |
+| | [`drop`] | These sections are given up only if `add` is granted. A lecture takes its lab with it. |
+| | [`labs`] | These labs will do, best first. Without it, any will. |
 | | [`group`] | One student's requests with exactly the same group are alternatives. Blank means none. |
-| | [`granted`] | `true` marks one that was granted before this run, as `--tomorrow` does. `false` or `null` is no mark. |
+| | [`granted`] | `true` marks a request that was granted before this run, as `--tomorrow` does. `false` or `null` is no mark. |
 
 **Spell each major in one way.** It's a mistake if a student's major differs from one in any section's
 `reserved` only in the case of the letters A to Z, in spaces at either end, or in both. That's so even
@@ -115,6 +118,8 @@ In examples/groups.json, ann would give up GYM for FILM, or else for POETRY, or 
 {"student": "ann", "add": "LATIN", "drop": ["GYM"], "rank": 1, "group": "elective"},
 {"student": "bo", "add": "POETRY", "drop": ["FILM"], "rank": 2}
 ```
+
+    tmp/main examples/groups.json
 
 ```text
 Granted
@@ -147,10 +152,6 @@ FILM, and had someone else taken the GYM place that ann left, she would have sta
 It's a mistake if a group's requests don't name the same sections in `drop`, if a group has both a
 lecture and one of its labs, or if two of a student's requests add one section and either is in a group.
 
-Groups keep more requests in play, so the search has more to do. With each student's choices as a group,
-the crowded university of 10,000 has 1,861 grants and 50 undecided requests, and takes up to twice as
-long.
-
 ## Tomorrow's records
 `--tomorrow` clears the waitlists just as the same command would without it, and prints the records
 for the next run in place of the report. They're one line of JSON, with or without `--json`. Each
@@ -160,8 +161,8 @@ out. One that's carried over and has been granted, that day or earlier, is marke
 
 On Monday, ann settles for POETRY, and bo takes the place that she leaves in GYM:
 
-    tmp/main examples/monday.json
     tmp/main examples/monday.json --tomorrow > tmp/tuesday.json
+    tmp/main examples/monday.json
 
 ```text
 Granted
@@ -185,11 +186,12 @@ tmp/tuesday.json has the new enrollments, and these requests:
 {"student":"bo","add":"POETRY","rank":3,"drop":[],"labs":[]}
 ```
 
-On Tuesday, the office raises FILM's capacity to 1 in that file, and runs it. Requests are numbered
+On Tuesday, the office raises FILM's capacity from 0 to 1, and runs those records. Requests are numbered
 by their new positions, and Wednesday's records have none left.
 
-    tmp/main tmp/tuesday.json
-    tmp/main tmp/tuesday.json --tomorrow > tmp/wednesday.json
+    sed 's/"capacity":0/"capacity":1/' tmp/tuesday.json > tmp/raised.json
+    tmp/main tmp/raised.json --tomorrow > tmp/wednesday.json
+    tmp/main tmp/raised.json
 
 ```text
 Granted
@@ -211,10 +213,17 @@ delete it, since ann's is what makes POETRY the class that she gives up for FILM
 Give a day's two commands the same `--search-limit`, or their schedules may differ. Write to a new
 file, since the shell empties the one after `>` before the command reads anything.
 
-NOTES.md has the finer rules.
-
 ## The library
-The folder waitlist/ is a package that only computes. Build `Records` in code, or read them:
+The folder waitlist/ is a package that only computes, so it reaches no file or network. To use it in
+another Stet program, copy the folder to the top of that project, and add a `folder` line to its
+package.stet. These commands do that for a new program beside this one:
+
+    stet new ../reasons tool empty
+    cp -R waitlist ../reasons/waitlist
+    echo "folder waitlist restricted" >> ../reasons/package.stet
+
+The program can then build `Records` in code, or read them from JSON. Save this one as
+../reasons/src/main.stet:
 
 ```stet
 import io
@@ -226,6 +235,13 @@ fn main() {
     for reason in waiting.reasons { Console.print("{waiting.student}: {reason.text()}") }
   }
 }
+```
+
+    stet run ../reasons/src/main.stet < examples/spring.json
+
+```text
+ed: ART-110 clashes with CHEM-L2
+ann: the places left in CS-201 are reserved for other majors
 ```
 
 `waitlist.tomorrow(office)` returns the next run's `Records`, and `json.encode` writes them as the
@@ -291,7 +307,7 @@ code with the clearing, so it wouldn't notice a request that was wrongly judged 
 - A circle doesn't give a student a lab in one grant, and in a later one a lecture that lists it with
   another of their labs.
 - A circle grants one request of a group at most.
-- Circles are fair in the three ways above, within the limit on those checks.
+- Circles are fair in [the three ways below](#fair-circles), within the limit on those checks.
 - No circle is missed for a waiting request, unless it's marked as undecided. Two kinds don't count.
   In one, a student's requests fit their schedule only together, or only in a certain order. In the
   other, more than one student would have to leave a section to let one in, as when it's overfull.
@@ -308,3 +324,55 @@ checks longer circles, fairness, the choice of lab, or who gets an open place fi
 
 waitlist/two_days.tests and test/large_tomorrow.py run small and large records for two days, and
 waitlist/week.tests runs small ones for five, with new places and withdrawals each night.
+
+## Fair circles
+A circle is made fair before it's granted. It isn't made as it stands if it would work
+- without some of its members,
+- with some of them replaced, each by a request that's ahead of theirs for the same section, and the
+  rest unchanged, or
+- with labs that are better for some member and worse for none. Someone who lists labs prefers them in
+  that order. Someone who lists none prefers a lab that they have, and likes the others equally.
+
+Each of these checks gives up after 10,000 dead ends for each member, and the circle is then granted
+with no mark. A higher `--search-limit` raises that number, and a lower one leaves it alone. Replacing
+just one member, or one member's lab, is always tried in full. In the table below, the last two checks
+give up only in the single courses. With 60 or 100 labs, that's at most twice in a run.
+
+## Undecided requests, and how long a run takes
+Some records make the search for a circle very long, so it gives up on a request after 10,000 dead
+ends, and marks it as undecided. `--search-limit N` changes that number. Giving up breaks no rule, but
+an undecided request may have a circle that wasn't found.
+
+**Expect some undecided requests** if a course's lectures share their labs, a few courses are popular,
+and students offer one drop for several choices. Such a university is called crowded here. The even
+one gives each lecture its own labs, and spreads the demand. A single full course whose lectures share
+dozens of labs is harder still, and may leave most of its requests undecided. All of these are made
+up by test/university.py.
+
+| Records | Students | Requests | Search limit | Granted | Undecided | Time |
+|-|-:|-:|-:|-:|-:|-:|
+| Even | 50,000 | 50,000 | 10,000 | 17,413 | 0 | 3 s |
+| Crowded | 6,000 | 3,832 | 10,000 | 973 | 0 | 0.5 s |
+| Crowded | 10,000 | 6,396 | 10,000 | 1,615 | 60 | 2 s |
+| | | | 100 | 1,597 | 227 | 0.3 s |
+| The same, with each student's requests in a group | 10,000 | 6,396 | 10,000 | 1,861 | 50 | 3 s |
+| Crowded | 20,000 | 12,898 | 10,000 | 3,067 | 419 | 15 s |
+| | | | 100 | 3,034 | 447 | 1.4 s |
+| One course, 60 labs | 1,500 | 594 | 10,000 | 262 | 235 | 8 s |
+| One course, 100 labs | 2,400 | 1,098 | 10,000 | 437 | 657 | 34 s |
+| | | | 1,000 | 447 | 209 | 4 s |
+| One course, 160 labs | 4,000 | 2,803 | 10,000 | 1,006 | 1,544 | 3 minutes |
+| | | | 100 | 695 | 2,108 | 1 minute |
+
+**The search limit doesn't bound a run's time.** It counts the dead ends in one search, and a request
+may be searched for again in each round. Nor does a lower limit shorten the checks on fairness. The last
+course, which is `large_course(4_000, 8, 160, 3_000)`, takes a minute even at a limit of 100, and other
+records may take longer still.
+
+The times are from one machine. The other figures vary widely with the records, since each circle
+changes which others are possible. A higher limit takes longer, and needn't grant more or leave fewer
+undecided.
+
+## Where to read more
+NOTES.md has the rules that must always hold, and the finer ones that aren't given here. To change the
+program, start with AGENTS.md and waitlist/AGENTS.md, which say where everything is.
